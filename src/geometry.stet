@@ -1,0 +1,48 @@
+// Points and paths on the whole-unit grid. x runs east, and y runs north.
+
+pub data Point { x: Int, y: Int }
+
+pub Point is Shown {
+  fn text(self) -> LogLine { "({@x}, {@y})" }
+}
+
+pub fn Point.plus(self, step: Point) -> Point { Point { x: @x + step.x, y: @y + step.y } }
+
+pub fn Point.minus(self, other: Point) -> Point { Point { x: @x - other.x, y: @y - other.y } }
+
+// This is positive if `other` points to the left of this vector, and 0 if they're parallel.
+pub fn Point.cross(self, other: Point) -> Int { @x * other.y - @y * other.x }
+
+// The step of one unit from here toward a point on the same grid line.
+pub fn Point.step_toward(self, goal: Point) -> Point {
+  Point { x: (goal.x - @x).sign(), y: (goal.y - @y).sign() }
+}
+
+// The shoelace sum along a path. If the path ends where it starts, that's twice the area inside it,
+// and is positive if it runs clockwise.
+pub fn shoelace(path: [Point]) -> Int {
+  var sum = 0
+  for at in 1..path.size { sum += path[at].cross(path[at - 1]) }
+  sum
+}
+
+pub data Bounds { west: Int, south: Int, east: Int, north: Int }
+
+pub fn Bounds.around(points: [Point]) -> Bounds {
+  require points.size > 0
+
+  first = points[0]
+  var bounds = Bounds { west: first.x, south: first.y, east: first.x, north: first.y }
+  for point in points {
+    bounds.west = min(bounds.west, point.x)
+    bounds.south = min(bounds.south, point.y)
+    bounds.east = max(bounds.east, point.x)
+    bounds.north = max(bounds.north, point.y)
+  }
+
+  bounds
+}
+
+pub fn Bounds.width(self) -> Int { @east - @west }
+
+pub fn Bounds.height(self) -> Int { @north - @south }

@@ -1,0 +1,90 @@
+// Reads and checks the outline of the land that's to be divided.
+import ./geometry { Bounds, Point, shoelace }
+
+// These keep a product of two coordinates within 64 bits, and a square's label within 32.
+const max_coordinate = 1_000_000_000
+const max_squares = 1_000_000_000
+
+// The outline runs along grid lines, never touches itself, and ends where it starts.
+pub type Tract { pub readonly outline: List<Point>, pub readonly bounds: Bounds }
+
+pub type OutlineError =
+  | not_a_corner(Int)
+  | too_few_corners
+  | slanted(Point, Point)
+  | touches_itself(Point)
+  | too_large
+
+pub OutlineError is Shown {
+  fn text(self) -> LogLine {
+    match self {
+      :not_a_corner(line) =>
+        "line {line}: expected x and y, as whole numbers from -1,000,000,000 to 1,000,000,000"
+      :too_few_corners => "an outline needs at least four corners"
+      :slanted(from, to) =>
+        "the side from {from} to {to} slants, but each side has to follow a grid line"
+      :touches_itself(point) => "the outline touches itself at {point}"
+      :too_large => "the outline's width times its height is more than 1,000,000,000"
+    }
+  }
+}
+
+// Reads an outline that has one corner on each line, such as "120 80" or "120, 80".
+pub fn parse(text: Str) -> Tract {
+  var corners = List<Point>()
+  for index, line in text.trim_prefix("\u{feff}").lines() {
+    (content, _) = line.cut('#')
+    if content.is_blank() { continue }
+    corners.push(parse_corner(content) else fail OutlineError.not_a_corner(index + 1))
+  }
+
+  Tract.new(corners)
+}
+
+fn parse_corner(text: Str) -> Point? {
+  fields = if text.has(',') { text.split(',').list() } else { text.words().list() }
+  [x, y] = fields else return none
+  Point { x: try parse_coordinate(x), y: try parse_coordinate(y) }
+}
+
+fn parse_coordinate(text: Str) -> Int? {
+  number = try text.trim().to_int()
+  if -max_coordinate <= number <= max_coordinate { number } else { none }
+}
+
+// The corners may run either way around, and the first may be repeated at the end.
+pub fn Tract.new(corners: [Point]) -> Tract {
+  var outline = copy corners
+  if corners.first() is some(first) { outline.push(first) }
+  outline.dedup()
+  if outline.size < 5 { fail OutlineError.too_few_corners }
+
+  for at in 1..outline.size {
+    (from, to) = (outline[at - 1], outline[at])
+    if from.x != to.x and from.y != to.y { fail OutlineError.slanted(from, to) }
+  }
+
+  bounds = Bounds.around(outline)
+  if bounds.width() * bounds.height() > max_squares { fail OutlineError.too_large }
+  if first_revisit(outline, bounds) is some(point) { fail OutlineError.touches_itself(point) }
+
+  Tract { outline, bounds }
+}
+
+// Walks the outline a unit at a time, and returns the first point that it reaches twice.
+fn first_revisit(outline: [Point], bounds: Bounds) -> Point? {
+  row_size = bounds.width() + 1
+  var is_visited = List.filled(row_size * (bounds.height() + 1), false), here = outline[0]
+  for corner in outline {
+    while here != corner {
+      here = here.plus(here.step_toward(corner))
+      index = (here.y - bounds.south) * row_size + here.x - bounds.west
+      if is_visited[index] { return here }
+      is_visited[index] = true
+    }
+  }
+
+  none
+}
+
+pub fn Tract.area(self) -> Int { shoelace(@outline).abs() / 2 }

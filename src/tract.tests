@@ -1,0 +1,45 @@
+test "an outline may run either way, be closed or not, and have comments and commas" {
+  expect parse("0 0\n4 0\n4 3\n0 3").area() == 12
+  expect parse("0 0\n0 3\n4 3\n4 0\n0 0\n").area() == 12
+  expect parse("\u{feff}# An L\r\n-2, -2\r\n\r\n2,-2 # SE\r\n2 0\n0 0\n0\t2\n-2 2").area() == 12
+}
+
+test "a corner may be repeated, or lie in the middle of a side" {
+  expect parse("0 0\n2 0\n4 0\n4 0\n4 3\n0 3").area() == 12
+}
+
+test "a tract may lie at the far end of the coordinates" {
+  (near, far) = (each(999_999_998, -999_999_998), each(1, -1) * 999_999_998)
+  expect parse("{near} {far}\n{near + 2} {far}\n{near + 2} {far - 2}\n{near} {far - 2}").area() == 4
+}
+
+test "a line that isn't a corner is refused" {
+  line = each("1", "1 2 3", "1.5 2", "x y", "1,,2", "1000000001 0", "0 -9223372036854775808")
+  expect parse("0 0\n\n{line}") fails OutlineError.not_a_corner(3)
+}
+
+test "an outline that isn't a simple ring of grid lines is refused" {
+  expect parse(each("", "1 1", "0 0\n1 0\n1 1\n0 0")) fails OutlineError.too_few_corners
+  expect parse("0 1\n4 1\n4 3\n1 3") fails OutlineError.slanted(
+    Point { x: 1, y: 3 },
+    Point { x: 0, y: 1 },
+  )
+
+  // These cross, meet at a corner, and double back.
+  expect parse("0 1\n2 1\n2 0\n1 0\n1 2\n0 2") fails OutlineError.touches_itself(Point {
+    x: 1,
+    y: 1,
+  })
+
+  expect parse("0 0\n1 0\n1 1\n2 1\n2 2\n1 2\n1 1\n0 1") fails OutlineError.touches_itself(Point {
+    x: 1,
+    y: 1,
+  })
+
+  expect parse("0 0\n1 0\n2 0\n3 0") fails OutlineError.touches_itself(Point { x: 2, y: 0 })
+}
+
+test "an outline with too many squares to label is refused" {
+  far = each(31_623, 1_000_000_000)
+  expect parse("0 0\n{far} 0\n{far} {far}\n0 {far}") fails OutlineError.too_large
+}
