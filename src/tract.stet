@@ -1,5 +1,6 @@
 // Reads and checks the outline of the land that's to be divided.
 import ./geometry { Bounds, Point, shoelace }
+import ./grid { Grid }
 
 // These keep a product of two coordinates within 64 bits, and a square's label within 32.
 const max_coordinate = 1_000_000_000
@@ -88,3 +89,27 @@ fn first_revisit(outline: [Point], bounds: Bounds) -> Point? {
 }
 
 pub fn Tract.area(self) -> Int { shoelace(@outline).abs() / 2 }
+
+// Labels the squares inside the outline with 1.
+pub fn Tract.squares(self) -> Grid {
+  // A square is inside if an odd number of sides lie due west of it. So mark the square to the east
+  // of each north-south side, and then carry the marks along each row.
+  var squares = Grid.blank(@bounds)
+  for at in 1..@outline.size {
+    (from, to) = (@outline[at - 1], @outline[at])
+    if from.x == @bounds.east { continue }
+    for y in min(from.y, to.y)..max(from.y, to.y) {
+      index = squares.index_of(Point { x: from.x, y })
+      squares.labels[index] = 1
+    }
+  }
+
+  width = @bounds.width()
+  for row in 0..@bounds.height() {
+    for index in row * width + 1..(row + 1) * width {
+      squares.labels[index] ^= squares.labels[index - 1]
+    }
+  }
+
+  squares
+}

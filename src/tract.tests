@@ -1,3 +1,5 @@
+import ./pictures { picture_of }
+
 test "an outline may run either way, be closed or not, and have comments and commas" {
   expect parse("0 0\n4 0\n4 3\n0 3").area() == 12
   expect parse("0 0\n0 3\n4 3\n4 0\n0 0\n").area() == 12
@@ -42,4 +44,9 @@ test "an outline that isn't a simple ring of grid lines is refused" {
 test "an outline with too many squares to label is refused" {
   far = each(31_623, 1_000_000_000)
   expect parse("0 0\n{far} 0\n{far} {far}\n0 {far}") fails OutlineError.too_large
+}
+
+test "the squares are those inside the outline" {
+  hook = parse("-1 5\n4 5\n4 9\n1 9\n1 7\n2 7\n2 8\n3 8\n3 6\n0 6\n0 8\n-1 8")
+  expect picture_of(hook.squares()) == "..111 1.1.1 1...1 11111"
 }

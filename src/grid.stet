@@ -1,0 +1,45 @@
+// A label for each square of a rectangle. A square is named by its south-west corner.
+import ./geometry { Bounds, Point }
+
+pub type Label = u32
+
+// The label of a square that isn't part of the tract.
+pub const outside: Label = 0
+
+// The label of a square that is.
+pub type Number = u32 where it >= 1
+
+// The labels are in reading order: the north row first, and each row from west to east.
+pub data Grid { bounds: Bounds, labels: List<Label> }
+
+pub fn Grid.blank(bounds: Bounds) -> Grid {
+  Grid { bounds, labels: List.filled(bounds.width() * bounds.height(), outside) }
+}
+
+pub fn Grid.index_of(self, square: Point) -> Int {
+  (@bounds.north - 1 - square.y) * @bounds.width() + square.x - @bounds.west
+}
+
+pub fn Grid.square_at(self, index: Size) -> Point {
+  width = @bounds.width()
+  Point { x: @bounds.west + index % width, y: @bounds.north - 1 - index / width }
+}
+
+// The indexes of the squares that share a side with this one.
+pub fn Grid.beside(self, index: Size) -> [Int?; 4] {
+  width = @bounds.width()
+  column = index % width
+  [
+    if index >= width { index - width } else { none },
+    if column > 0 { index - 1 } else { none },
+    if column < width - 1 { index + 1 } else { none },
+    if index + width < @labels.size { index + width } else { none },
+  ]
+}
+
+// Whether two grids cover exactly the same squares, however they label them.
+pub spec fn is_same_land(a: Grid, b: Grid) -> Bool {
+  a.bounds == b.bounds
+    and a.labels.size == b.labels.size
+    and every i in 0..a.labels.size { (a.labels[i] == outside) == (b.labels[i] == outside) }
+}

@@ -1,0 +1,15 @@
+// Lets a test write a grid as rows of digits, with a dot for a square outside the tract.
+import ./geometry { Bounds }
+import ./grid { Grid, outside }
+
+// The rows are separated by spaces, and the south-west corner is at (0, 0).
+pub fn grid_of(picture: Str) -> Grid {
+  rows = picture.words().list()
+  labels = rows.flat_map(row => row.bytes.map(digit => u32(digit.to_digit(10) else 0)))
+  Grid { bounds: Bounds { west: 0, south: 0, east: rows[0].size, north: rows.size }, labels }
+}
+
+pub fn picture_of(squares: Grid) -> Text {
+  digits = squares.labels.map(label => if label == outside { "." } else { "{label}" })
+  digits.chunks(squares.bounds.width()).map(row => row.join("")).join(" ")
+}
