@@ -1,11 +1,16 @@
 // The command line, and all of the program's input and output.
 import cli
 import io
+import ./cells { Density }
+import ./report
+import ./survey { Plan, Survey }
 import ./tract { OutlineError }
 
-// Reads the outline of a tract, and prints its area.
+// Splits a tract into irregular parcels, and prints their areas.
 data Options {
   outline: cli.FileOrDash,  // the tract's corners in order, with "x y" on each line
+  density: Density = 5.0,   // about how many parcels to make in 10,000 square units
+  seed: u64 = 1,            // each seed gives a different subdivision
 }
 
 Options is cli.Cli { outline as "OUTLINE" }
@@ -13,7 +18,8 @@ Options is cli.Cli { outline as "OUTLINE" }
 fn run(options: Options) {
   input = io.reader_or_stdin(options.outline.path())
   land = tract.parse(input.read_all().utf8_lossy())
-  io.write_stdout("{land.area()}\n")
+  plat = Survey.new(land, Plan { density: options.density, seed: options.seed })
+  io.write_stdout(report.area_table(plat))
 }
 
 fn main() -> u8 {

@@ -11,10 +11,37 @@ fn refusal(message: Str) -> CommandResult {
   CommandResult { exit_code: 1, stderr: "plat: {message}\n" }
 }
 
+test "prints the same area table on every run" with scenarios {
+  areas = """
+    Parcel  Area    Share
+         1     4    0.33%
+         2   186   15.50%
+         3   265   22.08%
+         4   184   15.33%
+         5    28    2.33%
+         6   177   14.75%
+         7   247   20.58%
+         8    33    2.75%
+         9    76    6.33%
+     Total  1200  100.00%
+
+    """
+  with_tool(() => {
+    expect run_command("field --density 30") == CommandResult { stdout: areas }
+    expect run_command("field --density 30 --seed 2").stdout != areas
+  })
+}
+
 test "reads the outline from a file or from standard input" with scenarios {
   with_tool(() => {
-    expect run_command("field") == CommandResult { stdout: "1200\n" }
     expect run_command("-", input: field) == run_command("field")
+  })
+}
+
+test "a density that's out of range is refused" with scenarios {
+  density = each("0", "-1", "10001", "nan", "inf")
+  with_tool(() => {
+    expect run_command("field --density {density}").exit_code == 2
   })
 }
 

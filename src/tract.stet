@@ -7,7 +7,11 @@ const max_coordinate = 1_000_000_000
 const max_squares = 1_000_000_000
 
 // The outline runs along grid lines, never touches itself, and ends where it starts.
-pub type Tract { pub readonly outline: List<Point>, pub readonly bounds: Bounds }
+pub type Tract {
+  pub readonly outline: List<Point>,
+  pub readonly bounds: Bounds,
+  pub readonly area: Int,
+}
 
 pub type OutlineError =
   | not_a_corner(Int)
@@ -69,7 +73,7 @@ pub fn Tract.new(corners: [Point]) -> Tract {
   if bounds.width() * bounds.height() > max_squares { fail OutlineError.too_large }
   if first_revisit(outline, bounds) is some(point) { fail OutlineError.touches_itself(point) }
 
-  Tract { outline, bounds }
+  Tract { outline, bounds, area: shoelace(outline).abs() / 2 }
 }
 
 // Walks the outline a unit at a time, and returns the first point that it reaches twice.
@@ -87,8 +91,6 @@ fn first_revisit(outline: [Point], bounds: Bounds) -> Point? {
 
   none
 }
-
-pub fn Tract.area(self) -> Int { shoelace(@outline).abs() / 2 }
 
 // Labels the squares inside the outline with 1.
 pub fn Tract.squares(self) -> Grid {

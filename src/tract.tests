@@ -1,18 +1,18 @@
 import ./pictures { picture_of }
 
 test "an outline may run either way, be closed or not, and have comments and commas" {
-  expect parse("0 0\n4 0\n4 3\n0 3").area() == 12
-  expect parse("0 0\n0 3\n4 3\n4 0\n0 0\n").area() == 12
-  expect parse("\u{feff}# An L\r\n-2, -2\r\n\r\n2,-2 # SE\r\n2 0\n0 0\n0\t2\n-2 2").area() == 12
+  expect parse("0 0\n4 0\n4 3\n0 3").area == 12
+  expect parse("0 0\n0 3\n4 3\n4 0\n0 0\n").area == 12
+  expect parse("\u{feff}# An L\r\n-2, -2\r\n\r\n2,-2 # SE\r\n2 0\n0 0\n0\t2\n-2 2").area == 12
 }
 
 test "a corner may be repeated, or lie in the middle of a side" {
-  expect parse("0 0\n2 0\n4 0\n4 0\n4 3\n0 3").area() == 12
+  expect parse("0 0\n2 0\n4 0\n4 0\n4 3\n0 3").area == 12
 }
 
 test "a tract may lie at the far end of the coordinates" {
   (near, far) = (each(999_999_998, -999_999_998), each(1, -1) * 999_999_998)
-  expect parse("{near} {far}\n{near + 2} {far}\n{near + 2} {far - 2}\n{near} {far - 2}").area() == 4
+  expect parse("{near} {far}\n{near + 2} {far}\n{near + 2} {far - 2}\n{near} {far - 2}").area == 4
 }
 
 test "a line that isn't a corner is refused" {

@@ -3,4 +3,4 @@
 set -eu
 
 printf '0 0\n40 0\n40 30\n0 30\n' > field
-test "$("$PROGRAM" field)" = 1200
+"$PROGRAM" field | grep -q "Total  1200"

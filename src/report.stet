@@ -1,0 +1,20 @@
+// The survey as plain text.
+import unicode
+import ./survey { Survey }
+
+// The area table's heading, a row for each parcel, and the total.
+pub fn area_rows(plat: Survey) -> List<List<Text>> {
+  var rows: List<List<Text>> = [["Parcel", "Area", "Share"]]
+  for parcel in plat.parcels { rows.push(area_row("{parcel.number}", parcel.area, plat)) }
+  rows.push(area_row("Total", plat.parcels.sum(parcel => parcel.area), plat))
+  rows
+}
+
+fn area_row(name: Str, area: Int, plat: Survey) -> List<Text> {
+  percent = 100.0 * F64(area) / F64(plat.tract.area)
+  [name, "{area}", "{percent.to_fixed(2)}%"]
+}
+
+pub fn area_table(plat: Survey) -> Text {
+  unicode.format_table(area_rows(plat), [:right, :right, :right])
+}
