@@ -3,7 +3,7 @@ import cli
 import io
 import ./cells { Density }
 import ./report
-import ./survey { Plan, Survey }
+import ./survey { MinArea, Plan, Survey, TractTooSmall }
 import ./tract { OutlineError }
 
 // Splits a tract into irregular parcels, and prints their areas.
@@ -11,6 +11,7 @@ data Options {
   outline: cli.FileOrDash,  // the tract's corners in order, with "x y" on each line
   density: Density = 5.0,   // about how many parcels to make in 10,000 square units
   seed: u64 = 1,            // each seed gives a different subdivision
+  min_area: MinArea?,       // merge any parcel that's smaller (a third of the average by default)
 }
 
 Options is cli.Cli { outline as "OUTLINE" }
@@ -18,7 +19,8 @@ Options is cli.Cli { outline as "OUTLINE" }
 fn run(options: Options) {
   input = io.reader_or_stdin(options.outline.path())
   land = tract.parse(input.read_all().utf8_lossy())
-  plat = Survey.new(land, Plan { density: options.density, seed: options.seed })
+  min_area = options.min_area else survey.default_min_area(land, options.density)
+  plat = Survey.new(land, Plan { density: options.density, seed: options.seed, min_area })
   io.write_stdout(report.area_table(plat))
 }
 
@@ -27,6 +29,7 @@ fn main() -> u8 {
   run(options) catch e {
     return match e {
       OutlineError(problem) => io.report(1, "plat: {problem}")
+      TractTooSmall(problem) => io.report(1, "plat: {problem}")
       io.Error(problem) => io.report(1, "plat: {problem}")
     }
   }

@@ -27,8 +27,8 @@ test "prints the same area table on every run" with scenarios {
 
     """
   with_tool(() => {
-    expect run_command("field --density 30") == CommandResult { stdout: areas }
-    expect run_command("field --density 30 --seed 2").stdout != areas
+    expect run_command("field --density 30 --min-area 1") == CommandResult { stdout: areas }
+    expect run_command("field --density 30 --min-area 1 --seed 2").stdout != areas
   })
 }
 
@@ -50,5 +50,22 @@ test "says what's wrong with an outline" with scenarios {
     expect run_command("lost") == refusal("\"lost\": no such file or folder")
     expect run_command("-", input: "0 0\n4 0\n4 3\n1 3")
       == refusal("the side from (1, 3) to (0, 0) slants, but each side has to follow a grid line")
+  })
+}
+
+test "by default, a sliver is anything under a third of an average cell" with scenarios {
+  with_tool(() => {
+    expect run_command("field --density 30") == run_command("field --density 30 --min-area 112")
+    expect run_command("field --density 30").stdout.lines().size == 7
+    expect run_command("field --density 0.001").stdout.contains(" 1  1200  100.00%")
+  })
+}
+
+test "the minimum area may be the whole tract, but no more" with scenarios {
+  with_tool(() => {
+    expect run_command("field --min-area 1200").stdout.contains(" 1  1200  100.00%")
+    expect run_command("field --min-area 1201")
+      == refusal("the minimum area is 1201, but the whole tract is only 1200")
+    expect run_command("field --min-area 0").exit_code == 2
   })
 }

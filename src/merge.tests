@@ -1,0 +1,32 @@
+import ./pictures { grid_of, picture_of }
+
+fn after_merging(picture: Str, min_area: Int) -> Text {
+  picture_of(Regions.of(merged(Regions.of(grid_of(picture)), min_area)).grid)
+}
+
+test "a piece of exactly the minimum area stays, and a smaller one goes" {
+  expect after_merging("11222", 2) == "11222"
+  expect after_merging("11222", 3) == "11111"
+}
+
+test "a sliver joins the neighbour with the longest shared boundary, and not the largest" {
+  expect after_merging("1111 1111 2233 3333", 3) == "1111 1111 2222 2222"
+}
+
+test "a tie goes to the neighbour that comes first" {
+  expect after_merging("112333", 2) == "111222"
+}
+
+test "a sliver doesn't join a piece that it only meets at a corner, or the outside" {
+  expect after_merging("11. .23 ..3", 2) == "11. .12 ..2"
+  expect after_merging("111. .223 .22.", 2) == "111. .222 .22."
+}
+
+test "the smallest sliver goes first, and two slivers may make a parcel" {
+  expect after_merging("1111223 1111223", 5) == "1111222 1111222"
+}
+
+test "a sliver that has grown is merged again if it's still too small" {
+  expect after_merging("1234444", 3) == "1112222"
+  expect after_merging("1234444", 4) == "1111111"
+}
