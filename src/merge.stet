@@ -1,4 +1,5 @@
 // Merges the pieces that are too small to be parcels into their neighbours.
+import graph
 import ./grid { Grid, Label, Number, outside }
 import ./regions { Regions }
 
@@ -17,6 +18,7 @@ pub fn merged(pieces: Regions, min_area: Int) -> Grid {
 
   var lots = Lots.of(pieces)
   lots.merge_slivers(min_area)
+  lots.merge_enclaves()
   owners = lots.owners()
   labels = pieces.grid.labels.map(label => if label == outside {
     outside
@@ -34,7 +36,9 @@ fn Lots.of(pieces: Regions) -> Lots {
     if label == outside { continue }
     for side in pieces.grid.beside(index) {
       neighbour = if side is some(next) { labels[next] } else { outside }
-      if neighbour != label { by_label[label].borders.increment(neighbour) }
+      if neighbour == label { continue }
+      by_label[label].borders.increment(neighbour)
+      if neighbour == outside { by_label[outside].borders.increment(label) }
     }
   }
 
@@ -66,6 +70,20 @@ fn Lot.closest_neighbour(self) -> Number {
   neighbours = @borders.keys().filter_map(label => Number.of(label))
   neighbours.min_by(label => (-@borders[label], label))
     else panic("a tract is connected, so a lot that isn't all of it has a neighbour")
+}
+
+// A lot with a hole in it can't be one polygon, so it takes in whatever it surrounds. It surrounds
+// another if every route there from the outside crosses it, which is to say that it dominates it.
+fn Lots.merge_enclaves(edit self) {
+  neighbours = graph.Graph.of_u32_lists(@by_label.map(lot => lot.borders.keys()))
+  dominators = neighbours.dominators(outside)
+
+  // The innermost go first, since a lot can't take in another once it's gone.
+  for label in dominators.tree.postorder([outside]) {
+    if dominators.immediate_dominator(label) is some(ring) and ring != outside {
+      @merge(Number(label), Number(ring))
+    }
+  }
 }
 
 fn Lots.merge(edit self, from: Number, into: Number) {

@@ -30,3 +30,21 @@ test "a sliver that has grown is merged again if it's still too small" {
   expect after_merging("1234444", 3) == "1112222"
   expect after_merging("1234444", 4) == "1111111"
 }
+
+test "a parcel that merging has surrounded is taken in" {
+  expect after_merging("1111 1223 1223 1111", 2) == "1111 1223 1223 1111"
+  expect after_merging("1111 1223 1221 1111", 2) == "1111 1111 1111 1111"
+}
+
+test "a ring that closes at a corner also takes in what it surrounds" {
+  expect after_merging("1113 1213 1133", 1) == "1112 1112 1122"
+}
+
+test "a ring takes in several parcels, and rings inside rings" {
+  expect after_merging("1111 1231 1111 4444", 1) == "1111 1111 1111 2222"
+  expect after_merging("11111 12221 12321 12221 11111", 1) == "11111 11111 11111 11111 11111"
+}
+
+test "a parcel that two others surround stays" {
+  expect after_merging("111 123 333", 1) == "111 123 333"
+}
