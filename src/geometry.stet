@@ -13,6 +13,10 @@ pub fn Point.minus(self, other: Point) -> Point { Point { x: @x - other.x, y: @y
 // This is positive if `other` points to the left of this vector, and 0 if they're parallel.
 pub fn Point.cross(self, other: Point) -> Int { @x * other.y - @y * other.x }
 
+pub fn Point.turned_left(self) -> Point { Point { x: -@y, y: @x } }
+
+pub fn Point.turned_right(self) -> Point { Point { x: @y, y: -@x } }
+
 // The step of one unit from here toward a point on the same grid line.
 pub fn Point.step_toward(self, goal: Point) -> Point {
   Point { x: (goal.x - @x).sign(), y: (goal.y - @y).sign() }

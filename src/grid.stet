@@ -25,6 +25,12 @@ pub fn Grid.square_at(self, index: Size) -> Point {
   Point { x: @bounds.west + index % width, y: @bounds.north - 1 - index / width }
 }
 
+// Any square beyond the rectangle is outside.
+pub fn Grid.label_at(self, square: Point) -> Label {
+  is_within = @bounds.west <= square.x < @bounds.east and @bounds.south <= square.y < @bounds.north
+  if is_within { @labels[@index_of(square)] } else { outside }
+}
+
 // The indexes of the squares that share a side with this one.
 pub fn Grid.beside(self, index: Size) -> [Int?; 4] {
   width = @bounds.width()

@@ -1,5 +1,5 @@
 // Lets a test write a grid as rows of digits, with a dot for a square outside the tract.
-import ./geometry { Bounds }
+import ./geometry { Bounds, Point }
 import ./grid { Grid, outside }
 
 // The rows are separated by spaces, and the south-west corner is at (0, 0).
@@ -13,3 +13,6 @@ pub fn picture_of(squares: Grid) -> Text {
   digits = squares.labels.map(label => if label == outside { "." } else { "{label}" })
   digits.chunks(squares.bounds.width()).map(row => row.join("")).join(" ")
 }
+
+// Writes a path as "0,0 1,0 1,2".
+pub fn path_text(path: [Point]) -> Text { path.map(point => "{point.x},{point.y}").join(" ") }

@@ -1,7 +1,10 @@
 // Divides a tract into parcels.
 import ./cells { Density }
+import ./geometry { Point, shoelace }
+import ./grid { Grid, Label, Number }
 import ./merge
-import ./regions { Regions }
+import ./regions { Region, Regions }
+import ./trace
 import ./tract { Tract }
 
 pub type MinArea = Int where it >= 1, "has to be at least 1"
@@ -21,7 +24,15 @@ pub fn default_min_area(land: Tract, density: Density) -> MinArea {
   (10_000.0 / density / 3.0).ceil().to_int_clamped(1, land.area)
 }
 
-pub data Parcel { number: Int, area: Int }
+// The boundary runs clockwise. `neighbours` has what lies beyond each of its lines.
+pub type Parcel {
+  pub readonly number: Number,
+  pub readonly area: Size,
+  pub readonly boundary: List<Point>,
+  neighbours: List<Label>,
+}
+  claim @boundary.size > 0 and @boundary.first() == @boundary.last()
+  claim shoelace(@boundary) == 2 * @area
 
 pub type Survey { pub readonly tract: Tract, pub readonly parcels: List<Parcel> }
 
@@ -32,6 +43,23 @@ pub fn Survey.new(land: Tract, plan: Plan) -> Survey {
 
   pieces = Regions.of(cells.label(land.squares(), plan.density, plan.seed))
   lots = Regions.of(merge.merged(pieces, plan.min_area))
-  parcels = List.filled_by(lots.list.size, k => Parcel { number: k + 1, area: lots.list[k].area })
+  parcels = List.filled_by(lots.list.size, k => Parcel.new(lots.grid, Number(k + 1), lots.list[k]))
   Survey { tract: land, parcels }
+}
+
+fn Parcel.new(lots: Grid, number: Number, region: Region) -> Parcel {
+  runs = trace.boundary(lots, lots.square_at(region.first))
+  var boundary: List<Point> = [runs[0].path[0]], neighbours = List<Label>()
+  for run in runs {
+    for corner in trace.corners(run.path)[1..] {
+      boundary.push(corner)
+      neighbours.push(run.neighbour)
+    }
+  }
+
+  if boundary.first() != boundary.last() or shoelace(boundary) != 2 * region.area {
+    panic("the boundary of parcel {number} doesn't close around its area")
+  }
+
+  Parcel { number, area: region.area, boundary, neighbours }
 }
