@@ -12,6 +12,7 @@ data Options {
   density: Density = 5.0,   // about how many parcels to make in 10,000 square units
   seed: u64 = 1,            // each seed gives a different subdivision
   min_area: MinArea?,       // merge any parcel that's smaller (a third of the average by default)
+  courses: Bool,            // also print each parcel's corners, bearings and lengths
 }
 
 Options is cli.Cli { outline as "OUTLINE" }
@@ -22,6 +23,7 @@ fn run(options: Options) {
   min_area = options.min_area else survey.default_min_area(land, options.density)
   plat = Survey.new(land, Plan { density: options.density, seed: options.seed, min_area })
   io.write_stdout(report.area_table(plat))
+  if options.courses { io.write_stdout(report.courses(plat)) }
 }
 
 fn main() -> u8 {

@@ -69,3 +69,22 @@ test "the minimum area may be the whole tract, but no more" with scenarios {
     expect run_command("field --min-area 0").exit_code == 2
   })
 }
+
+test "--courses describes each parcel after the area table" with scenarios {
+  described = """
+    Parcel  Area    Share
+         1  1200  100.00%
+     Total  1200  100.00%
+
+    Parcel 1, area 1200
+    From      To        Bearing  Length  Adjoins
+    (0, 30)   (40, 30)  East      40.00        -
+    (40, 30)  (40, 0)   South     30.00        -
+    (40, 0)   (0, 0)    West      40.00        -
+    (0, 0)    (0, 30)   North     30.00        -
+
+    """
+  with_tool(() => {
+    expect run_command("field --min-area 1200 --courses") == CommandResult { stdout: described }
+  })
+}

@@ -1,5 +1,6 @@
 // The survey as plain text.
 import unicode
+import ./grid { outside }
 import ./survey { Survey }
 
 // The area table's heading, a row for each parcel, and the total.
@@ -17,4 +18,21 @@ fn area_row(name: Str, area: Int, plat: Survey) -> List<Text> {
 
 pub fn area_table(plat: Survey) -> Text {
   unicode.format_table(area_rows(plat), [:right, :right, :right])
+}
+
+// Describes each parcel clockwise, with the corners that its area can be worked out from.
+pub fn courses(plat: Survey) -> Text {
+  var text = ""
+  for parcel in plat.parcels {
+    var rows: List<List<Text>> = [["From", "To", "Bearing", "Length", "Adjoins"]]
+    for course in parcel.courses() {
+      adjoins = if course.neighbour == outside { "-" } else { "{course.neighbour}" }
+      rows.push(["{course.from}", "{course.to}", course.bearing(), course.length_text(), adjoins])
+    }
+
+    text.add("\nParcel {parcel.number}, area {parcel.area}\n")
+    text.add(unicode.format_table(rows, [:left, :left, :left, :right, :right]))
+  }
+
+  text
 }

@@ -1,5 +1,6 @@
 // Divides a tract into parcels.
 import ./cells { Density }
+import ./course { Course }
 import ./geometry { Point, shoelace }
 import ./grid { Grid, Label, Number }
 import ./merge
@@ -62,4 +63,10 @@ fn Parcel.new(lots: Grid, number: Number, region: Region) -> Parcel {
   }
 
   Parcel { number, area: region.area, boundary, neighbours }
+}
+
+pub fn Parcel.courses(self) -> List<Course> {
+  List.filled_by(@neighbours.size, at => {
+    Course { from: @boundary[at], to: @boundary[at + 1], neighbour: @neighbours[at] }
+  })
 }
