@@ -2,6 +2,9 @@
 
 pub data Point { x: Int, y: Int }
 
+pub const east = Point { x: 1, y: 0 }
+pub const north = Point { x: 0, y: 1 }
+
 pub Point is Shown {
   fn text(self) -> LogLine { "({@x}, {@y})" }
 }
@@ -9,6 +12,10 @@ pub Point is Shown {
 pub fn Point.plus(self, step: Point) -> Point { Point { x: @x + step.x, y: @y + step.y } }
 
 pub fn Point.minus(self, other: Point) -> Point { Point { x: @x - other.x, y: @y - other.y } }
+
+pub fn Point.times(self, factor: Int) -> Point { Point { x: @x * factor, y: @y * factor } }
+
+pub fn Point.dot(self, other: Point) -> Int { @x * other.x + @y * other.y }
 
 // This is positive if `other` points to the left of this vector, and 0 if they're parallel.
 pub fn Point.cross(self, other: Point) -> Int { @x * other.y - @y * other.x }

@@ -31,6 +31,12 @@ pub fn Grid.label_at(self, square: Point) -> Label {
   if is_within { @labels[@index_of(square)] } else { outside }
 }
 
+// Whether the four squares that meet at a corner have more than one label.
+pub fn Grid.is_on_boundary(self, corner: Point) -> Bool {
+  label = @label_at(corner)
+  [(1, 0), (0, 1), (1, 1)].any(((x, y)) => @label_at(corner.minus(Point { x, y })) != label)
+}
+
 // The indexes of the squares that share a side with this one.
 pub fn Grid.beside(self, index: Size) -> [Int?; 4] {
   width = @bounds.width()

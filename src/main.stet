@@ -12,6 +12,7 @@ data Options {
   density: Density = 5.0,   // about how many parcels to make in 10,000 square units
   seed: u64 = 1,            // each seed gives a different subdivision
   min_area: MinArea?,       // merge any parcel that's smaller (a third of the average by default)
+  stepped: Bool,            // follow the edges of the squares, and don't straighten the lines
   courses: Bool,            // also print each parcel's corners, bearings and lengths
 }
 
@@ -21,7 +22,14 @@ fn run(options: Options) {
   input = io.reader_or_stdin(options.outline.path())
   land = tract.parse(input.read_all().utf8_lossy())
   min_area = options.min_area else survey.default_min_area(land, options.density)
-  plat = Survey.new(land, Plan { density: options.density, seed: options.seed, min_area })
+  plan = Plan {
+    density: options.density,
+    seed: options.seed,
+    min_area,
+    is_stepped: options.stepped,
+  }
+
+  plat = Survey.new(land, plan)
   io.write_stdout(report.area_table(plat))
   if options.courses { io.write_stdout(report.courses(plat)) }
 }

@@ -2,15 +2,17 @@
 import ./cells { Density }
 import ./course { Course }
 import ./geometry { Point, shoelace }
-import ./grid { Grid, Label, Number }
+import ./grid { Grid, Label, Number, outside }
 import ./merge
 import ./regions { Region, Regions }
-import ./trace
+import ./straighten { straightened }
+import ./trace { Run }
 import ./tract { Tract }
 
 pub type MinArea = Int where it >= 1, "has to be at least 1"
 
-pub data Plan { density: Density, seed: u64, min_area: MinArea }
+// If `is_stepped` is set, the boundaries follow the edges of the squares.
+pub data Plan { density: Density, seed: u64, min_area: MinArea, is_stepped: Bool }
 
 pub data TractTooSmall { area: Int, min_area: Int }
 
@@ -44,15 +46,17 @@ pub fn Survey.new(land: Tract, plan: Plan) -> Survey {
 
   pieces = Regions.of(cells.label(land.squares(), plan.density, plan.seed))
   lots = Regions.of(merge.merged(pieces, plan.min_area))
-  parcels = List.filled_by(lots.list.size, k => Parcel.new(lots.grid, Number(k + 1), lots.list[k]))
+  parcels =
+    List.filled_by(lots.list.size, k => Parcel.new(lots.grid, Number(k + 1), lots.list[k], plan))
   Survey { tract: land, parcels }
 }
 
-fn Parcel.new(lots: Grid, number: Number, region: Region) -> Parcel {
+fn Parcel.new(lots: Grid, number: Number, region: Region, plan: Plan) -> Parcel {
   runs = trace.boundary(lots, lots.square_at(region.first))
   var boundary: List<Point> = [runs[0].path[0]], neighbours = List<Label>()
   for run in runs {
-    for corner in trace.corners(run.path)[1..] {
+    path = if plan.is_stepped { run.path } else { surveyed_path(lots, number, run) }
+    for corner in trace.corners(path)[1..] {
       boundary.push(corner)
       neighbours.push(run.neighbour)
     }
@@ -63,6 +67,14 @@ fn Parcel.new(lots: Grid, number: Number, region: Region) -> Parcel {
   }
 
   Parcel { number, area: region.area, boundary, neighbours }
+}
+
+// The tract's outline stays as it was given. A run between two parcels is straightened in the
+// direction that the lower-numbered one walks it, so that both get the same lines.
+fn surveyed_path(lots: Grid, number: Number, run: Run) -> List<Point> {
+  if run.neighbour == outside { return run.path }
+  if number < run.neighbour { return straightened(lots, run.path) }
+  straightened(lots, run.path.reversed()).reversed()
 }
 
 pub fn Parcel.courses(self) -> List<Course> {

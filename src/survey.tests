@@ -46,8 +46,9 @@ fn Case.squares(self) -> List<Point> {
   squares.sorted_by(square => (-square.y, square.x))
 }
 
-fn Case.plan(self) -> Plan {
-  Plan { density: @spacing.density, seed: @seed, min_area: 1 + Int(@min_area) % @squares().size }
+fn Case.plan(self, is_stepped: Bool) -> Plan {
+  min_area = 1 + Int(@min_area) % @squares().size
+  Plan { density: @spacing.density, seed: @seed, min_area, is_stepped }
 }
 
 // Counts the north-south lines that lie due west of the square's centre.
@@ -76,7 +77,7 @@ fn is_connected(squares: [Point]) -> Bool {
 }
 
 test "the traced polygons divide the tract's squares by the rules" (case: Case) {
-  (squares, plan) = (case.squares(), case.plan())
+  (squares, plan) = (case.squares(), case.plan(is_stepped: true))
   parcels = Survey.new(case.land(), plan).parcels
   for square in squares {
     expect parcels.count(parcel => holds(parcel.boundary, square)) == 1
@@ -94,4 +95,81 @@ test "the traced polygons divide the tract's squares by the rules" (case: Case) 
   }
 
   expect firsts.filter_map(first => first).is_sorted()
+}
+
+// Works in trapezoids, unlike the program.
+fn doubled_area(boundary: [Point]) -> Int {
+  var sum = 0
+  for at in 1..boundary.size {
+    sum += (boundary[at].x - boundary[at - 1].x) * (boundary[at].y + boundary[at - 1].y)
+  }
+
+  sum
+}
+
+fn side_of(line: Course, point: Point) -> Int {
+  (a, b) = (line.from, line.to)
+  ((b.x - a.x) * (point.y - a.y) - (b.y - a.y) * (point.x - a.x)).sign()
+}
+
+fn passes_through(line: Course, point: Point) -> Bool {
+  (a, b) = (line.from, line.to)
+  side_of(line, point) == 0
+    and (point.x - a.x) * (point.x - b.x) + (point.y - a.y) * (point.y - b.y) < 0
+}
+
+fn separates(line: Course, other: Course) -> Bool {
+  side_of(line, other.from) * side_of(line, other.to) < 0
+}
+
+fn distance(line: Course, point: Point) -> F64 {
+  (x, y) = (F64(point.x - line.from.x), F64(point.y - line.from.y))
+  (dx, dy) = (F64(line.to.x - line.from.x), F64(line.to.y - line.from.y))
+  part = ((x * dx + y * dy) / (dx * dx + dy * dy)).clamp(0.0, 1.0)
+  (x - part * dx).hypot(y - part * dy)
+}
+
+fn check_straightening(land: Tract, plan: Plan) {
+  stepped = Survey.new(land, Plan { ..plan, is_stepped: true }).parcels
+  parcels = Survey.new(land, plan).parcels
+  expect parcels.map(parcel => parcel.area) == stepped.map(parcel => parcel.area)
+
+  var lines = List<Course>()
+  for k, parcel in parcels {
+    courses = parcel.courses()
+    expect doubled_area(parcel.boundary) == 2 * parcel.area
+    expect Set.of(parcel.boundary).size == courses.size
+    expect courses.filter(line => line.neighbour == outside)
+      == stepped[k].courses().filter(line => line.neighbour == outside)
+    for corner in stepped[k].boundary { expect courses.any(line => distance(line, corner) <= 2.0) }
+
+    for line in courses {
+      if line.neighbour != outside {
+        mirror = Course { from: line.to, to: line.from, neighbour: parcel.number }
+        expect parcels[line.neighbour - 1].courses().has(mirror)
+      }
+
+      if line.neighbour < parcel.number { lines.push(line) }
+    }
+  }
+
+  for line in lines {
+    expect not lines.any(other => {
+      passes_through(line, other.from)
+        or passes_through(line, other.to)
+        or (separates(line, other) and separates(other, line))
+    })
+  }
+}
+
+test "straight lines keep the areas and the outline, are shared, and never cross" (case: Case) {
+  check_straightening(case.land(), case.plan(is_stepped: false))
+}
+
+test "the same holds on a larger tract with a narrow inlet" {
+  land = tract.parse("0 0\n60 0\n60 45\n31 45\n31 12\n30 12\n30 40\n0 40")
+  (density, min_area) = each((8.0, 1), (60.0, 55), (600.0, 1), (600.0, 150), (5000.0, 9))
+  for seed in 0..10 {
+    check_straightening(land, Plan { density, seed: u64(seed), min_area, is_stepped: false })
+  }
 }

@@ -1,5 +1,5 @@
 // Follows the edges of a parcel's squares.
-import ./geometry { Point }
+import ./geometry { Point, east }
 import ./grid { Grid, Label }
 
 // A stretch of boundary that has one neighbour all along it, in steps of one unit.
@@ -10,7 +10,7 @@ pub data Run { neighbour: Label, path: List<Point> }
 pub fn boundary(lots: Grid, first: Point) -> List<Run> {
   parcel = lots.label_at(first)
   start = Point { x: first.x, y: first.y + 1 }
-  var runs = List<Run>(), here = start, heading = Point { x: 1, y: 0 }
+  var runs = List<Run>(), here = start, heading = east
   loop {
     neighbour = lots.label_at(square_between(here, heading, heading.turned_left()))
     if runs.last()?.neighbour != neighbour { runs.push(Run { neighbour, path: [here] }) }
@@ -39,12 +39,14 @@ fn square_between(corner: Point, a: Point, b: Point) -> Point {
   Point { x: corner.x + min(a.x, b.x), y: corner.y + min(a.y, b.y) }
 }
 
-// The ends of a run's path, and the points where it turns.
+// The ends of a path, and the points where it turns.
 pub fn corners(path: [Point]) -> List<Point> {
   var kept = List<Point>()
   for at, point in path {
     is_end = at == 0 or at == path.size - 1
-    if is_end or point.minus(path[at - 1]) != path[at + 1].minus(point) { kept.push(point) }
+    if is_end or point.minus(path[at - 1]).cross(path[at + 1].minus(point)) != 0 {
+      kept.push(point)
+    }
   }
 
   kept
