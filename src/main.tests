@@ -1,5 +1,5 @@
 // These tests run the real main on a simulated machine.
-import server/scenarios { CommandResult, run_command }
+import server/scenarios { CommandResult, check_all_or_nothing, read_file, run_command }
 
 const field = "0 0\n40 0\n40 30\n0 30\n"
 
@@ -87,4 +87,25 @@ test "--courses describes each parcel after the area table" with scenarios {
   with_tool(() => {
     expect run_command("field --min-area 1200 --courses") == CommandResult { stdout: described }
   })
+}
+
+test "a rerun saves the same plat" with scenarios {
+  with_tool(() => {
+    expect run_command("field --density 30 -o a.svg") == run_command("field --density 30")
+    expect run_command("field --density 30 -o b.svg").exit_code == 0
+    expect read_file("a.svg") is some(plat) and plat.starts_with("<svg ")
+    expect read_file("a.svg") == read_file("b.svg")
+  })
+}
+
+test "the plat never replaces the outline" with scenarios {
+  with_tool(() => {
+    expect run_command("field -o ./field")
+      == CommandResult { exit_code: 2, stderr: "plat: --out is the outline (see --help)\n" }
+    expect read_file("field") == field
+  })
+}
+
+test "whatever fails, the plat is saved whole or not at all" with scenarios {
+  with_tool(() => check_all_or_nothing("field -o a.svg"))
 }
