@@ -2,6 +2,8 @@
 import markup
 import ./geometry { Point }
 import ./grid { outside }
+import ./legend { Table }
+import ./report
 import ./sheet { Frame, Spot, px }
 import ./survey { Parcel, Survey }
 
@@ -13,13 +15,15 @@ const name_radius = 40.0
 
 pub fn svg(plat: Survey) -> Text {
   frame = Frame(plat)
-  size = frame.size()
-  (width, height) = (px(size.x.ceil()), px(size.y.ceil()))
+  areas = Table { title: "Area table", rows: report.area_rows(plat) }
+  (notes, right) = legend.draw(plat, frame, [areas])
+  (width, height) = (px(right.ceil()), px(frame.size().y.ceil()))
   picture: Html = """
     <svg xmlns="http://www.w3.org/2000/svg" width="{width}" height="{height}" viewBox="0 0 {width} {height}">
     <title>Plat of survey</title>
     {style}<rect class="paper" width="{width}" height="{height}"/>
-    {shapes(plat, frame)}{monuments(plat, frame)}{plat.parcels.map(parcel => name(parcel, frame))}</svg>
+    {shapes(plat, frame)}{monuments(plat, frame)}{plat.parcels.map(parcel => name(parcel, frame))}
+    {notes}</svg>
 
     """
   picture.xml()

@@ -26,3 +26,8 @@ test "neighbours have different tints" {
     }
   }
 }
+
+test "the plat has the area table" {
+  picture = svg(sample(30.0, 100))
+  expect picture.contains(">Total</tspan>") and picture.contains(">2100</tspan>")
+}

@@ -8,4 +8,9 @@ polygon { vector-effect: non-scaling-stroke }
 .monument { fill: #fdfbf4; stroke: #27231d }
 .name text { font-family: Georgia, serif; font-size: 15px }
 .name .number { font-size: 34px; font-weight: bold }
+.heading text { font-family: Georgia, serif; font-size: 14px; text-anchor: start }
+.heading .title { font-size: 30px; letter-spacing: 4px }
+.table text { font-size: 12px; text-anchor: end }
+.table .caption { font-family: Georgia, serif; font-size: 16px; text-anchor: start }
+.headings { font-weight: bold }
 </style>

@@ -37,7 +37,11 @@ pub type Parcel {
   claim @boundary.size > 0 and @boundary.first() == @boundary.last()
   claim shoelace(@boundary) == 2 * @area
 
-pub type Survey { pub readonly tract: Tract, pub readonly parcels: List<Parcel> }
+pub type Survey {
+  pub readonly tract: Tract,
+  pub readonly plan: Plan,
+  pub readonly parcels: List<Parcel>,
+}
 
 pub fn Survey.new(land: Tract, plan: Plan) -> Survey {
   if plan.min_area > land.area {
@@ -48,7 +52,7 @@ pub fn Survey.new(land: Tract, plan: Plan) -> Survey {
   lots = Regions.of(merge.merged(pieces, plan.min_area))
   parcels =
     List.filled_by(lots.list.size, k => Parcel.new(lots.grid, Number(k + 1), lots.list[k], plan))
-  Survey { tract: land, parcels }
+  Survey { tract: land, plan, parcels }
 }
 
 fn Parcel.new(lots: Grid, number: Number, region: Region, plan: Plan) -> Parcel {

@@ -1,0 +1,108 @@
+// The title, north arrow, scale bar and tables, which go to the right of the map.
+import markup
+import vectors { vec2 }
+import ./geometry { Point }
+import ./sheet { Frame, Spot, px }
+import ./survey { Survey }
+
+// The first row has the columns' headings.
+pub data Table { title: Text, rows: List<List<Text>> }
+
+const top = 50.0
+const heading_width = 380.0
+const heading_height = 230.0
+const row_height = 17.0
+const char_width = 7.0
+const cell_gap = 16.0
+const column_gap = 36.0
+
+// Returns the legend, and the width of the sheet with it. The tables run down the sheet, and carry
+// on in as many columns as they need.
+pub fn draw(plat: Survey, frame: Frame, tables: [Table]) -> (List<Html>, F64) {
+  map = frame.size()
+  var parts: List<Html> = [heading(plat, frame)]
+  var pen = vec2(map.x, top + heading_height), right = map.x + heading_width
+  for listing in tables {
+    edges = right_edges(listing.rows)
+    var rest = listing.rows[1..]
+    while not rest.is_empty() {
+      // The title and the headings take two rows.
+      room = ((map.y - top - pen.y) / row_height).floor() - 2.0
+      if room < 1.0 {
+        pen = vec2(right + column_gap, top + row_height)
+        continue
+      }
+
+      rows = rest.first_items(room.to_int() else panic("the sheet's height is finite"))
+      parts.push(block(listing, rows, edges, pen))
+      rest = rest[rows.size..]
+      pen.y += F64(rows.size + 4) * row_height
+      right = max(right, pen.x + edges[edges.size - 1])
+    }
+  }
+
+  (parts, right + top)
+}
+
+// Where each column of cells ends, measured from the table's left.
+fn right_edges(rows: [List<Text>]) -> List<F64> {
+  var edges = List<F64>(), edge = 0.0
+  for column in 0..rows[0].size {
+    var widest = 0
+    for row in rows { widest = max(widest, row[column].char_count()) }
+    edge += F64(widest) * char_width + cell_gap
+    edges.push(edge)
+  }
+
+  edges
+}
+
+// Some of a table's rows, below its title and headings.
+fn block(listing: Table, rows: [List<Text>], edges: [F64], corner: Spot) -> Html {
+  width = px(edges[edges.size - 1])
+  body = List.filled_by(rows.size, at => cells(rows[at], edges, F64(at + 2) * row_height + 4.0))
+  """
+    <g class="table" transform="translate({px(corner.x)} {px(corner.y)})">
+    <text class="caption" y="-4">{listing.title}</text>
+    <g class="headings">{cells(listing.rows[0], edges, row_height)}</g>
+    <path class="rule" d="M0 3h{width}M0 23h{width}"/>
+    {body}</g>
+
+    """
+}
+
+fn cells(row: [Text], edges: [F64], y: F64) -> Html {
+  spans = List.filled_by(row.size, column => cell(row[column], edges[column]))
+  "<text y=\"{px(y)}\">{spans}</text>\n"
+}
+
+fn cell(text: Str, right: F64) -> Html { "<tspan x=\"{px(right)}\">{text}</tspan>" }
+
+fn heading(plat: Survey, frame: Frame) -> Html {
+  parcels = plat.parcels.size.with_noun("parcel", "parcels")
+  origin = Point { x: frame.bounds.west, y: frame.bounds.south }
+  units = round_length(280.0 / frame.scale)
+  (bar, half) = (px(F64(units) * frame.scale), px(F64(units) * frame.scale / 2.0))
+  """
+    <g class="heading" transform="translate({px(frame.size().x)} {px(top)})">
+    <text class="title" y="30">PLAT OF SURVEY</text>
+    <text y="58">{parcels} on {plat.tract.area.with_commas()} square units</text>
+    <text y="78">Density {plat.plan.density}, seed {plat.plan.seed}</text>
+    <text y="98">Minimum area {plat.plan.min_area.with_commas()}</text>
+    <text y="118">The map's south-west corner is at {origin}</text>
+    <path class="rule" d="M12 152l10 38l-10 -9l-10 9z"/><path d="M12 152v29l-10 9z"/>
+    <text x="7" y="147">N</text>
+    <rect class="rule" x="60" y="180" width="{bar}" height="7"/>
+    <rect x="60" y="180" width="{half}" height="7"/>
+    <text x="60" y="173">{units.with_noun("unit", "units")}</text>
+    </g>
+
+    """
+}
+
+// The largest of 1, 2, 5, 10, 20, 50 and so on that's within the limit, or else 1.
+fn round_length(limit: F64) -> Int {
+  var power = 1
+  while F64(power * 10) <= limit { power *= 10 }
+  [5 * power, 2 * power].first_where(length => F64(length) <= limit) else power
+}
