@@ -2,6 +2,7 @@
 import markup
 import ./geometry { Point }
 import ./grid { outside }
+import ./labels
 import ./legend { Table }
 import ./report
 import ./sheet { Frame, Spot, px }
@@ -10,20 +11,18 @@ import ./survey { Parcel, Survey }
 const style: Html = embed "style.html"
 const tints: List<Text> = ["#f3e7c3", "#dbe8c9", "#f2dccd", "#d7e5e6", "#e6dde8", "#ebe9d9"]
 
-// The radius that a parcel's number and area need, at their full size.
-const name_radius = 40.0
-
 pub fn svg(plat: Survey) -> Text {
   frame = Frame(plat)
   areas = Table { title: "Area table", rows: report.area_rows(plat) }
-  (notes, right) = legend.draw(plat, frame, [areas])
+  lettering = labels.letter(plat, frame)
+  lines = Table { title: "Line table", rows: lettering.line_rows() }
+  (notes, right) = legend.draw(plat, frame, [areas, lines])
   (width, height) = (px(right.ceil()), px(frame.size().y.ceil()))
   picture: Html = """
     <svg xmlns="http://www.w3.org/2000/svg" width="{width}" height="{height}" viewBox="0 0 {width} {height}">
     <title>Plat of survey</title>
     {style}<rect class="paper" width="{width}" height="{height}"/>
-    {shapes(plat, frame)}{monuments(plat, frame)}{plat.parcels.map(parcel => name(parcel, frame))}
-    {notes}</svg>
+    {shapes(plat, frame)}{monuments(plat, frame)}{lettering.parts}{notes}</svg>
 
     """
   picture.xml()
@@ -75,15 +74,4 @@ fn monuments(plat: Survey, frame: Frame) -> List<Html> {
 
 fn monument(spot: Spot) -> Html {
   "<circle class=\"monument\" cx=\"{px(spot.x)}\" cy=\"{px(spot.y)}\" r=\"2.4\"/>\n"
-}
-
-// A parcel's number and area, which shrink if the parcel is too small for them.
-fn name(parcel: Parcel, frame: Frame) -> Html {
-  (spot, room) = sheet.roomiest_spot(parcel.boundary.map(corner => frame.spot(corner)))
-  size = min(1.0, room / name_radius)
-  """
-    <g class="name" transform="translate({px(spot.x)} {px(spot.y)}) scale({size.to_fixed(3)})">
-    <text class="number" y="2">{parcel.number}</text><text y="22">{parcel.area} sq</text></g>
-
-    """
 }

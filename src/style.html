@@ -8,6 +8,8 @@ polygon { vector-effect: non-scaling-stroke }
 .monument { fill: #fdfbf4; stroke: #27231d }
 .name text { font-family: Georgia, serif; font-size: 15px }
 .name .number { font-size: 34px; font-weight: bold }
+.tag text { fill: #8a3324 }
+.tag path { stroke: #8a3324; stroke-width: 0.6 }
 .heading text { font-family: Georgia, serif; font-size: 14px; text-anchor: start }
 .heading .title { font-size: 30px; letter-spacing: 4px }
 .table text { font-size: 12px; text-anchor: end }

@@ -86,3 +86,10 @@ pub fn Parcel.courses(self) -> List<Course> {
     Course { from: @boundary[at], to: @boundary[at + 1], neighbour: @neighbours[at] }
   })
 }
+
+// Every line once. Each runs clockwise around the lower-numbered of its parcels.
+pub fn Survey.lines(self) -> List<Course> {
+  @parcels.flat_map(parcel => {
+    parcel.courses().filter(line => line.neighbour == outside or line.neighbour > parcel.number)
+  })
+}

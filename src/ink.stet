@@ -1,0 +1,59 @@
+// Keeps track of what's on the sheet, so that a label can find a clear place.
+import ./sheet { Spot, distance_to_segment }
+
+// All that's within `radius` of a segment. This is close enough to the shape of a line or a word.
+pub data Stroke { from: Spot, to: Spot, radius: F64 }
+
+// Each stroke is listed under every tile of the sheet that it may reach.
+pub type Ink { by_tile: Map<(Int, Int), List<Stroke>> = Map() }
+
+const tile_pixels = 128.0
+
+pub fn Ink.new() -> Ink { Ink {} }
+
+pub fn Ink.add(edit self, stroke: Stroke) {
+  for tile in stroke.tiles() { @by_tile.get_or_insert(tile, []).push(stroke) }
+}
+
+pub fn Ink.is_clear(self, stroke: Stroke) -> Bool {
+  not stroke.tiles().any(tile => {
+    @by_tile.get(tile) is some(others) and others.any(other => other.overlaps(stroke))
+  })
+}
+
+// Adds all of the strokes if there's room for each, and returns whether it did.
+pub fn Ink.add_if_clear(edit self, strokes: [Stroke]) -> Bool {
+  if not strokes.all(stroke => @is_clear(stroke)) { return false }
+  for stroke in strokes { @add(stroke) }
+  true
+}
+
+fn Stroke.tiles(self) -> List<(Int, Int)> {
+  (low, high) = (@from.min(@to), @from.max(@to))
+  var tiles = List<(Int, Int)>()
+  for x in tile_of(low.x - @radius)..=tile_of(high.x + @radius) {
+    for y in tile_of(low.y - @radius)..=tile_of(high.y + @radius) { tiles.push((x, y)) }
+  }
+
+  tiles
+}
+
+fn tile_of(pixels: F64) -> Int {
+  (pixels / tile_pixels).floor().to_int() else panic("the sheet's size is finite")
+}
+
+fn Stroke.overlaps(self, other: Stroke) -> Bool {
+  reach = @radius + other.radius
+  (@separates(other) and other.separates(self))
+    or min(@distance_to_ends(other), other.distance_to_ends(self)) < reach
+}
+
+// Whether the other's ends are on opposite sides of this stroke's line.
+fn Stroke.separates(self, other: Stroke) -> Bool {
+  step = @to - @from
+  step.cross(other.from - @from) * step.cross(other.to - @from) < 0.0
+}
+
+fn Stroke.distance_to_ends(self, other: Stroke) -> F64 {
+  min(distance_to_segment(other.from, @from, @to), distance_to_segment(other.to, @from, @to))
+}

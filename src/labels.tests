@@ -1,0 +1,42 @@
+import ./survey { Plan }
+import ./tract
+
+// The text of each element, in order.
+fn words_in(part: Html) -> List<Text> {
+  pieces = part.text()
+    .split('>')
+    .map(piece => piece.cut('<').0.replace("&#39;", "'").replace("&quot;", "\""))
+  pieces.filter(piece => not piece.is_blank())
+}
+
+test "every line has its bearing and length once, on the map or in the line table" {
+  land = tract.parse("0 0\n90 0\n90 60\n20 60\n20 35\n0 35")
+  plan = Plan {
+    density: each(15.0, 150.0),
+    seed: 5,
+    min_area: each(1, 60),
+    is_stepped: each(false, true),
+  }
+
+  plat = Survey(land, plan)
+  lettering = letter(plat, Frame(plat))
+
+  on_map = lettering.parts.filter(part => part.text().contains(`class="course"`)).map(words_in)
+  in_table = lettering.line_rows()[1..].map(row => copy row[2..])
+  var wanted = List<List<Text>>(), seen = Set<(Int, Int, Int, Int)>()
+  for line in plat.parcels.flat_map(parcel => parcel.courses()) {
+    if seen.has((line.to.x, line.to.y, line.from.x, line.from.y)) { continue }
+    seen.add((line.from.x, line.from.y, line.to.x, line.to.y))
+    wanted.push([line.bearing(), line.length_text()])
+  }
+
+  expect (on_map + in_table).sorted() == wanted.sorted()
+}
+
+test "a short line is tagged on the map, and the table says where it starts" {
+  land = tract.parse("0 0\n200 0\n200 100\n100 100\n100 99\n0 99")
+  plat = Survey(land, Plan { density: 1.0, seed: 1, min_area: land.area, is_stepped: false })
+  lettering = letter(plat, Frame(plat))
+  expect lettering.line_rows()[1..] == [["L1", "(100, 99)", "North", "1.00"]]
+  expect words_in(lettering.parts[lettering.parts.size - 1]) == ["L1"]
+}
