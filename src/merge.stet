@@ -57,7 +57,7 @@ fn Lots.merge_slivers(edit self, min_area: Int) {
     // It has grown since this entry was made. If it's still a sliver, it has a later entry.
     if @by_label[sliver].area != area { continue }
 
-    neighbour = @by_label[sliver].closest_neighbour()
+    neighbour = @closest_neighbour(sliver)
     @merge(sliver, neighbour)
     grown = @by_label[neighbour].area
     if grown < min_area { slivers.push((grown, neighbour), (a, b) => a < b) }
@@ -65,10 +65,11 @@ fn Lots.merge_slivers(edit self, min_area: Int) {
 }
 
 // The neighbour with the longest shared boundary, which keeps parcels compact. A tie goes to the
-// lower label.
-fn Lot.closest_neighbour(self) -> Number {
-  neighbours = @borders.keys().filter_map(label => Number.of(label))
-  neighbours.min_by(label => (-@borders[label], label))
+// smaller, or else one lot could snowball through a field of single squares.
+fn Lots.closest_neighbour(self, sliver: Number) -> Number {
+  borders = @by_label[sliver].borders
+  neighbours = borders.keys().filter_map(label => Number.of(label))
+  neighbours.min_by(label => (-borders[label], @by_label[label].area, label))
     else panic("a tract is connected, so a lot that isn't all of it has a neighbour")
 }
 

@@ -13,8 +13,16 @@ test "a sliver joins the neighbour with the longest shared boundary, and not the
   expect after_merging("1111 1111 2233 3333", 3) == "1111 1111 2222 2222"
 }
 
-test "a tie goes to the neighbour that comes first" {
+test "a tie goes to the smaller neighbour, and then to the one that comes first" {
   expect after_merging("112333", 2) == "111222"
+  expect after_merging("111233", 2) == "111222"
+  expect after_merging("11233", 2) == "11122"
+}
+
+test "a field of single squares doesn't snowball into one parcel" {
+  checkers = grid_of(("12".repeat(20) + " " + "21".repeat(20) + " ").repeat(20))
+  parcels = Regions.of(merged(Regions.of(checkers), 20))
+  expect parcels.list.all(parcel => 20 <= parcel.area < 100)
 }
 
 test "a sliver doesn't join a piece that it only meets at a corner, or the outside" {
