@@ -39,6 +39,10 @@ pub fn Grid.is_on_boundary(self, corner: Point) -> Bool {
 
 // The indexes of the squares that share a side with this one.
 pub fn Grid.beside(self, index: Size) -> [Int?; 4] {
+  claim every side in result {
+    if side is some(next) { shares_side(@bounds, index, next) }
+  }
+
   width = @bounds.width()
   column = index % width
   [
@@ -54,4 +58,10 @@ pub spec fn is_same_land(a: Grid, b: Grid) -> Bool {
   a.bounds == b.bounds
     and a.labels.size == b.labels.size
     and every i in 0..a.labels.size { (a.labels[i] == outside) == (b.labels[i] == outside) }
+}
+
+// Whether two squares are one above the other, or next to each other in the same row.
+pub spec fn shares_side(bounds: Bounds, a: Int, b: Int) -> Bool {
+  width = bounds.east - bounds.west
+  width != 0 and ((a - b).abs() == width.abs() or ((a - b).abs() == 1 and a / width == b / width))
 }

@@ -1,11 +1,18 @@
 // Splits a labelled grid into its connected regions, and numbers them in reading order.
-import ./grid { Grid, Label, Number, outside }
+import ./grid { Grid, Label, Number, outside, shares_side }
 
 // `first` is the index of the region's first square in reading order.
 pub data Region { first: Size, area: Size }
 
+// Which square another was reached from, and in how many steps from its region's first.
+spec data Link { from: Int, steps: Int }
+
 // The squares of `list[k]` are labelled k + 1.
-pub type Regions { pub readonly grid: Grid, pub readonly list: List<Region> }
+pub type Regions {
+  pub readonly grid: Grid,
+  pub readonly list: List<Region>,
+  links: ProofOnly<List<Link>>,
+}
   // Every square is outside, or belongs to a region on the list.
   claim every label in @grid.labels { label <= @list.size }
 
@@ -17,10 +24,27 @@ pub type Regions { pub readonly grid: Grid, pub readonly list: List<Region> }
   claim every k, region in @list { is_first_square(@grid.labels, region.first, k + 1) }
   claim every k in 1..@list.size { @list[k - 1].first < @list[k].first }
 
+  // Each region is connected, since the links lead from any of its squares back to its first.
+  claim @links.size == @grid.labels.size
+  claim every i, label in @grid.labels {
+    label == outside or i == @list[label - 1].first or links_back(@grid, @links, i)
+  }
+
 pub spec fn is_first_square(labels: [Label], first: Int, number: Int) -> Bool {
   0 <= first < labels.size
     and labels[first] == number
     and every i in 0..first { labels[i] != number }
+}
+
+// Whether a square is linked to one beside it, in the same region, that's fewer steps from the
+// first.
+spec fn links_back(squares: Grid, links: [Link], i: Int) -> Bool {
+  if links.size != squares.labels.size or not 0 <= i < links.size { return false }
+  from = links[i].from
+  0 <= from < links.size
+    and shares_side(squares.bounds, from, i)
+    and squares.labels[from] == squares.labels[i]
+    and links[from].steps < links[i].steps
 }
 
 // Two squares are in the same region if a path of squares with the same label joins them, from side
@@ -28,88 +52,83 @@ pub spec fn is_first_square(labels: [Label], first: Int, number: Int) -> Bool {
 pub fn Regions.of(source: Grid) -> Regions {
   claim grid.is_same_land(result.grid, source)
 
-  var labels = List.filled(source.labels.size, outside), list = List<Region>()
-  for first, label in source.labels {
-    invariant labels.size == source.labels.size
-    invariant every i in 0..labels.size { labels[i] <= list.size }
-    invariant every i in 0..labels.size {
-      if source.labels[i] == outside { labels[i] == outside }
-    }
-
-    invariant every i in 0..first {
-      if source.labels[i] != outside { labels[i] != outside }
-    }
-
-    invariant every k, region in list { region.area == labels.count(each => each == k + 1) }
-    invariant list.sum(region => region.area) == labels.count(each => each != outside)
-    invariant every k, region in list {
-      region.first < first and is_first_square(labels, region.first, k + 1)
-    }
-
-    invariant every k in 1..list.size { list[k - 1].first < list[k].first }
-
-    if label == outside or labels[first] != outside { continue }
-    area = flood(source, edit labels, first, Number(list.size + 1))
-    list.push(Region { first, area })
+  var regions = Regions {
+    grid: Grid { bounds: source.bounds, labels: List.filled(source.labels.size, outside) },
+    list: [],
+    links: proof_only(source.labels.map(_ => Link { from: 0, steps: 0 })),
   }
 
-  Regions { grid: Grid { bounds: source.bounds, labels }, list }
+  for first, label in source.labels {
+    invariant is_numbered_up_to(regions.grid, source, first)
+    invariant every region in regions.list { region.first < first }
+
+    if label != outside and regions.grid.labels[first] == outside { regions.flood(source, first) }
+  }
+
+  regions
 }
 
-// Gives `number` to the region that starts at `first`, and returns its area.
-fn flood(source: Grid, edit labels: List<Label>, first: Size, number: Number) -> Size {
-  proved require first < labels.size
-    and labels.size == source.labels.size
-    and labels[first] == outside
-  proved require every label in labels { label != number }
-  claim labels.size == source.labels.size and labels[first] == number
-  claim has_only_spread(source.labels, old labels, labels, first, number)
-  claim labels.count(label => label == number) == result
-  claim labels.count(label => label != outside)
-    == (old labels).count(label => label != outside) + result
-  claim every k in 0..number - 1 {
-    labels.count(label => label == k + 1) == (old labels).count(label => label == k + 1)
-  }
-
-  var frontier = Deque<Size>(), area = 1
-  labels[first] = number
-  frontier.push_back(first)
-  while frontier.pop_front() is some(index) {
-    invariant labels.size == source.labels.size and labels[first] == number
-    invariant has_only_spread(source.labels, old labels, labels, first, number)
-    invariant labels.count(label => label == number) == area
-    invariant labels.count(label => label != outside)
-      == (old labels).count(label => label != outside) + area
-    invariant every k in 0..number - 1 {
-      labels.count(label => label == k + 1) == (old labels).count(label => label == k + 1)
+// Whether all of the land before `end` has a number, and nothing but land has one.
+spec fn is_numbered_up_to(numbered: Grid, source: Grid, end: Int) -> Bool {
+  numbered.bounds == source.bounds
+    and numbered.labels.size == source.labels.size
+    and every i in 0..source.labels.size {
+      if source.labels[i] == outside {
+        numbered.labels[i] == outside
+      } else {
+        i >= end or numbered.labels[i] != outside
+      }
     }
+}
 
-    for side in source.beside(index) {
+// Adds the region that starts at `first`.
+fn Regions.flood(edit self, source: Grid, first: Size) {
+  proved require is_numbered_up_to(@grid, source, first) and first < source.labels.size
+  proved require source.labels[first] != outside and @grid.labels[first] == outside
+  proved require every region in @list { region.first < first }
+  claim is_numbered_up_to(@grid, source, first + 1)
+  claim every region in @list { region.first <= first }
+
+  @begin(first)
+  var frontier = Deque<Size>.of([first])
+  while frontier.pop_front() is some(from) {
+    invariant is_numbered_up_to(@grid, source, first + 1)
+    invariant every region in @list { region.first <= first }
+    invariant every index in frontier.items() { @is_in_latest(index) }
+
+    for side in source.beside(from) {
+      invariant is_numbered_up_to(@grid, source, first + 1)
+      invariant every region in @list { region.first <= first }
+      invariant @is_in_latest(from) and every index in frontier.items() { @is_in_latest(index) }
+
       next = side else continue
-      if labels[next] == outside and source.labels[next] == source.labels[first] {
-        labels[next] = number
-        area += 1
+      if @grid.labels[next] == outside and source.labels[next] == source.labels[first] {
+        @spread(from, next)
         frontier.push_back(next)
       }
     }
   }
-
-  area
 }
 
-// Whether the only change is that `number` has spread to unlabelled squares that are like `first`.
-spec fn has_only_spread(
-  source: [Label],
-  before: [Label],
-  after: [Label],
-  first: Int,
-  number: Int,
-) -> Bool {
-  before.size == source.size
-    and after.size == source.size
-    and 0 <= first < source.size
-    and every i in 0..source.size {
-      after[i] == before[i]
-        or (before[i] == outside and after[i] == number and source[i] == source[first])
-    }
+spec fn Regions.is_in_latest(self, index: Int) -> Bool {
+  @list.size > 0 and 0 <= index < @grid.labels.size and @grid.labels[index] == @list.size
+}
+
+fn Regions.begin(edit self, first: Size) {
+  proved require first < @grid.labels.size and @grid.labels[first] == outside
+  proved require every region in @list { region.first < first }
+
+  @list.push(Region { first, area: 1 })
+  @grid.labels[first] = Number(@list.size)
+}
+
+// Adds a square to the latest region.
+fn Regions.spread(edit self, from: Size, next: Size) {
+  proved require @is_in_latest(from) and shares_side(@grid.bounds, from, next)
+  proved require next < @grid.labels.size and @grid.labels[next] == outside
+  proved require every region in @list { region.first < next }
+
+  @grid.labels[next] = @grid.labels[from]
+  @list[@list.size - 1].area += 1
+  @links = proof_only(@links.with_item_at(next, Link { from, steps: @links[from].steps + 1 }))
 }
