@@ -16,6 +16,8 @@ pub fn Grid.blank(bounds: Bounds) -> Grid {
   Grid { bounds, labels: List.filled(bounds.width() * bounds.height(), outside) }
 }
 
+pub fn Grid.land_area(self) -> Int { @labels.count(label => label != outside) }
+
 pub fn Grid.index_of(self, square: Point) -> Int {
   (@bounds.north - 1 - square.y) * @bounds.width() + square.x - @bounds.west
 }
@@ -58,6 +60,11 @@ pub spec fn is_same_land(a: Grid, b: Grid) -> Bool {
   a.bounds == b.bounds
     and a.labels.size == b.labels.size
     and every i in 0..a.labels.size { (a.labels[i] == outside) == (b.labels[i] == outside) }
+}
+
+pub proof fn same_land_has_same_area(a: Grid, b: Grid) {
+  require is_same_land(a, b)
+  claim a.land_area() == b.land_area()
 }
 
 // Whether two squares are one above the other, or next to each other in the same row.

@@ -15,6 +15,7 @@ type Lots { by_label: List<Lot>, merges: List<Merge> = [] }
 // Returns a grid in which the pieces that were merged share a label.
 pub fn merged(pieces: Regions, min_area: Int) -> Grid {
   require min_area <= pieces.list.sum(piece => piece.area)
+  claim grid.is_same_land(result, pieces.grid)
 
   var lots = Lots.of(pieces)
   lots.merge_slivers(min_area)

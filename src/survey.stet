@@ -42,20 +42,49 @@ pub type Survey {
   pub readonly plan: Plan,
   pub readonly parcels: List<Parcel>,
 }
+  claim @parcels.sum(parcel => parcel.area) == @tract.area
+  claim every k, parcel in @parcels { parcel.number == k + 1 and parcel.area >= @plan.min_area }
 
 pub fn Survey.new(land: Tract, plan: Plan) -> Survey {
+  claim fails == (plan.min_area > land.area)
+
   if plan.min_area > land.area {
     fail TractTooSmall { area: land.area, min_area: plan.min_area }
   }
 
-  pieces = Regions.of(cells.label(land.squares(), plan.density, plan.seed))
+  lots = divide(land.squares(), plan)
+  Survey { tract: land, plan, parcels: traced(lots, plan) }
+}
+
+fn divide(squares: Grid, plan: Plan) -> Regions {
+  // Every square of the tract is in a parcel, and no other square is.
+  claim grid.is_same_land(result.grid, squares)
+  claim result.list.sum(lot => lot.area) == squares.land_area()
+  claim every lot in result.list { lot.area >= plan.min_area }
+
+  pieces = Regions.of(cells.label(squares, plan.density, plan.seed))
   lots = Regions.of(merge.merged(pieces, plan.min_area))
-  parcels =
-    List.filled_by(lots.list.size, k => Parcel.new(lots.grid, Number(k + 1), lots.list[k], plan))
-  Survey { tract: land, plan, parcels }
+  if lots.list.any(lot => lot.area < plan.min_area) { panic("merging left a sliver") }
+  proof grid.same_land_has_same_area(lots.grid, squares)
+  lots
+}
+
+fn traced(lots: Regions, plan: Plan) -> List<Parcel> {
+  claim result.size == lots.list.size
+  claim every k, parcel in result { parcel.number == k + 1 and parcel.area == lots.list[k].area }
+  claim result.sum(parcel => parcel.area) == lots.list.sum(lot => lot.area)
+
+  var parcels = List<Parcel>()
+  for k, lot in lots.list {
+    parcels.push(Parcel.new(lots.grid, Number(k + 1), lot, plan))
+  }
+
+  parcels
 }
 
 fn Parcel.new(lots: Grid, number: Number, region: Region, plan: Plan) -> Parcel {
+  claim result.number == number and result.area == region.area
+
   runs = trace.boundary(lots, lots.square_at(region.first))
   var boundary: List<Point> = [runs[0].path[0]], neighbours = List<Label>()
   for run in runs {

@@ -94,6 +94,8 @@ fn first_revisit(outline: [Point], bounds: Bounds) -> Point? {
 
 // Labels the squares inside the outline with 1.
 pub fn Tract.squares(self) -> Grid {
+  claim result.land_area() == @area
+
   // A square is inside if an odd number of sides lie due west of it. So mark the square to the east
   // of each north-south side, and then carry the marks along each row.
   var squares = Grid.blank(@bounds)
@@ -113,5 +115,6 @@ pub fn Tract.squares(self) -> Grid {
     }
   }
 
+  if squares.land_area() != @area { panic("the squares inside the outline don't match its area") }
   squares
 }
