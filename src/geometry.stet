@@ -32,9 +32,30 @@ pub fn Point.step_toward(self, goal: Point) -> Point {
 // The shoelace sum along a path. If the path ends where it starts, that's twice the area inside it,
 // and is positive if it runs clockwise.
 pub fn shoelace(path: [Point]) -> Int {
+  claim result == swept(path)
+
   var sum = 0
-  for at in 1..path.size { sum += path[at].cross(path[at - 1]) }
+  for at in 1..path.size {
+    invariant sum == swept(path[..min(at, path.size)])
+
+    sum += path[at].cross(path[at - 1])
+  }
+
   sum
+}
+
+// The shoelace sum, for claims.
+pub spec fn swept(path: [Point]) -> Int {
+  if path.size < 2 { return 0 }
+  (a, b) = (path[path.size - 2], path[path.size - 1])
+  swept(path[..path.size - 1]) + b.x * a.y - b.y * a.x
+}
+
+pub proof fn swept_joins(first: [Point], second: [Point]) {
+  require first.size > 0 and second.size > 0 and first[first.size - 1] == second[0]
+  claim swept(first + second[1..]) == swept(first) + swept(second)
+
+  if second.size > 1 { swept_joins(first, second[..second.size - 1]) }
 }
 
 pub data Bounds { west: Int, south: Int, east: Int, north: Int }

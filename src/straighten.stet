@@ -1,7 +1,7 @@
 // Replaces the staircase between two parcels with a few straight lines, as a surveyor would run
 // them. Each line gives one parcel some land and takes some away, so the bends are chosen to make
 // those cancel exactly.
-import ./geometry { Point, east, north, shoelace }
+import ./geometry { Point, east, north, shoelace, swept }
 import ./grid { Grid }
 
 // How far a line may stray from the steps that it replaces, in units.
@@ -10,11 +10,26 @@ const max_stray = 2
 // `path` is a run of unit steps between two of the parcels in `lots`.
 pub fn straightened(lots: Grid, path: [Point]) -> List<Point> {
   require path.size >= 2
+  claim moves_no_land(result, path)
 
   if path.size == 2 { return path }
   (farthest, is_bent) = sharpest_bend(path)
   if not is_bent and best_fit(lots, path) is some(fit) { return fit }
-  straightened(lots, path[..=farthest]) + straightened(lots, path[farthest..])[1..]
+
+  before = straightened(lots, path[..=farthest])
+  after = straightened(lots, path[farthest..])
+  proof geometry.swept_joins(before, after)
+  proof geometry.swept_joins(path[..=farthest], path[farthest..])
+  prove path[..=farthest] + path[farthest..][1..] == path
+  before + after[1..]
+}
+
+// Whether putting `lines` in place of `path` leaves the areas on both sides as they were.
+pub spec fn moves_no_land(lines: [Point], path: [Point]) -> Bool {
+  lines.size > 0
+    and lines.first() == path.first()
+    and lines.last() == path.last()
+    and swept(lines) == swept(path)
 }
 
 // The inner point that's farthest from the line between the ends, and whether it's so far that it
@@ -35,29 +50,32 @@ fn sharpest_bend(path: [Point]) -> (Size, Bool) {
 // The neatest way to join the ends with at most two bends that has the path's shoelace sum.
 fn best_fit(lots: Grid, path: [Point]) -> List<Point>? {
   require path.size >= 2
+  claim if result is some(fit) { moves_no_land(fit, path) }
 
   (sum, last) = (shoelace(path), path.size - 1)
-  var best: List<Point>? = none, best_cost = F64.infinity()
+  if path[last].cross(path[0]) == sum and is_shortcut_clear(lots, path) {
+    return [path[0], path[last]]
+  }
 
-  // Where two of 0, i, j and last are equal, there's a bend fewer.
-  for i in 0..last {
+  // The bends are at i and j, which may be the same point.
+  var best: List<Point>? = none, best_cost = F64.infinity()
+  for i in 1..last {
+    invariant if best is some(fit) { moves_no_land(fit, path) }
+
     for j in i..last {
-      if i == 0 and j > 0 { break }
+      invariant if best is some(fit) { moves_no_land(fit, path) }
+
       if path[i].cross(path[0]) + path[j].cross(path[i]) + path[last].cross(path[j]) != sum {
         continue
       }
 
-      var stops: List<Int> = [0, i, j, last]
-      stops.dedup()
+      stops: List<Int> = if i == j { [0, i, last] } else { [0, i, j, last] }
       cost = awkwardness(stops)
       if cost < best_cost and is_route_clear(lots, path, stops) {
         best = stops.map(stop => path[stop])
         best_cost = cost
       }
     }
-
-    // Nothing is neater than a single line.
-    if i == 0 and best is not none { break }
   }
 
   best
