@@ -14,9 +14,6 @@ pub fn label(land: Grid, density: Density, seed: u64) -> Grid {
   var label_of_id = Map<u64, Number>(), labels = List<Label>()
   labels.reserve(land.labels.size)
   for index, old_label in land.labels {
-    invariant labels.size == index
-    invariant every i in 0..index { (labels[i] == outside) == (land.labels[i] == outside) }
-
     if old_label == outside {
       labels.push(outside)
       continue

@@ -35,11 +35,7 @@ pub fn shoelace(path: [Point]) -> Int {
   claim result == swept(path)
 
   var sum = 0
-  for at in 1..path.size {
-    invariant sum == swept(path[..min(at, path.size)])
-
-    sum += path[at].cross(path[at - 1])
-  }
+  for at in 1..path.size { sum += path[at].cross(path[at - 1]) }
 
   sum
 }

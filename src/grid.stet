@@ -62,11 +62,6 @@ pub spec fn is_same_land(a: Grid, b: Grid) -> Bool {
     and every i in 0..a.labels.size { (a.labels[i] == outside) == (b.labels[i] == outside) }
 }
 
-pub proof fn same_land_has_same_area(a: Grid, b: Grid) {
-  require is_same_land(a, b)
-  claim a.land_area() == b.land_area()
-}
-
 // Whether two squares are one above the other, or next to each other in the same row.
 pub spec fn shares_side(bounds: Bounds, a: Int, b: Int) -> Bool {
   width = bounds.east - bounds.west

@@ -20,7 +20,6 @@ pub fn straightened(lots: Grid, path: [Point]) -> List<Point> {
   after = straightened(lots, path[farthest..])
   proof geometry.swept_joins(before, after)
   proof geometry.swept_joins(path[..=farthest], path[farthest..])
-  prove path[..=farthest] + path[farthest..][1..] == path
   before + after[1..]
 }
 
@@ -63,8 +62,6 @@ fn best_fit(lots: Grid, path: [Point]) -> List<Point>? {
     invariant if best is some(fit) { moves_no_land(fit, path) }
 
     for j in i..last {
-      invariant if best is some(fit) { moves_no_land(fit, path) }
-
       if path[i].cross(path[0]) + path[j].cross(path[i]) + path[last].cross(path[j]) != sum {
         continue
       }

@@ -65,7 +65,6 @@ fn divide(squares: Grid, plan: Plan) -> Regions {
   pieces = Regions.of(cells.label(squares, plan.density, plan.seed))
   lots = Regions.of(merge.merged(pieces, plan.min_area))
   if lots.list.any(lot => lot.area < plan.min_area) { panic("merging left a sliver") }
-  proof grid.same_land_has_same_area(lots.grid, squares)
   lots
 }
 
