@@ -1,4 +1,6 @@
 // Checks whole surveys of generated tracts against the rules, in slow and obvious ways.
+import random
+import ./geometry { Bounds }
 import ./tract
 
 type Side = Int where 1 <= it <= 12
@@ -130,8 +132,11 @@ fn distance(line: Course, point: Point) -> F64 {
 }
 
 fn check_straightening(land: Tract, plan: Plan) {
-  stepped = Survey.new(land, Plan { ..plan, is_stepped: true }).parcels
-  parcels = Survey.new(land, plan).parcels
+  stepped = Survey.new(land, Plan { ..plan, is_stepped: true })
+  compare_with_steps(Survey.new(land, plan).parcels, stepped.parcels)
+}
+
+fn compare_with_steps(parcels: [Parcel], stepped: [Parcel]) {
   expect parcels.map(parcel => parcel.area) == stepped.map(parcel => parcel.area)
 
   var lines = List<Course>()
@@ -172,4 +177,16 @@ test "the same holds on a larger tract with a narrow inlet" {
   for seed in 0..10 {
     check_straightening(land, Plan { density, seed: u64(seed), min_area, is_stepped: false })
   }
+}
+
+// Cells are too plump to bring two lines close together, but random squares make mazes and rings.
+test "the same holds for parcels of any shape" (seed: u64) {
+  var rng = random.new(seed), labels = List<Label>()
+  for _ in 0..196 { labels.push(u32(1 + rng.below(3))) }
+  pieces = Regions.of(Grid { bounds: Bounds { west: 0, south: 0, east: 14, north: 14 }, labels })
+
+  plan = Plan { density: 1.0, seed, min_area: 1 + rng.below(12), is_stepped: false }
+  lots = Regions.of(merge.merged(pieces, plan.min_area))
+  expect lots.list.all(lot => lot.area >= plan.min_area)
+  compare_with_steps(traced(lots, plan), traced(lots, Plan { ..plan, is_stepped: true }))
 }
