@@ -12,3 +12,17 @@
 4. Parcels are numbered in the reading order of their first squares, and a rerun gives the same plat.
 5. Neighbours agree on the line between them, and no two lines cross.
 6. Every line's bearing and length is on the plat.
+
+## Other rules
+- A square belongs to the cell that holds its centre. The noise is fixed to the coordinates, so moving a tract changes its parcels.
+- Squares that only meet at a corner aren't connected. If the outline cuts a cell in two, each piece is treated separately.
+- Reading order is the north row first, and west to east in each row.
+- The smallest sliver is merged first. It joins the neighbour with the longest shared boundary, counted in squares' edges. A tie goes to the smaller neighbour, and then to the piece that comes first.
+- A minimum area above the tract's is refused. The default is rounded up, and is never above the tract's.
+- The density is above 0, and at most 10,000, which is one cell for each square.
+- Coordinates are within 1,000,000,000 of 0, and the outline's width times its height is at most 1,000,000,000. Those keep the arithmetic and the labels in range.
+- Bearings are quadrant bearings to the second, and a line along the grid is just North, East, South or West. Lengths and shares are rounded to two places, so the shares may not add up to 100%.
+- `--courses` goes clockwise around each parcel. On the plat, a shared line runs clockwise around the lower-numbered parcel.
+- A tag that has no room on the map is left off it, but its row in the line table says where the line starts.
+- The plat's polygons are in whole units from the map's south-west corner. The tables use the outline's own coordinates.
+- The exit code is 1 for a bad outline, a tract that's too small or a file error, and 2 for a bad command line, which includes saving the plat over the outline.
