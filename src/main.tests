@@ -89,6 +89,49 @@ test "--courses describes each parcel after the area table" with scenarios {
   })
 }
 
+// With these options, a yard of 8 by 6 is divided like this:
+//
+//     11222223
+//     11122223
+//     11122233
+//     11122333
+//     11123333
+//     11113333
+fn first_parcel_of_yard(options: Str) -> Text {
+  printed = run_command("- --density 400 --courses{options}", input: "0 0\n8 0\n8 6\n0 6").stdout
+  printed.split_text("\n\n").get(1) else panic("the first parcel follows the area table")
+}
+
+test "--stepped follows the squares' edges, and without it the steps are straightened"
+    with scenarios {
+  stepped = """
+    Parcel 1, area 18
+    From    To      Bearing  Length  Adjoins
+    (4, 0)  (0, 0)  West       4.00        -
+    (0, 0)  (0, 6)  North      6.00        -
+    (0, 6)  (2, 6)  East       2.00        -
+    (2, 6)  (2, 5)  South      1.00        2
+    (2, 5)  (3, 5)  East       1.00        2
+    (3, 5)  (3, 1)  South      4.00        2
+    (3, 1)  (4, 1)  East       1.00        2
+    (4, 1)  (4, 0)  South      1.00        3
+    """
+  straight = """
+    Parcel 1, area 18
+    From    To      Bearing        Length  Adjoins
+    (4, 0)  (0, 0)  West             4.00        -
+    (0, 0)  (0, 6)  North            6.00        -
+    (0, 6)  (2, 6)  East             2.00        -
+    (2, 6)  (2, 5)  South            1.00        2
+    (2, 5)  (4, 1)  S 26°33'54" E    4.47        2
+    (4, 1)  (4, 0)  South            1.00        3
+    """
+  with_tool(() => {
+    expect first_parcel_of_yard(" --stepped") == stepped
+    expect first_parcel_of_yard("") == straight
+  })
+}
+
 test "a rerun saves the same plat" with scenarios {
   with_tool(() => {
     expect run_command("field --density 30 -o a.svg") == run_command("field --density 30")

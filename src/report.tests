@@ -1,0 +1,29 @@
+import ./survey { Plan }
+import ./tract
+
+data Row { parcel: Text, from: Text, to: Text, adjoins: Text }
+
+// The rows of all of the printed tables, whose columns are at least two spaces apart.
+fn rows_in(printed: Str) -> List<Row> {
+  var rows = List<Row>(), parcel = ""
+  for line in printed.lines() {
+    if line.strip_prefix("Parcel ") is some(rest) { parcel = rest.cut(',').0 }
+    if line.starts_with("(") {
+      cells = line.split_text("  ").map(cell => cell.trim()).filter(cell => not cell.is_empty())
+      rows.push(Row { parcel, from: cells[0], to: cells[1], adjoins: cells[4] })
+    }
+  }
+
+  rows
+}
+
+test "a line adjoins the parcel that lists it the other way round, or else nothing" (seed: u64) {
+  land = tract.parse("0 0\n30 0\n30 20\n10 20\n10 12\n0 12")
+  plat = Survey(land, Plan { density: 200.0, seed, min_area: 8, is_stepped: each(false, true) })
+  rows = rows_in(courses(plat))
+  expect rows.size == plat.parcels.sum(parcel => parcel.boundary.size - 1)
+  for row in rows {
+    opposite = rows.first_where(other => other.from == row.to and other.to == row.from)
+    expect row.adjoins == (opposite?.parcel else "-")
+  }
+}
