@@ -1,5 +1,7 @@
+import vectors { vec2 }
 import ./survey { Plan }
 import ./tract
+import ./viewer { Element }
 
 fn sample(density: F64, min_area: Int, is_stepped: Bool = false) -> Survey {
   land = tract.parse("-20 100\n40 100\n40 140\n0 140\n0 125\n-20 125")
@@ -30,4 +32,82 @@ test "neighbours have different tints" {
 test "the plat has the area table" {
   picture = svg(sample(30.0, 100))
   expect picture.contains(">Total</tspan>") and picture.contains(">2100</tspan>")
+}
+
+// The rest of these tests read the finished SVG, and measure it as someone would with a ruler. They
+// use nothing that the drawing code worked out.
+
+// An outline, a density and a minimum area.
+const samples: List<(Text, F64, Int)> = [
+  ("-20 100\n70 100\n70 160\n0 160\n0 135\n-20 135", 15.0, 60),
+  ("5 -30\n45 -30\n45 -20\n25 -20\n25 -5\n5 -5", 300.0, 1),
+  ("0 0\n6 0\n6 90\n2 90\n2 70\n0 70", 40.0, 20),
+  ("999999970 -10\n1000000000 -10\n1000000000 0\n999999970 0", 100.0, 10),
+]
+
+// `north_west` and `scale` are measured from the tract's outline on the sheet.
+type Drawn { plat: Survey, sheet: Element, north_west: Spot, scale: F64 }
+
+fn Drawn.new(plat: Survey) -> Drawn {
+  sheet = viewer.open(svg(plat))
+  outline = sheet.only("tract").spots("points")
+  var low = outline[0], high = outline[0]
+  for spot in outline { (low, high) = (low.min(spot), high.max(spot)) }
+  Drawn { plat, sheet, north_west: low, scale: (high.x - low.x) / F64(plat.tract.bounds.width()) }
+}
+
+fn each_sample() -> Drawn {
+  (outline, density, min_area) = each(samples)
+  plan = Plan { density, seed: 3, min_area, is_stepped: each(false, true) }
+  Drawn(Survey(tract.parse(outline), plan))
+}
+
+// Where a point belongs, on a map that has north at the top.
+fn Drawn.spot(self, point: Point) -> Spot {
+  bounds = @plat.tract.bounds
+  @north_west + vec2(F64(point.x - bounds.west), F64(bounds.north - point.y)).scale(@scale)
+}
+
+// Positions are written to a tenth of a pixel.
+fn is_near(a: Spot, b: Spot) -> Bool { (a - b).length() < 0.15 }
+
+fn Drawn.expect_at(self, spots: [Spot], points: [Point]) {
+  expect spots.size == points.size
+  for at, point in points { expect is_near(spots[at], @spot(point)) }
+}
+
+test "the polygons are drawn to one scale with north up, and have a circle at each corner" {
+  drawn = each_sample()
+  drawn.expect_at(drawn.sheet.only("tract").spots("points"), drawn.plat.tract.outline[1..])
+  polygons = drawn.sheet.all("parcel")
+  expect polygons.size == drawn.plat.parcels.size
+  for k, parcel in drawn.plat.parcels {
+    drawn.expect_at(polygons[k].spots("points"), parcel.boundary[1..])
+  }
+
+  corners = Set.of(drawn.plat.parcels.flat_map(parcel => parcel.boundary)).keys()
+  drawn.expect_at(drawn.sheet.all("monument").map(circle => circle.spot("cx", "cy")), corners)
+}
+
+test "the scale bar is as long as it says, and half of it is filled" {
+  drawn = each_sample()
+  heading = drawn.sheet.only("heading")
+  caption = heading.named("text").last() else panic("the bar has a caption")
+  units = caption.text.cut(' ').0.to_float() else panic("the caption starts with a number")
+  bars = heading.named("rect")
+  expect bars.size == 2 and bars[0].spot() == bars[1].spot()
+  for at, part in [1.0, 0.5] {
+    length = bars[at].axes.x.scale(bars[at].number("width"))
+    expect is_near(length, vec2(part * units * drawn.scale, 0.0))
+  }
+}
+
+test "the heading says how the plat was made, and where the map's corner is" {
+  picture = viewer.open(svg(sample(30.0, 100)))
+  expect picture.only("heading").named("text")[1..5].map(line => line.text) == [
+    "{picture.all("parcel").size} parcels on 2,100 square units",
+    "Density 30, seed 3",
+    "Minimum area 100",
+    "The map's south-west corner is at (-20, 100)",
+  ]
 }
