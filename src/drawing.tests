@@ -1,4 +1,5 @@
 import vectors { vec2 }
+import ./course { Course }
 import ./survey { Plan }
 import ./tract
 import ./viewer { Element }
@@ -110,4 +111,133 @@ test "the heading says how the plat was made, and where the map's corner is" {
     "Minimum area 100",
     "The map's south-west corner is at (-20, 100)",
   ]
+}
+
+// Whether an odd number of sides lie to the left of the spot.
+fn holds(polygon: [Spot], spot: Spot) -> Bool {
+  var is_inside = false
+  for at, a in polygon {
+    b = polygon[(at + 1) % polygon.size]
+    if (a.y < spot.y) != (b.y < spot.y)
+        and a.x + (b.x - a.x) * (spot.y - a.y) / (b.y - a.y) < spot.x {
+      is_inside = not is_inside
+    }
+  }
+
+  is_inside
+}
+
+test "each parcel's number and area are written inside its polygon" {
+  drawn = each_sample()
+  (names, polygons) = (drawn.sheet.all("name"), drawn.sheet.all("parcel"))
+  expect names.size == drawn.plat.parcels.size
+  for k, parcel in drawn.plat.parcels {
+    expect names[k].children.map(line => line.text) == ["{k + 1}", "{parcel.area} sq"]
+    for line in names[k].children { expect holds(polygons[k].spots("points"), line.spot()) }
+  }
+}
+
+// The rows of a table, from all of the blocks that it's split into.
+fn Drawn.rows(self, title: Str, headings: [Text]) -> List<List<Text>> {
+  var rows = List<List<Text>>()
+  for block in @sheet.all("table").filter(block => block.only("caption").text == title) {
+    expect block.only("headings").children[0].children.map(cell => cell.text) == headings
+    for row in block.named("text")[1..] { rows.push(row.children.map(cell => cell.text)) }
+  }
+
+  rows
+}
+
+test "the area table has a row for each parcel, and the total" {
+  drawn = each_sample()
+  total = drawn.plat.tract.area
+  var wanted = List<List<Text>>()
+  for k, parcel in drawn.plat.parcels {
+    share = F64(100 * parcel.area) / F64(total)
+    wanted.push(["{k + 1}", "{parcel.area}", "{share.to_fixed(2)}%"])
+  }
+
+  wanted.push(["Total", "{total}", "100.00%"])
+  expect drawn.rows("Area table", ["Parcel", "Area", "Share"]) == wanted
+}
+
+// Each side of each polygon, in the direction that the first polygon to have it goes.
+fn Drawn.lines(self) -> List<Course> {
+  var lines = List<Course>()
+  for parcel in @plat.parcels {
+    for at in 1..parcel.boundary.size {
+      (from, to) = (parcel.boundary[at - 1], parcel.boundary[at])
+      if lines.any(line => line.from == to and line.to == from) { continue }
+      lines.push(Course { from, to, neighbour: outside })
+    }
+  }
+
+  lines
+}
+
+// The one line that a label is centred on, which has to run the way that the text does.
+fn Drawn.line_under(self, label: Element, lines: [Course]) -> Course {
+  under = lines.filter(line => {
+    (from, to) = (@spot(line.from) - label.axes.origin, @spot(line.to) - label.axes.origin)
+    along = (to - from).normalize_or_zero()
+    from.dot(to) < 0.0
+      and along.cross(from).abs() < 0.15
+      and along.cross(label.axes.x).abs() < 0.001
+  })
+
+  expect under.size == 1
+  under[0]
+}
+
+// The line that each row of the line table describes, by the row's tag.
+fn Drawn.tabled(self, lines: [Course]) -> Map<Text, Course> {
+  var by_tag = Map<Text, Course>()
+  for at, row in @rows("Line table", ["Line", "From", "Bearing", "Length"]) {
+    described = lines.filter(line => {
+      "{line.from}" == row[1] and line.bearing() == row[2] and line.length_text() == row[3]
+    })
+
+    expect row[0] == "L{at + 1}" and described.size == 1
+    by_tag[row[0]] = described[0]
+  }
+
+  by_tag
+}
+
+test "every line has its bearing and length once, along the line or in the line table" {
+  drawn = each_sample()
+  lines = drawn.lines()
+  var described = drawn.tabled(lines).values()
+  for label in drawn.sheet.all("course") {
+    line = drawn.line_under(label, lines)
+    expect label.children.map(word => word.text) == [line.bearing(), line.length_text()]
+    described.push(line)
+
+    // They're close to the line, on either side of it, and aren't upside down.
+    heights = label.children.map(word => word.number("y")).sorted_by(y => y)
+    expect -8.0 < heights[0] < 0.0 and 7.0 < heights[1] < 15.0
+    expect label.axes.x.x > -0.001
+  }
+
+  expect described.size == lines.size and Set.of(described) == Set.of(lines)
+}
+
+test "a tag points to the middle of the line that its row describes" {
+  drawn = each_sample()
+  by_tag = drawn.tabled(drawn.lines())
+  tags = drawn.sheet.all("tag")
+  expect tags.size * 2 >= by_tag.size
+  for tag in tags {
+    (leader, word) = (tag.children[0].spots("d"), tag.children[1])
+    line = by_tag[word.text]
+    expect is_near(leader[0], drawn.spot(line.from).mix(drawn.spot(line.to), 0.5))
+    expect (word.spot() - leader[1]).length() < 15.0
+  }
+}
+
+test "the first sample has every kind of lettering, so that the tests above try each" {
+  (outline, density, min_area) = samples[0]
+  plan = Plan { density, seed: 3, min_area, is_stepped: each(false, true) }
+  picture = viewer.open(svg(Survey(tract.parse(outline), plan)))
+  expect not picture.all("course").is_empty() and not picture.all("tag").is_empty()
 }
