@@ -44,6 +44,8 @@ const samples: List<(Text, F64, Int)> = [
   ("5 -30\n45 -30\n45 -20\n25 -20\n25 -5\n5 -5", 300.0, 1),
   ("0 0\n6 0\n6 90\n2 90\n2 70\n0 70", 40.0, 20),
   ("999999970 -10\n1000000000 -10\n1000000000 0\n999999970 0", 100.0, 10),
+  ("0 0\n1 0\n1 1\n0 1", 5.0, 1),
+  ("0 0\n2 0\n2 2\n0 2", 10_000.0, 1),
 ]
 
 // `north_west` and `scale` are measured from the tract's outline on the sheet.
@@ -51,9 +53,7 @@ type Drawn { plat: Survey, sheet: Element, north_west: Spot, scale: F64 }
 
 fn Drawn.new(plat: Survey) -> Drawn {
   sheet = viewer.open(svg(plat))
-  outline = sheet.only("tract").spots("points")
-  var low = outline[0], high = outline[0]
-  for spot in outline { (low, high) = (low.min(spot), high.max(spot)) }
+  (low, high) = box_around(sheet.only("tract").spots("points"))
   Drawn { plat, sheet, north_west: low, scale: (high.x - low.x) / F64(plat.tract.bounds.width()) }
 }
 
@@ -240,4 +240,59 @@ test "the first sample has every kind of lettering, so that the tests above try 
   plan = Plan { density, seed: 3, min_area, is_stepped: each(false, true) }
   picture = viewer.open(svg(Survey(tract.parse(outline), plan)))
   expect not picture.all("course").is_empty() and not picture.all("tag").is_empty()
+}
+
+// Where each piece of text is anchored, and the corners of each rectangle and polygon.
+fn extremes(element: Element) -> List<Spot> {
+  (x, y) = (element.number("x"), element.number("y"))
+  own: List<Spot> = match element.tag.name {
+    "text" if element.children.is_empty() => [element.spot()]
+    "text" => return element.children.map(cell => cell.axes.spot(cell.number("x"), y))
+    "rect" => [
+      element.spot(),
+      element.axes.spot(x + element.number("width"), y + element.number("height")),
+    ]
+    "polygon" => element.spots("points")
+    else => []
+  }
+
+  own + element.children.flat_map(extremes)
+}
+
+// The top left and bottom right of the box around some spots.
+fn box_around(spots: [Spot]) -> (Spot, Spot) {
+  var low = spots[0], high = spots[0]
+  for spot in spots { (low, high) = (low.min(spot), high.max(spot)) }
+  (low, high)
+}
+
+test "everything is on the sheet, and the map, the heading and the tables are apart" {
+  picture = each_sample().sheet
+  (width, height) = (picture.number("width"), picture.number("height"))
+  expect picture.tag.get("viewbox") == "0 0 {width.to_fixed(1)} {height.to_fixed(1)}"
+  expect box_around(extremes(picture)) == (vec2(0.0, 0.0), vec2(width, height))
+
+  map = ["tract", "course", "tag"].flat_map(class => picture.all(class)).flat_map(extremes)
+  blocks = [picture.only("heading")] + picture.all("table")
+  boxes = [box_around(map)] + blocks.map(block => box_around(extremes(block)))
+  for at, (low, high) in boxes {
+    for (other_low, other_high) in boxes[..at] {
+      expect low.x > other_high.x
+        or low.y > other_high.y
+        or high.x < other_low.x
+        or high.y < other_low.y
+    }
+  }
+}
+
+test "a table's cells are in rows and columns, and none is written over another" {
+  for block in each_sample().sheet.all("table") {
+    rows = (block.only("headings").children + block.named("text")[1..]).map(extremes)
+    for at in 1..rows.size {
+      expect rows[at].map(cell => cell.x) == rows[0].map(cell => cell.x)
+      expect rows[at][0].y - rows[at - 1][0].y >= 12.0
+    }
+
+    for at in 1..rows[0].size { expect rows[0][at].x - rows[0][at - 1].x >= 40.0 }
+  }
 }

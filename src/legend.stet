@@ -11,6 +11,7 @@ pub data Table { title: Text, rows: List<List<Text>> }
 const top = 50.0
 const heading_width = 380.0
 const heading_height = 230.0
+const bar_left = 60.0
 const row_height = 17.0
 const char_width = 7.0
 const cell_gap = 16.0
@@ -21,7 +22,10 @@ const column_gap = 36.0
 pub fn draw(plat: Survey, frame: Frame, tables: [Table]) -> (List<Html>, F64) {
   map = frame.size()
   var parts: List<Html> = [heading(plat, frame)]
-  var pen = vec2(map.x, top + heading_height), right = map.x + heading_width
+  var pen = vec2(map.x, top + heading_height)
+
+  // On a tiny tract, a bar of one unit is wider than the rest of the heading.
+  var right = map.x + max(heading_width, bar_left + F64(bar_units(frame)) * frame.scale)
   for listing in tables {
     edges = right_edges(listing.rows)
     var rest = listing.rows[1..]
@@ -81,7 +85,7 @@ fn cell(text: Str, right: F64) -> Html { "<tspan x=\"{px(right)}\">{text}</tspan
 fn heading(plat: Survey, frame: Frame) -> Html {
   parcels = plat.parcels.size.with_noun("parcel", "parcels")
   origin = Point { x: frame.bounds.west, y: frame.bounds.south }
-  units = round_length(280.0 / frame.scale)
+  units = bar_units(frame)
   (bar, half) = (px(F64(units) * frame.scale), px(F64(units) * frame.scale / 2.0))
   """
     <g class="heading" transform="translate({px(frame.size().x)} {px(top)})">
@@ -92,13 +96,15 @@ fn heading(plat: Survey, frame: Frame) -> Html {
     <text y="118">The map's south-west corner is at {origin}</text>
     <path class="rule" d="M12 152l10 38l-10 -9l-10 9z"/><path d="M12 152v29l-10 9z"/>
     <text x="7" y="147">N</text>
-    <rect class="rule" x="60" y="180" width="{bar}" height="7"/>
-    <rect x="60" y="180" width="{half}" height="7"/>
-    <text x="60" y="173">{units.with_noun("unit", "units")}</text>
+    <rect class="rule" x="{bar_left}" y="180" width="{bar}" height="7"/>
+    <rect x="{bar_left}" y="180" width="{half}" height="7"/>
+    <text x="{bar_left}" y="173">{units.with_noun("unit", "units")}</text>
     </g>
 
     """
 }
+
+fn bar_units(frame: Frame) -> Int { round_length(280.0 / frame.scale) }
 
 // The largest of 1, 2, 5, 10, 20, 50 and so on that's within the limit, or else 1.
 fn round_length(limit: F64) -> Int {
