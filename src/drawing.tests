@@ -296,3 +296,9 @@ test "a table's cells are in rows and columns, and none is written over another"
     for at in 1..rows[0].size { expect rows[0][at].x - rows[0][at - 1].x >= 40.0 }
   }
 }
+
+test "the number of a very thin parcel doesn't shrink to nothing" {
+  land = tract.parse("0 0\n20000 0\n20000 1\n0 1")
+  plat = Survey(land, Plan { density: 5.0, seed: 1, min_area: land.area, is_stepped: false })
+  expect viewer.open(svg(plat)).only("number").axes.x.length() >= 0.1
+}

@@ -15,6 +15,9 @@ const char_width = 5.4
 const text_radius = 4.5
 const name_radius = 40.0
 
+// A parcel's name shrinks no further than this, even if it then spills over the boundary.
+const min_name_size = 0.1
+
 // From a line to the middle of the text beside it.
 const text_offset = 8.0
 
@@ -57,7 +60,7 @@ pub fn Lettering.line_rows(self) -> List<List<Text>> {
 // A parcel's number and area, which shrink if the parcel is too small for them.
 fn name(edit page: Ink, parcel: Parcel, frame: Frame) -> Html {
   (spot, room) = sheet.roomiest_spot(parcel.boundary.map(corner => frame.spot(corner)))
-  size = min(1.0, room / name_radius)
+  size = (room / name_radius).clamp(min_name_size, 1.0)
   page.add(Stroke { from: spot, to: spot, radius: name_radius * size * 0.85 })
   """
     <g class="name" transform="translate({px(spot.x)} {px(spot.y)}) scale({size.to_fixed(3)})">
