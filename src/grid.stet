@@ -10,7 +10,7 @@ pub const outside: Label = 0
 pub type Number = u32 where it >= 1
 
 // The labels are in reading order: the north row first, and each row from west to east.
-pub data Grid { bounds: Bounds, labels: List<Label> }
+pub data Grid { bounds: Bounds, labels: List<Label> } where bounds.west < bounds.east
 
 pub fn Grid.blank(bounds: Bounds) -> Grid {
   Grid { bounds, labels: List.filled(bounds.width() * bounds.height(), outside) }
@@ -45,6 +45,10 @@ pub fn Grid.beside(self, index: Size) -> [Int?; 4] {
     if side is some(next) { shares_side(@bounds, index, next) }
   }
 
+  claim every next in 0..@labels.size {
+    if shares_side(@bounds, index, next) { result.has(next) }
+  }
+
   width = @bounds.width()
   column = index % width
   [
@@ -60,6 +64,17 @@ pub spec fn is_same_land(a: Grid, b: Grid) -> Bool {
   a.bounds == b.bounds
     and a.labels.size == b.labels.size
     and every i in 0..a.labels.size { (a.labels[i] == outside) == (b.labels[i] == outside) }
+}
+
+// Whether squares of land that share a side and a label always have the same value.
+pub spec fn keeps_together<T: Exact>(values: [T], bounds: Bounds, labels: [Label]) -> Bool {
+  values.size == labels.size and every a in 0..labels.size {
+    every b in 0..labels.size {
+      if shares_side(bounds, a, b) and labels[a] == labels[b] and labels[a] != outside {
+        values[a] == values[b]
+      }
+    }
+  }
 }
 
 // Whether two squares are one above the other, or next to each other in the same row.

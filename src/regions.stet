@@ -1,5 +1,5 @@
 // Splits a labelled grid into its connected regions, and numbers them in reading order.
-import ./grid { Grid, Label, Number, outside, shares_side }
+import ./grid { Grid, Label, Number, keeps_together, outside, shares_side }
 
 // `first` is the index of the region's first square in reading order.
 pub data Region { first: Size, area: Size }
@@ -51,6 +51,7 @@ spec fn links_back(squares: Grid, links: [Link], i: Int) -> Bool {
 // to side. Squares that only meet at a corner aren't joined.
 pub fn Regions.of(source: Grid) -> Regions {
   claim grid.is_same_land(result.grid, source)
+  claim keeps_together(result.grid.labels, source.bounds, source.labels)
 
   var regions = Regions {
     grid: Grid { bounds: source.bounds, labels: List.filled(source.labels.size, outside) },
@@ -61,6 +62,7 @@ pub fn Regions.of(source: Grid) -> Regions {
   for first, label in source.labels {
     invariant is_numbered_up_to(regions.grid, source, first)
     invariant every region in regions.list { region.first < first }
+    invariant has_spread_except(regions.grid, source, [])
 
     if label != outside and regions.grid.labels[first] == outside { regions.flood(source, first) }
   }
@@ -81,12 +83,25 @@ spec fn is_numbered_up_to(numbered: Grid, source: Grid, end: Int) -> Bool {
     }
 }
 
+// Whether each square's number has spread to all of the squares beside it that have its label,
+// unless it's still waiting its turn.
+spec fn has_spread_except(numbered: Grid, source: Grid, waiting: [Size]) -> Bool {
+  numbered.labels.size == source.labels.size and every a in 0..source.labels.size {
+    every b in 0..source.labels.size {
+      if shares_side(source.bounds, a, b) and source.labels[a] == source.labels[b] {
+        numbered.labels[a] == outside or numbered.labels[a] == numbered.labels[b] or waiting.has(a)
+      }
+    }
+  }
+}
+
 // Adds the region that starts at `first`.
 fn Regions.flood(edit self, source: Grid, first: Size) {
   proved require is_numbered_up_to(@grid, source, first) and first < source.labels.size
   proved require source.labels[first] != outside and @grid.labels[first] == outside
   proved require every region in @list { region.first < first }
-  claim is_numbered_up_to(@grid, source, first + 1)
+  proved require has_spread_except(@grid, source, [])
+  claim is_numbered_up_to(@grid, source, first + 1) and has_spread_except(@grid, source, [])
   claim every region in @list { region.first <= first }
 
   @begin(first)
@@ -95,11 +110,23 @@ fn Regions.flood(edit self, source: Grid, first: Size) {
     invariant is_numbered_up_to(@grid, source, first + 1)
     invariant every region in @list { region.first <= first }
     invariant every index in frontier.items() { @is_in_latest(index) }
+    invariant every index in frontier.items() { source.labels[index] == source.labels[first] }
+    invariant has_spread_except(@grid, source, frontier.items())
 
-    for side in source.beside(from) {
+    sides = source.beside(from)
+    for at, side in sides {
       invariant is_numbered_up_to(@grid, source, first + 1)
       invariant every region in @list { region.first <= first }
       invariant @is_in_latest(from) and every index in frontier.items() { @is_in_latest(index) }
+      invariant every index in frontier.items() { source.labels[index] == source.labels[first] }
+      invariant has_spread_except(@grid, source, [from] + frontier.items())
+      invariant every k in 0..at {
+        if sides[k] is some(next)
+            and 0 <= next < source.labels.size
+            and source.labels[next] == source.labels[first] {
+          @is_in_latest(next)
+        }
+      }
 
       next = side else continue
       if @grid.labels[next] == outside and source.labels[next] == source.labels[first] {
