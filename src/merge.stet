@@ -1,6 +1,9 @@
 // Merges the pieces that are too small to be parcels into their neighbours.
+part proofs/merge
+
 import graph
-import ./grid { Grid, Label, Number, outside }
+import ./geometry { Bounds }
+import ./grid { Grid, Label, Number, keeps_together, outside, shares_side }
 import ./regions { Regions }
 
 // One or more pieces that have been merged, known by the label of the piece that took in the rest.
@@ -12,54 +15,77 @@ type Merge { from: Number, into: Number }
 // `by_label` is indexed by a piece's label. The outside has no area, and nor has a lot that's gone.
 type Lots { by_label: List<Lot>, merges: List<Merge> = [] }
 
-// Returns a grid in which the pieces that were merged share a label.
-pub fn merged(pieces: Regions, min_area: Int) -> Grid {
+// Returns the parcels that the pieces make. It takes the pieces so that their grid can be freed.
+pub fn merged(take pieces: Regions, min_area: Int) -> Regions {
   require min_area <= pieces.list.sum(piece => piece.area)
-  claim grid.is_same_land(result, pieces.grid)
+  claim grid.is_same_land(result.grid, (old pieces).grid)
+  claim every parcel in result.list { parcel.area >= min_area }
 
   var lots = Lots.of(pieces)
-  lots.merge_slivers(min_area)
+  lots.merge_slivers(proof_only(pieces.grid), min_area)
+  spec sound = lots
   lots.merge_enclaves()
-  owners = lots.owners()
-  labels = pieces.grid.labels.map(label => if label == outside {
-    outside
-  } else {
-    Label(owners[label - 1])
-  })
+  spec merges = lots.merges
+  joined = lots.relabel(pieces)
+  parcels = Regions.of(joined)
+  prove every k in 0..parcels.list.size { parcels.list[k].area >= min_area } by {
+    holds_a_whole_lot(sound, (old pieces).grid, merges, joined, parcels, k, min_area)
+  }
 
-  Grid { bounds: pieces.grid.bounds, labels }
+  parcels
 }
 
 fn Lots.of(pieces: Regions) -> Lots {
+  claim result.is_sound(pieces.grid)
+
   var by_label = [Lot { area: 0 }] + pieces.list.map(piece => Lot { area: piece.area })
   labels = pieces.grid.labels
   for index, label in labels {
+    invariant has_areas(by_label, labels) and has_real_borders(by_label, pieces.grid.bounds, labels)
+
     if label == outside { continue }
     for side in pieces.grid.beside(index) {
+      invariant has_areas(by_label, labels)
+        and has_real_borders(by_label, pieces.grid.bounds, labels)
+
+      // Each edge is counted once, from the side that has the higher label.
       neighbour = if side is some(next) { labels[next] } else { outside }
-      if neighbour == label { continue }
+      if neighbour >= label { continue }
       by_label[label].borders.increment(neighbour)
-      if neighbour == outside { by_label[outside].borders.increment(label) }
+      by_label[neighbour].borders.increment(label)
     }
   }
 
+  proof pieces_are_connected(pieces)
+  prove lot_labels(pieces.grid, []) == labels
   Lots { by_label }
 }
 
 // Merges the smallest sliver until there are none. A tie goes to the lower label.
-fn Lots.merge_slivers(edit self, min_area: Int) {
+fn Lots.merge_slivers(edit self, pieces: ProofOnly<Grid>, min_area: Int) {
+  proved require @is_sound(pieces)
+  claim @is_sound(pieces)
+  claim every label in 1..@by_label.size { not is_sliver(@by_label[label], min_area) }
+
   var slivers = Heap<(Size, Number)>()
   for label in 1..@by_label.size {
+    invariant is_queued(@by_label.first_items(label), min_area, slivers.items())
+
     area = @by_label[label].area
     if area < min_area { slivers.push((area, Number(label)), (a, b) => a < b) }
   }
 
   while slivers.pop((a, b) => a < b) is some((area, sliver)) {
+    invariant @is_sound(pieces)
+    invariant is_queued(@by_label, min_area, slivers.items())
+
     // It has grown since this entry was made. If it's still a sliver, it has a later entry.
     if @by_label[sliver].area != area { continue }
 
     neighbour = @closest_neighbour(sliver)
+    spec before = self
     @merge(sliver, neighbour)
+    proof merging_neighbours_is_sound(before, self, pieces, sliver, neighbour)
     grown = @by_label[neighbour].area
     if grown < min_area { slivers.push((grown, neighbour), (a, b) => a < b) }
   }
@@ -68,6 +94,8 @@ fn Lots.merge_slivers(edit self, min_area: Int) {
 // The neighbour with the longest shared boundary, which keeps parcels compact. A tie goes to the
 // smaller, or else one lot could snowball through a field of single squares.
 fn Lots.closest_neighbour(self, sliver: Number) -> Number {
+  claim sliver < @by_label.size and @by_label[sliver].borders.has(result)
+
   borders = @by_label[sliver].borders
   neighbours = borders.keys().filter_map(label => Number.of(label))
   neighbours.min_by(label => (-borders[label], @by_label[label].area, label))
@@ -77,6 +105,8 @@ fn Lots.closest_neighbour(self, sliver: Number) -> Number {
 // A lot with a hole in it can't be one polygon, so it takes in whatever it surrounds. It surrounds
 // another if every route there from the outside crosses it, which is to say that it dominates it.
 fn Lots.merge_enclaves(edit self) {
+  claim (old @merges).is_prefix_of(@merges)
+
   neighbours = graph.Graph.of_u32_lists(@by_label.map(lot => lot.borders.keys()))
   dominators = neighbours.dominators(outside)
 
@@ -89,9 +119,20 @@ fn Lots.merge_enclaves(edit self) {
 }
 
 fn Lots.merge(edit self, from: Number, into: Number) {
+  claim @merges == old @merges + [Merge { from, into }]
+  claim if is_mutual(old @by_label) and from != into {
+    has_merged_areas(old @by_label, @by_label, from, into)
+      and has_moved_borders(old @by_label, @by_label, from, into, [])
+  }
+
   gone = replace(edit @by_label[from], Lot { area: 0 })
   @by_label[into].area += gone.area
   for neighbour, length in gone.borders {
+    invariant if is_mutual(old @by_label) and from != into {
+      has_merged_areas(old @by_label, @by_label, from, into)
+        and has_moved_borders(old @by_label, @by_label, from, into, _rest.keys())
+    }
+
     _ = @by_label[neighbour].borders.swap_remove(from)
     if neighbour == into { continue }
     @by_label[neighbour].borders.get_or_insert(into, 0) += length
@@ -101,9 +142,31 @@ fn Lots.merge(edit self, from: Number, into: Number) {
   @merges.push(Merge { from, into })
 }
 
+// Labels each square with the lot that its piece ended up in.
+fn Lots.relabel(take self, take pieces: Regions) -> Grid {
+  claim grid.is_same_land(result, (old pieces).grid)
+  claim result.labels == lot_labels((old pieces).grid, (old self).merges)
+
+  owners = @owners()
+  labels = pieces.grid.labels.map(label => if label == outside {
+    outside
+  } else {
+    Label(owners[label - 1])
+  })
+
+  Grid { bounds: pieces.grid.bounds, labels }
+}
+
 // The lot that each piece ended up in, starting with piece 1.
 fn Lots.owners(self) -> List<Number> {
+  claim every k, lot in result { lot == owner(@merges, Label.wrap(k + 1)) }
+
   var owners = List.filled_by(@by_label.size - 1, k => Number(k + 1))
-  for merge in reverse @merges { owners[merge.from - 1] = owners[merge.into - 1] }
+  for at, merge in reverse @merges {
+    invariant every k, lot in owners { lot == owner(@merges[at..], Label.wrap(k + 1)) }
+
+    owners[merge.from - 1] = owners[merge.into - 1]
+  }
+
   owners
 }

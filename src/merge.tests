@@ -1,7 +1,7 @@
 import ./pictures { grid_of, picture_of }
 
 fn after_merging(picture: Str, min_area: Int) -> Text {
-  picture_of(Regions.of(merged(Regions.of(grid_of(picture)), min_area)).grid)
+  picture_of(merged(Regions.of(grid_of(picture)), min_area).grid)
 }
 
 test "a piece of exactly the minimum area stays, and a smaller one goes" {
@@ -21,7 +21,7 @@ test "a tie goes to the smaller neighbour, and then to the one that comes first"
 
 test "a field of single squares doesn't snowball into one parcel" {
   checkers = grid_of(("12".repeat(20) + " " + "21".repeat(20) + " ").repeat(20))
-  parcels = Regions.of(merged(Regions.of(checkers), 20))
+  parcels = merged(Regions.of(checkers), 20)
   expect parcels.list.all(parcel => 20 <= parcel.area < 100)
 }
 

@@ -25,7 +25,7 @@ pub type Regions {
   claim every k in 1..@list.size { @list[k - 1].first < @list[k].first }
 
   // Each region is connected, since the links lead from any of its squares back to its first.
-  claim @links.size == @grid.labels.size
+  claim @links.size == @grid.labels.size and every link in @links { link.steps >= 0 }
   claim every i, label in @grid.labels {
     label == outside or i == @list[label - 1].first or links_back(@grid, @links, i)
   }
@@ -45,6 +45,19 @@ spec fn links_back(squares: Grid, links: [Link], i: Int) -> Bool {
     and shares_side(squares.bounds, from, i)
     and squares.labels[from] == squares.labels[i]
     and links[from].steps < links[i].steps
+}
+
+// What it means for a region to be connected: whatever is the same from each of its squares to the
+// next is the same all over it.
+pub proof fn is_same_all_over<T: Exact>(regions: Regions, values: [T], index: Int) {
+  require keeps_together(values, regions.grid.bounds, regions.grid.labels)
+  require 0 <= index < values.size and regions.grid.labels[index] != outside
+  decreases regions.links[index].steps
+  claim values[index] == values[regions.list[regions.grid.labels[index] - 1].first]
+
+  if index != regions.list[regions.grid.labels[index] - 1].first {
+    is_same_all_over(regions, values, regions.links[index].from)
+  }
 }
 
 // Two squares are in the same region if a path of squares with the same label joins them, from side

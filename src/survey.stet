@@ -63,9 +63,7 @@ fn divide(squares: Grid, plan: Plan) -> Regions {
   claim every lot in result.list { lot.area >= plan.min_area }
 
   pieces = Regions.of(cells.label(squares, plan.density, plan.seed))
-  lots = Regions.of(merge.merged(pieces, plan.min_area))
-  if lots.list.any(lot => lot.area < plan.min_area) { panic("merging left a sliver") }
-  lots
+  merge.merged(pieces, plan.min_area)
 }
 
 fn traced(lots: Regions, plan: Plan) -> List<Parcel> {
