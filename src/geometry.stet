@@ -58,6 +58,7 @@ pub data Bounds { west: Int, south: Int, east: Int, north: Int }
 
 pub fn Bounds.around(points: [Point]) -> Bounds {
   require points.size > 0
+  claim every point in points { result.has_corner(point) }
 
   first = points[0]
   var bounds = Bounds { west: first.x, south: first.y, east: first.x, north: first.y }
@@ -69,6 +70,15 @@ pub fn Bounds.around(points: [Point]) -> Bounds {
   }
 
   bounds
+}
+
+pub spec fn Bounds.has_corner(self, corner: Point) -> Bool {
+  @west <= corner.x <= @east and @south <= corner.y <= @north
+}
+
+// A square is named by its south-west corner.
+pub spec fn Bounds.has_square(self, x: Int, y: Int) -> Bool {
+  @west <= x < @east and @south <= y < @north
 }
 
 pub fn Bounds.width(self) -> Int { @east - @west }

@@ -1,4 +1,6 @@
 // A label for each square of a rectangle. A square is named by its south-west corner.
+part proofs/grid
+
 import ./geometry { Bounds, Point }
 
 pub type Label = u32
@@ -19,10 +21,14 @@ pub fn Grid.blank(bounds: Bounds) -> Grid {
 pub fn Grid.land_area(self) -> Int { @labels.count(label => label != outside) }
 
 pub fn Grid.index_of(self, square: Point) -> Int {
+  claim result == index_at(@bounds, square.x, square.y)
+
   (@bounds.north - 1 - square.y) * @bounds.width() + square.x - @bounds.west
 }
 
 pub fn Grid.square_at(self, index: Size) -> Point {
+  claim result.x == x_at(@bounds, index) and result.y == y_at(@bounds, index)
+
   width = @bounds.width()
   Point { x: @bounds.west + index % width, y: @bounds.north - 1 - index / width }
 }

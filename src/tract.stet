@@ -1,6 +1,8 @@
 // Reads and checks the outline of the land that's to be divided.
+part proofs/tract
+
 import ./geometry { Bounds, Point, shoelace }
-import ./grid { Grid }
+import ./grid { Grid, index_at, x_at, y_at }
 
 // These keep a product of two coordinates within 64 bits, and a square's label within 32.
 const max_coordinate = 1_000_000_000
@@ -12,6 +14,7 @@ pub type Tract {
   pub readonly bounds: Bounds,
   pub readonly area: Int,
 }
+  claim @outline.size > 0 and every corner in @outline { @bounds.has_corner(corner) }
 
 pub type OutlineError =
   | not_a_corner(Int)
@@ -94,23 +97,53 @@ fn first_revisit(outline: [Point], bounds: Bounds) -> Point? {
 
 // Labels the squares inside the outline with 1.
 pub fn Tract.squares(self) -> Grid {
-  claim result.land_area() == @area
+  claim result.land_area() == @area and result.is_whole() and result.bounds == @bounds
+  claim every i, label in result.labels {
+    label
+      == if is_inside(@outline, @bounds.west, x_at(@bounds, i), y_at(@bounds, i)) { 1 } else { 0 }
+  }
 
   // A square is inside if an odd number of sides lie due west of it. So mark the square to the east
   // of each north-south side, and then carry the marks along each row.
   var squares = Grid.blank(@bounds)
   for at in 1..@outline.size {
+    invariant has_marks(squares, @outline[..at], 0)
+
     (from, to) = (@outline[at - 1], @outline[at])
     if from.x == @bounds.east { continue }
     for y in min(from.y, to.y)..max(from.y, to.y) {
+      invariant every i, label in squares.labels {
+        (column, row) = (x_at(@bounds, i), y_at(@bounds, i))
+        label == Int(
+          has_side(@outline[..at], column, row)
+            != (column == from.x and min(from.y, to.y) <= row < y)
+        )
+      }
+
       index = squares.index_of(Point { x: from.x, y })
-      squares.labels[index] = 1
+      proof grid.square_has_index(squares, from.x, y)
+      squares.labels[index] ^= 1
     }
   }
 
   width = @bounds.width()
   for row in 0..@bounds.height() {
+    invariant has_marks(squares, @outline, row * width)
+
+    proof grid.square_has_index(squares, @bounds.west, @bounds.north - 1 - row)
     for index in row * width + 1..(row + 1) * width {
+      invariant has_marks(squares, @outline, index)
+
+      proof grid.square_has_index(
+        squares,
+        @bounds.west + index - row * width,
+        @bounds.north - 1 - row,
+      )
+      proof grid.square_has_index(
+        squares,
+        @bounds.west + index - 1 - row * width,
+        @bounds.north - 1 - row,
+      )
       squares.labels[index] ^= squares.labels[index - 1]
     }
   }
