@@ -29,6 +29,11 @@ pub fn Point.step_toward(self, goal: Point) -> Point {
   Point { x: (goal.x - @x).sign(), y: (goal.y - @y).sign() }
 }
 
+// Whether each of a path's lines runs north, south, east or west.
+pub spec fn follows_grid(path: [Point]) -> Bool {
+  every at in 1..path.size { path[at - 1].x == path[at].x or path[at - 1].y == path[at].y }
+}
+
 // The shoelace sum along a path. If the path ends where it starts, that's twice the area inside it,
 // and is positive if it runs clockwise.
 pub fn shoelace(path: [Point]) -> Int {

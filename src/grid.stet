@@ -88,3 +88,31 @@ pub spec fn shares_side(bounds: Bounds, a: Int, b: Int) -> Bool {
   width = bounds.east - bounds.west
   width != 0 and ((a - b).abs() == width.abs() or ((a - b).abs() == 1 and a / width == b / width))
 }
+
+// Whether a square is in the rectangle's first or last row or column.
+pub spec fn is_on_edge(bounds: Bounds, index: Int) -> Bool {
+  (x, y) = (x_at(bounds, index), y_at(bounds, index))
+  x == bounds.west or x == bounds.east - 1 or y == bounds.south or y == bounds.north - 1
+}
+
+// Whether the walls shut the marked squares in, so that there's no way from them to the edge.
+pub spec fn is_shut_in(marks: [Bool], bounds: Bounds, walls: [Bool]) -> Bool {
+  marks.size == walls.size
+    and (every a in 0..marks.size {
+      if marks[a] { not walls[a] and not is_on_edge(bounds, a) }
+    })
+    and every a in 0..marks.size {
+      every b in 0..marks.size {
+        if marks[a] and shares_side(bounds, a, b) { marks[b] or walls[b] }
+      }
+    }
+}
+
+// Whether some squares, given as `walls`, shut no others in.
+pub spec fn has_no_hole(bounds: Bounds, walls: [Bool]) -> Bool {
+  every marks: List<Bool> {
+    if is_shut_in(marks, bounds, walls) { not marks.has(true) }
+  }
+}
+
+pub spec fn Grid.land(self) -> [Bool] { @labels.map(label => label != outside) }

@@ -1,8 +1,8 @@
 // Reads and checks the outline of the land that's to be divided.
 part proofs/tract
 
-import ./geometry { Bounds, Point, shoelace }
-import ./grid { Grid, index_at, x_at, y_at }
+import ./geometry { Bounds, Point, follows_grid, shoelace }
+import ./grid { Grid, index_at, is_marked, x_at, y_at }
 
 // These keep a product of two coordinates within 64 bits, and a square's label within 32.
 const max_coordinate = 1_000_000_000
@@ -13,7 +13,10 @@ pub type Tract {
   pub readonly outline: List<Point>,
   pub readonly bounds: Bounds,
   pub readonly area: Int,
+  steps: ProofOnly<List<Point>>,
 }
+  claim is_simple_walk(@steps, @bounds) and @steps.first() == @steps.last()
+  claim has_same_sides(@steps, @outline)
   claim @outline.size > 0 and every corner in @outline { @bounds.has_corner(corner) }
 
 pub type OutlineError =
@@ -64,6 +67,7 @@ fn parse_coordinate(text: Str) -> Int? {
 pub fn Tract.new(corners: [Point]) -> Tract {
   var outline = copy corners
   if corners.first() is some(first) { outline.push(first) }
+  proof dedup_keeps_ends(outline)
   outline.dedup()
   if outline.size < 5 { fail OutlineError.too_few_corners }
 
@@ -74,21 +78,47 @@ pub fn Tract.new(corners: [Point]) -> Tract {
 
   bounds = Bounds.around(outline)
   if bounds.width() * bounds.height() > max_squares { fail OutlineError.too_large }
-  if first_revisit(outline, bounds) is some(point) { fail OutlineError.touches_itself(point) }
+  var steps: ProofOnly<List<Point>> = proof_only([outline[0]])
+  if first_revisit(outline, bounds, edit steps) is some(point) {
+    fail OutlineError.touches_itself(point)
+  }
 
-  Tract { outline, bounds, area: shoelace(outline).abs() / 2 }
+  Tract { outline, bounds, area: shoelace(outline).abs() / 2, steps }
 }
 
 // Walks the outline a unit at a time, and returns the first point that it reaches twice.
-fn first_revisit(outline: [Point], bounds: Bounds) -> Point? {
+fn first_revisit(outline: [Point], bounds: Bounds, edit steps: ProofOnly<List<Point>>) -> Point? {
+  proved require outline.size > 0 and steps == [outline[0]] and follows_grid(outline)
+  proved require every corner in outline { bounds.has_corner(corner) }
+  claim if result is none {
+    is_simple_walk(steps, bounds)
+      and steps.first() == outline.first()
+      and steps.last() == outline.last()
+      and has_same_sides(steps, outline)
+  }
+
   row_size = bounds.width() + 1
   var is_visited = List.filled(row_size * (bounds.height() + 1), false), here = outline[0]
-  for corner in outline {
+  for at, corner in outline {
+    invariant here == outline[max(at - 1, 0)] and has_same_sides(steps, outline[..at])
+    invariant is_simple_walk(steps, bounds)
+      and steps.first() == outline.first()
+      and steps.last() == here
+    invariant every point in steps[1..] { is_visited.get(corner_index(bounds, point)) == true }
+
+    spec from = here
     while here != corner {
+      invariant is_between(from, here, corner) and has_same_sides(steps, outline[..at] + [here])
+      invariant is_simple_walk(steps, bounds)
+        and steps.first() == outline.first()
+        and steps.last() == here
+      invariant every point in steps[1..] { is_visited.get(corner_index(bounds, point)) == true }
+
       here = here.plus(here.step_toward(corner))
       index = (here.y - bounds.south) * row_size + here.x - bounds.west
       if is_visited[index] { return here }
       is_visited[index] = true
+      steps = proof_only(steps + [here])
     }
   }
 
@@ -98,6 +128,7 @@ fn first_revisit(outline: [Point], bounds: Bounds) -> Point? {
 // Labels the squares inside the outline with 1.
 pub fn Tract.squares(self) -> Grid {
   claim result.land_area() == @area and result.is_whole() and result.bounds == @bounds
+  claim grid.has_no_hole(@bounds, result.land())
   claim every i, label in result.labels {
     label
       == if is_inside(@outline, @bounds.west, x_at(@bounds, i), y_at(@bounds, i)) { 1 } else { 0 }
@@ -149,5 +180,6 @@ pub fn Tract.squares(self) -> Grid {
   }
 
   if squares.land_area() != @area { panic("the squares inside the outline don't match its area") }
+  proof inside_has_no_hole(self, squares)
   squares
 }

@@ -47,3 +47,25 @@ pub proof fn square_has_index(squares: Grid, x: Int, y: Int) {
     index_has_square(squares, i)
   }
 }
+
+pub spec fn is_beside(x: Int, y: Int, other_x: Int, other_y: Int) -> Bool {
+  (x - other_x).abs() + (y - other_y).abs() == 1
+}
+
+pub proof fn shares_side_if_beside(squares: Grid, a: Int, b: Int) {
+  require squares.is_whole() and 0 <= a < squares.labels.size and 0 <= b < squares.labels.size
+  claim shares_side(squares.bounds, a, b) == is_beside(
+    x_at(squares.bounds, a),
+    y_at(squares.bounds, a),
+    x_at(squares.bounds, b),
+    y_at(squares.bounds, b),
+  )
+
+  index_has_square(squares, a)
+  index_has_square(squares, b)
+}
+
+// Whether a square is one of those that are marked. None is, beyond the rectangle.
+pub spec fn is_marked(marks: [Bool], bounds: Bounds, x: Int, y: Int) -> Bool {
+  bounds.has_square(x, y) and marks.get(index_at(bounds, x, y)) == true
+}

@@ -1,4 +1,6 @@
-// Which squares are inside an outline.
+// Which squares are inside an outline, and why they have no hole. The rim of a hole would lie along
+// the outline. It couldn't leave the outline anywhere, since that never touches itself, so it would
+// be the whole outline, and the hole would be the tract.
 part of tract
 
 // Whether the outline runs along the west edge of a square, an odd number of times.
@@ -23,5 +25,214 @@ spec fn has_marks(squares: Grid, outline: [Point], done: Int) -> Bool {
     label == Int(
       if i < done { is_inside(outline, squares.bounds.west, x, y) } else { has_side(outline, x, y) }
     )
+  }
+}
+
+// The same as `has_side`, for a square's south edge.
+spec fn has_base(outline: [Point], x: Int, y: Int) -> Bool {
+  if outline.size < 2 { return false }
+  (from, to) = (outline[outline.size - 2], outline[outline.size - 1])
+  has_base(outline[..outline.size - 1], x, y)
+    != (from.y == y and min(from.x, to.x) <= x < max(from.x, to.x))
+}
+
+spec fn has_same_sides(a: [Point], b: [Point]) -> Bool {
+  every x: Int {
+    every y: Int { has_side(a, x, y) == has_side(b, x, y) }
+  }
+}
+
+// Whether a path goes a unit at a time, and never reaches the same point twice.
+spec fn is_simple_walk(steps: [Point], bounds: Bounds) -> Bool {
+  steps.size > 0
+    and (every point in steps { bounds.has_corner(point) })
+    and (every k in 1..steps.size {
+      grid.is_beside(steps[k - 1].x, steps[k - 1].y, steps[k].x, steps[k].y)
+    })
+    and every k in 1..steps.size {
+      every j in 1..k { steps[j] != steps[k] }
+    }
+}
+
+spec fn is_between(from: Point, point: Point, to: Point) -> Bool {
+  min(from.x, to.x) <= point.x <= max(from.x, to.x)
+    and min(from.y, to.y) <= point.y <= max(from.y, to.y)
+}
+
+spec fn corner_index(bounds: Bounds, corner: Point) -> Int {
+  (corner.y - bounds.south) * (bounds.east - bounds.west + 1) + corner.x - bounds.west
+}
+
+proof fn dedup_keeps_ends(path: [Point]) {
+  claim path.deduped().first() == path.first() and path.deduped().last() == path.last()
+
+  if path.size > 1 { dedup_keeps_ends(path[..path.size - 1]) }
+}
+
+// Whether a walk has a step along a square's west edge.
+spec fn steps_on_side(steps: [Point], x: Int, y: Int) -> Bool {
+  any k in 1..steps.size {
+    steps[k - 1].x == x and steps[k].x == x and min(steps[k - 1].y, steps[k].y) == y
+  }
+}
+
+spec fn steps_on_base(steps: [Point], x: Int, y: Int) -> Bool {
+  any k in 1..steps.size {
+    steps[k - 1].y == y and steps[k].y == y and min(steps[k - 1].x, steps[k].x) == x
+  }
+}
+
+proof fn edges_are_steps(steps: [Point], bounds: Bounds, x: Int, y: Int) {
+  require is_simple_walk(steps, bounds)
+  claim if has_side(steps, x, y) { steps_on_side(steps, x, y) }
+  claim if has_base(steps, x, y) { steps_on_base(steps, x, y) }
+
+  if steps.size > 1 { edges_are_steps(steps[..steps.size - 1], bounds, x, y) }
+}
+
+// A walk leaves each corner that it reaches, except at its ends.
+proof fn edges_pair_up(steps: [Point], bounds: Bounds, x: Int, y: Int) {
+  require is_simple_walk(steps, bounds)
+  claim ((has_side(steps, x, y) != has_side(steps, x, y - 1))
+      != (has_base(steps, x, y) != has_base(steps, x - 1, y)))
+    == ((steps[0].x == x and steps[0].y == y)
+      != (steps[steps.size - 1].x == x and steps[steps.size - 1].y == y))
+
+  if steps.size > 1 { edges_pair_up(steps[..steps.size - 1], bounds, x, y) }
+}
+
+proof fn base_parts_inside_from_outside(land: Tract, x: Int, y: Int) {
+  require x < land.bounds.east and land.bounds.south < y < land.bounds.north
+  decreases x - land.bounds.west + 1
+  claim (is_inside(land.outline, land.bounds.west, x, y)
+      != is_inside(land.outline, land.bounds.west, x, y - 1))
+    == has_base(land.steps, x, y)
+
+  edges_are_steps(land.steps, land.bounds, x, y)
+  if x >= land.bounds.west {
+    base_parts_inside_from_outside(land, x - 1, y)
+    edges_pair_up(land.steps, land.bounds, x, y)
+  }
+}
+
+// Whether a step has a marked square on one side only.
+spec fn is_on_rim(marks: [Bool], bounds: Bounds, from: Point, to: Point) -> Bool {
+  (x, y) = (min(from.x, to.x), min(from.y, to.y))
+  is_marked(marks, bounds, x, y)
+    != if from.x == to.x {
+      is_marked(marks, bounds, x - 1, y)
+    } else {
+      is_marked(marks, bounds, x, y - 1)
+    }
+}
+
+// Whether `marks` is a hole in the squares inside the outline.
+spec fn is_hole(land: Tract, squares: Grid, marks: [Bool]) -> Bool {
+  squares.is_whole()
+    and squares.bounds == land.bounds
+    and has_marks(squares, land.outline, squares.labels.size)
+    and grid.is_shut_in(marks, land.bounds, squares.land())
+}
+
+proof fn rim_has_land_beyond(
+  land: Tract,
+  squares: Grid,
+  marks: [Bool],
+  x: Int,
+  y: Int,
+  next_x: Int,
+  next_y: Int,
+) {
+  require is_hole(land, squares, marks) and grid.is_beside(x, y, next_x, next_y)
+  claim if is_marked(marks, land.bounds, x, y) {
+    land.bounds.has_square(next_x, next_y)
+      and not is_inside(land.outline, land.bounds.west, x, y)
+      and is_marked(marks, land.bounds, next_x, next_y)
+        != is_inside(land.outline, land.bounds.west, next_x, next_y)
+  }
+
+  if is_marked(marks, land.bounds, x, y) {
+    grid.square_has_index(squares, x, y)
+    grid.square_has_index(squares, next_x, next_y)
+    grid.shares_side_if_beside(
+      squares,
+      index_at(land.bounds, x, y),
+      index_at(land.bounds, next_x, next_y),
+    )
+  }
+}
+
+proof fn rim_is_on_outline(land: Tract, squares: Grid, marks: [Bool], x: Int, y: Int) {
+  require is_hole(land, squares, marks)
+  claim if is_marked(marks, land.bounds, x, y) != is_marked(marks, land.bounds, x - 1, y) {
+    has_side(land.outline, x, y) and steps_on_side(land.steps, x, y)
+  }
+
+  claim if is_marked(marks, land.bounds, x, y) != is_marked(marks, land.bounds, x, y - 1) {
+    steps_on_base(land.steps, x, y)
+  }
+
+  rim_has_land_beyond(land, squares, marks, x, y, x - 1, y)
+  rim_has_land_beyond(land, squares, marks, x - 1, y, x, y)
+  rim_has_land_beyond(land, squares, marks, x, y, x, y - 1)
+  rim_has_land_beyond(land, squares, marks, x, y - 1, x, y)
+  edges_are_steps(land.steps, land.bounds, x, y)
+  if land.bounds.has_square(x, y) {
+    if y > land.bounds.south { base_parts_inside_from_outside(land, x, y) }
+  }
+}
+
+proof fn rim_is_all_or_nothing(land: Tract, squares: Grid, marks: [Bool], k: Int) {
+  require is_hole(land, squares, marks) and 1 <= k < land.steps.size
+  claim is_on_rim(marks, land.bounds, land.steps[k - 1], land.steps[k])
+    == is_on_rim(marks, land.bounds, land.steps[0], land.steps[1])
+
+  if k > 1 {
+    rim_is_all_or_nothing(land, squares, marks, k - 1)
+
+    // Of the four edges that meet here, the walk only has the ones that it comes and goes by.
+    corner = land.steps[k - 1]
+    prove every j in 0..land.steps.size { land.steps[j] != corner or j == k - 1 }
+    rim_is_on_outline(land, squares, marks, corner.x, corner.y)
+    rim_is_on_outline(land, squares, marks, corner.x - 1, corner.y)
+    rim_is_on_outline(land, squares, marks, corner.x, corner.y - 1)
+  }
+}
+
+proof fn hole_is_all_or_nothing(land: Tract, squares: Grid, marks: [Bool], x: Int, y: Int) {
+  require is_hole(land, squares, marks)
+    and x < land.bounds.east
+    and land.bounds.south <= y < land.bounds.north
+  decreases x - land.bounds.west + 1
+  claim is_marked(marks, land.bounds, x, y)
+    == (is_inside(land.outline, land.bounds.west, x, y)
+      and land.steps.size > 1
+      and is_on_rim(marks, land.bounds, land.steps[0], land.steps[1]))
+
+  if x >= land.bounds.west {
+    hole_is_all_or_nothing(land, squares, marks, x - 1, y)
+    rim_is_on_outline(land, squares, marks, x, y)
+    edges_are_steps(land.steps, land.bounds, x, y)
+    prove every k in 1..land.steps.size {
+      is_on_rim(marks, land.bounds, land.steps[k - 1], land.steps[k])
+        == is_on_rim(marks, land.bounds, land.steps[0], land.steps[1])
+    } by {
+      rim_is_all_or_nothing(land, squares, marks, k)
+    }
+  }
+}
+
+proof fn inside_has_no_hole(land: Tract, squares: Grid) {
+  require squares.is_whole() and squares.bounds == land.bounds
+  require has_marks(squares, land.outline, squares.labels.size)
+  claim grid.has_no_hole(land.bounds, squares.land())
+
+  prove every marks: List<Bool> {
+    if is_hole(land, squares, marks) { not marks.has(true) }
+  } by {
+    prove every i in 0..marks.size { not marks[i] } by {
+      grid.index_has_square(squares, i)
+      hole_is_all_or_nothing(land, squares, marks, x_at(land.bounds, i), y_at(land.bounds, i))
+    }
   }
 }
