@@ -1,7 +1,7 @@
 // Merges the pieces that are too small to be parcels into their neighbours.
 part proofs/merge
 
-import graph
+import ./enclaves
 import ./geometry { Bounds }
 import ./grid { Grid, Label, Number, keeps_together, outside, shares_side }
 import ./regions { Regions }
@@ -24,12 +24,13 @@ pub fn merged(take pieces: Regions, min_area: Int) -> Regions {
   var lots = Lots.of(pieces)
   lots.merge_slivers(proof_only(pieces.grid), min_area)
   spec sound = lots
-  lots.merge_enclaves()
-  spec merges = lots.merges
-  joined = lots.relabel(pieces)
+
+  // A lot with a hole in it can't be one polygon, so it takes in whatever it surrounds.
+  rings = enclaves.rings(lots.neighbours())
+  joined = lots.relabel(pieces, rings)
   parcels = Regions.of(joined)
   prove every k in 0..parcels.list.size { parcels.list[k].area >= min_area } by {
-    holds_a_whole_lot(sound, (old pieces).grid, merges, joined, parcels, k, min_area)
+    holds_a_whole_lot(sound, (old pieces).grid, rings, joined, parcels, k, min_area)
   }
 
   parcels
@@ -102,21 +103,7 @@ fn Lots.closest_neighbour(self, sliver: Number) -> Number {
     else panic("a tract is connected, so a lot that isn't all of it has a neighbour")
 }
 
-// A lot with a hole in it can't be one polygon, so it takes in whatever it surrounds. It surrounds
-// another if every route there from the outside crosses it, which is to say that it dominates it.
-fn Lots.merge_enclaves(edit self) {
-  claim (old @merges).is_prefix_of(@merges)
-
-  neighbours = graph.Graph.of_u32_lists(@by_label.map(lot => lot.borders.keys()))
-  dominators = neighbours.dominators(outside)
-
-  // The innermost go first, since a lot can't take in another once it's gone.
-  for label in dominators.tree.postorder([outside]) {
-    if dominators.immediate_dominator(label) is some(ring) and ring != outside {
-      @merge(Number(label), Number(ring))
-    }
-  }
-}
+fn Lots.neighbours(self) -> List<List<Label>> { @by_label.map(lot => lot.borders.keys()) }
 
 fn Lots.merge(edit self, from: Number, into: Number) {
   claim @merges == old @merges + [Merge { from, into }]
@@ -142,16 +129,18 @@ fn Lots.merge(edit self, from: Number, into: Number) {
   @merges.push(Merge { from, into })
 }
 
-// Labels each square with the lot that its piece ended up in.
-fn Lots.relabel(take self, take pieces: Regions) -> Grid {
+// Labels each square with the ring of the lot that its piece ended up in.
+fn Lots.relabel(take self, take pieces: Regions, rings: [Label]) -> Grid {
+  proved require rings.size > 0
+    and every lot, ring in rings { (ring == outside) == (lot == outside) }
   claim grid.is_same_land(result, (old pieces).grid)
-  claim result.labels == lot_labels((old pieces).grid, (old self).merges)
+  claim is_relabelled(result.labels, lot_labels((old pieces).grid, (old self).merges), rings)
 
   owners = @owners()
   labels = pieces.grid.labels.map(label => if label == outside {
     outside
   } else {
-    Label(owners[label - 1])
+    rings[owners[label - 1]]
   })
 
   Grid { bounds: pieces.grid.bounds, labels }

@@ -33,7 +33,8 @@ spec fn Lots.is_sound(self, pieces: Grid) -> Bool {
 }
 
 spec fn has_areas(lots: [Lot], labels: [Label]) -> Bool {
-  (every label in labels { label < lots.size })
+  lots.size > 0
+    and (every label in labels { label < lots.size })
     and every k in 1..lots.size { lots[k].area == labels.count(label => label == k) }
 }
 
@@ -223,33 +224,29 @@ proof fn count_within(labels: [Label], numbers: [Label], lot: Int, parcel: Int) 
   }
 }
 
-// `lots` is from before the enclaves were taken in, and `merges` is from after.
+spec fn is_relabelled(joined: [Label], labels: [Label], rings: [Label]) -> Bool {
+  joined.size == labels.size and every i, label in labels { rings.get(label) == joined[i] }
+}
+
 proof fn holds_a_whole_lot(
   lots: Lots,
   pieces: Grid,
-  merges: [Merge],
+  rings: [Label],
   joined: Grid,
   parcels: Regions,
   k: Int,
   min_area: Int,
 ) {
-  require lots.is_sound(pieces) and lots.merges.is_prefix_of(merges)
+  require lots.is_sound(pieces)
+    and is_relabelled(joined.labels, lot_labels(pieces, lots.merges), rings)
   require every label in 1..lots.by_label.size { not is_sliver(lots.by_label[label], min_area) }
-  require joined.labels == lot_labels(pieces, merges) and grid.is_same_land(parcels.grid, pieces)
+  require every lot, ring in rings { (ring == outside) == (lot == outside) }
+  require grid.is_same_land(parcels.grid, pieces)
   require keeps_together(parcels.grid.labels, pieces.bounds, joined.labels)
   require 0 <= k < parcels.list.size
   claim parcels.list[k].area >= min_area
 
   labels = lot_labels(pieces, lots.merges)
-  later = merges[lots.merges.size..]
-  prove merges == lots.merges + later
-  prove every i in 0..labels.size { joined.labels[i] == owner(later, labels[i]) } by {
-    owner_joins(lots.merges, later, pieces.labels[i])
-  }
-
   prove keeps_together(parcels.grid.labels, pieces.bounds, labels)
-  prove keeps_whole(parcels.grid.labels, labels)
-  lot = labels[parcels.list[k].first]
-  count_within(labels, parcels.grid.labels, lot, k + 1)
-  count_range(labels, label => label == lot)
+  count_within(labels, parcels.grid.labels, labels[parcels.list[k].first], k + 1)
 }
