@@ -103,7 +103,13 @@ fn Lots.closest_neighbour(self, sliver: Number) -> Number {
     else panic("a tract is connected, so a lot that isn't all of it has a neighbour")
 }
 
-fn Lots.neighbours(self) -> List<List<Label>> { @by_label.map(lot => lot.borders.keys()) }
+fn Lots.neighbours(self) -> List<List<Label>> {
+  claim if is_mutual(@by_label) and 0 < @by_label.size <= Label.max_value() + 1 {
+    enclaves.is_two_way(result)
+  }
+
+  @by_label.map(lot => lot.borders.keys())
+}
 
 fn Lots.merge(edit self, from: Number, into: Number) {
   claim @merges == old @merges + [Merge { from, into }]

@@ -33,7 +33,7 @@ spec fn Lots.is_sound(self, pieces: Grid) -> Bool {
 }
 
 spec fn has_areas(lots: [Lot], labels: [Label]) -> Bool {
-  lots.size > 0
+  0 < lots.size <= Label.max_value() + 1
     and (every label in labels { label < lots.size })
     and every k in 1..lots.size { lots[k].area == labels.count(label => label == k) }
 }
