@@ -55,6 +55,8 @@ pub fn Grid.beside(self, index: Size) -> [Int?; 4] {
     if shares_side(@bounds, index, next) { result.has(next) }
   }
 
+  claim if @is_whole() and index < @labels.size { result.has(none) == is_on_edge(@bounds, index) }
+
   width = @bounds.width()
   column = index % width
   [
@@ -114,5 +116,7 @@ pub spec fn has_no_hole(bounds: Bounds, walls: [Bool]) -> Bool {
     if is_shut_in(marks, bounds, walls) { not marks.has(true) }
   }
 }
+
+pub spec fn Grid.squares_of(self, number: Int) -> [Bool] { @labels.map(label => label == number) }
 
 pub spec fn Grid.land(self) -> [Bool] { @labels.map(label => label != outside) }

@@ -3,7 +3,7 @@ part proofs/merge
 
 import ./enclaves
 import ./geometry { Bounds }
-import ./grid { Grid, Label, Number, keeps_together, outside, shares_side }
+import ./grid { Grid, Label, Number, has_no_hole, is_on_edge, keeps_together, outside, shares_side }
 import ./regions { Regions }
 
 // One or more pieces that have been merged, known by the label of the piece that took in the rest.
@@ -18,8 +18,12 @@ type Lots { by_label: List<Lot>, merges: List<Merge> = [] }
 // Returns the parcels that the pieces make. It takes the pieces so that their grid can be freed.
 pub fn merged(take pieces: Regions, min_area: Int) -> Regions {
   require min_area <= pieces.list.sum(piece => piece.area)
+  proved require pieces.grid.is_whole() and has_no_hole(pieces.grid.bounds, pieces.grid.land())
   claim grid.is_same_land(result.grid, (old pieces).grid)
   claim every parcel in result.list { parcel.area >= min_area }
+  claim every k in 0..result.list.size {
+    has_no_hole(result.grid.bounds, result.grid.squares_of(k + 1))
+  }
 
   var lots = Lots.of(pieces)
   lots.merge_slivers(proof_only(pieces.grid), min_area)
@@ -29,23 +33,32 @@ pub fn merged(take pieces: Regions, min_area: Int) -> Regions {
   rings = enclaves.rings(lots.neighbours())
   joined = lots.relabel(pieces, rings)
   parcels = Regions.of(joined)
-  prove every k in 0..parcels.list.size { parcels.list[k].area >= min_area } by {
-    holds_a_whole_lot(sound, (old pieces).grid, rings, joined, parcels, k, min_area)
-  }
-
+  proof merging_is_right(
+    Merging { pieces: (old pieces).grid, lots: sound, rings, joined, parcels },
+    min_area,
+  )
   parcels
 }
 
 fn Lots.of(pieces: Regions) -> Lots {
+  proved require pieces.grid.is_whole()
   claim result.is_sound(pieces.grid)
 
   var by_label = [Lot { area: 0 }] + pieces.list.map(piece => Lot { area: piece.area })
   labels = pieces.grid.labels
   for index, label in labels {
     invariant has_areas(by_label, labels) and has_real_borders(by_label, pieces.grid.bounds, labels)
+    invariant has_counted(by_label, pieces.grid.bounds, labels, index)
 
     if label == outside { continue }
-    for side in pieces.grid.beside(index) {
+    sides = pieces.grid.beside(index)
+    for at, side in sides {
+      invariant has_counted(by_label, pieces.grid.bounds, labels, index)
+      invariant every k in 0..at {
+        neighbour = if sides[k] is some(next) { labels.get(next) else outside } else { outside }
+        neighbour >= label or borders(by_label, label, neighbour)
+      }
+
       invariant has_areas(by_label, labels)
         and has_real_borders(by_label, pieces.grid.bounds, labels)
 

@@ -65,6 +65,7 @@ pub proof fn is_same_all_over<T: Exact>(regions: Regions, values: [T], index: In
 pub fn Regions.of(source: Grid) -> Regions {
   claim grid.is_same_land(result.grid, source)
   claim keeps_together(result.grid.labels, source.bounds, source.labels)
+  claim result.mixes_no_labels(source)
 
   var regions = Regions {
     grid: Grid { bounds: source.bounds, labels: List.filled(source.labels.size, outside) },
@@ -75,12 +76,19 @@ pub fn Regions.of(source: Grid) -> Regions {
   for first, label in source.labels {
     invariant is_numbered_up_to(regions.grid, source, first)
     invariant every region in regions.list { region.first < first }
-    invariant has_spread_except(regions.grid, source, [])
+    invariant has_spread_except(regions.grid, source, []) and regions.mixes_no_labels(source)
 
     if label != outside and regions.grid.labels[first] == outside { regions.flood(source, first) }
   }
 
   regions
+}
+
+// Whether each square had the same label in `source` as its region's first.
+pub spec fn Regions.mixes_no_labels(self, source: Grid) -> Bool {
+  every i, number in @grid.labels {
+    number == outside or source.labels.get(i) == source.labels.get(@list[number - 1].first)
+  }
 }
 
 // Whether all of the land before `end` has a number, and nothing but land has one.
@@ -113,7 +121,8 @@ fn Regions.flood(edit self, source: Grid, first: Size) {
   proved require is_numbered_up_to(@grid, source, first) and first < source.labels.size
   proved require source.labels[first] != outside and @grid.labels[first] == outside
   proved require every region in @list { region.first < first }
-  proved require has_spread_except(@grid, source, [])
+  proved require has_spread_except(@grid, source, []) and @mixes_no_labels(source)
+  claim @mixes_no_labels(source)
   claim is_numbered_up_to(@grid, source, first + 1) and has_spread_except(@grid, source, [])
   claim every region in @list { region.first <= first }
 
@@ -125,6 +134,7 @@ fn Regions.flood(edit self, source: Grid, first: Size) {
     invariant every index in frontier.items() { @is_in_latest(index) }
     invariant every index in frontier.items() { source.labels[index] == source.labels[first] }
     invariant has_spread_except(@grid, source, frontier.items())
+    invariant @mixes_no_labels(source) and @list.last()?.first == first
 
     sides = source.beside(from)
     for at, side in sides {
@@ -133,6 +143,7 @@ fn Regions.flood(edit self, source: Grid, first: Size) {
       invariant @is_in_latest(from) and every index in frontier.items() { @is_in_latest(index) }
       invariant every index in frontier.items() { source.labels[index] == source.labels[first] }
       invariant has_spread_except(@grid, source, [from] + frontier.items())
+      invariant @mixes_no_labels(source) and @list.last()?.first == first
       invariant every k in 0..at {
         if sides[k] is some(next)
             and 0 <= next < source.labels.size

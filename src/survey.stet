@@ -57,12 +57,15 @@ pub fn Survey.new(land: Tract, plan: Plan) -> Survey {
 }
 
 fn divide(squares: Grid, plan: Plan) -> Regions {
+  proved require squares.is_whole() and grid.has_no_hole(squares.bounds, squares.land())
+
   // Every square of the tract is in a parcel, and no other square is.
   claim grid.is_same_land(result.grid, squares)
   claim result.list.sum(lot => lot.area) == squares.land_area()
   claim every lot in result.list { lot.area >= plan.min_area }
 
   pieces = Regions.of(cells.label(squares, plan.density, plan.seed))
+  prove pieces.grid.land() == squares.land()
   merge.merged(pieces, plan.min_area)
 }
 

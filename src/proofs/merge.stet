@@ -1,6 +1,7 @@
 // Why merging leaves no sliver. A sliver only joins a lot that it touches, so each lot stays
 // connected, and its area is its count of squares. Taking in enclaves only joins whole lots, so
-// each parcel holds at least one.
+// each parcel holds at least one. And why it leaves no hole: the lots' borders are just those that
+// their squares have, so a hole in a parcel would be a hole in the tract, or lots that are shut in.
 part of merge
 
 // The lot that a piece is in after some merges.
@@ -29,6 +30,7 @@ spec fn Lots.is_sound(self, pieces: Grid) -> Bool {
   labels = lot_labels(pieces, @merges)
   has_areas(@by_label, labels)
     and has_real_borders(@by_label, pieces.bounds, labels)
+    and has_every_border(@by_label, pieces.bounds, labels)
     and is_each_connected(pieces.bounds, labels)
 }
 
@@ -52,18 +54,36 @@ spec fn is_mutual(lots: [Lot]) -> Bool {
 
 spec fn has_real_borders(lots: [Lot], bounds: Bounds, labels: [Label]) -> Bool {
   is_mutual(lots) and every a: Number {
-    every b: Number {
+    every b: Label {
       if borders(lots, a, b) { touches(bounds, labels, a, b) }
     }
   }
 }
 
-spec fn touches(bounds: Bounds, labels: [Label], a: Int, b: Int) -> Bool {
-  any i in 0..labels.size {
-    any j in 0..labels.size {
-      shares_side(bounds, i, j) and labels[i] == a and labels[j] == b
+spec fn has_every_border(lots: [Lot], bounds: Bounds, labels: [Label]) -> Bool {
+  every i, a in labels {
+    every b: Label {
+      if a != outside and a != b and is_next_to(bounds, labels, i, b) { borders(lots, a, b) }
     }
   }
+}
+
+// Whether the squares before `done` have had their borders with lower labels counted.
+spec fn has_counted(lots: [Lot], bounds: Bounds, labels: [Label], done: Int) -> Bool {
+  every i, a in labels {
+    every b: Label {
+      if i < done and b < a and is_next_to(bounds, labels, i, b) { borders(lots, a, b) }
+    }
+  }
+}
+
+spec fn touches(bounds: Bounds, labels: [Label], a: Label, b: Label) -> Bool {
+  any i in 0..labels.size { labels[i] == a and is_next_to(bounds, labels, i, b) }
+}
+
+spec fn is_next_to(bounds: Bounds, labels: [Label], square: Int, label: Label) -> Bool {
+  (label == outside and is_on_edge(bounds, square))
+    or any j in 0..labels.size { shares_side(bounds, square, j) and labels[j] == label }
 }
 
 // Whether any numbering that keeps a lot's neighbouring squares together keeps all of it together.
@@ -211,6 +231,7 @@ proof fn merging_neighbours_is_sound(
   }
 
   prove has_real_borders(after.by_label, pieces.bounds, labels)
+  prove has_every_border(after.by_label, pieces.bounds, labels)
   joining_keeps_connected(pieces.bounds, old_labels, labels, from, into)
 }
 
@@ -228,25 +249,168 @@ spec fn is_relabelled(joined: [Label], labels: [Label], rings: [Label]) -> Bool 
   joined.size == labels.size and every i, label in labels { rings.get(label) == joined[i] }
 }
 
-proof fn holds_a_whole_lot(
-  lots: Lots,
-  pieces: Grid,
-  rings: [Label],
-  joined: Grid,
-  parcels: Regions,
-  k: Int,
-  min_area: Int,
-) {
-  require lots.is_sound(pieces)
-    and is_relabelled(joined.labels, lot_labels(pieces, lots.merges), rings)
-  require every label in 1..lots.by_label.size { not is_sliver(lots.by_label[label], min_area) }
-  require every lot, ring in rings { (ring == outside) == (lot == outside) }
-  require grid.is_same_land(parcels.grid, pieces)
-  require keeps_together(parcels.grid.labels, pieces.bounds, joined.labels)
-  require 0 <= k < parcels.list.size
-  claim parcels.list[k].area >= min_area
+// The stages that the squares go through: pieces, lots, rings and parcels.
+spec data Merging { pieces: Grid, lots: Lots, rings: List<Label>, joined: Grid, parcels: Regions }
 
-  labels = lot_labels(pieces, lots.merges)
-  prove keeps_together(parcels.grid.labels, pieces.bounds, labels)
-  count_within(labels, parcels.grid.labels, labels[parcels.list[k].first], k + 1)
+spec fn Merging.labels(self) -> [Label] { lot_labels(@pieces, @lots.merges) }
+
+spec fn Merging.neighbours(self) -> [List<Label>] { @lots.by_label.map(lot => lot.borders.keys()) }
+
+spec fn Merging.is_sound(self) -> Bool {
+  @pieces.is_whole()
+    and has_no_hole(@pieces.bounds, @pieces.land())
+    and @lots.is_sound(@pieces)
+    and enclaves.are_rings(@rings, @neighbours())
+    and is_relabelled(@joined.labels, @labels(), @rings)
+    and grid.is_same_land(@parcels.grid, @pieces)
+    and keeps_together(@parcels.grid.labels, @pieces.bounds, @joined.labels)
+    and @parcels.mixes_no_labels(@joined)
+}
+
+proof fn neighbours_touch(merging: Merging, lot: Int, next: Label) {
+  require merging.is_sound()
+    and 0 <= lot < merging.rings.size
+    and merging.neighbours()[lot].has(next)
+  claim next < merging.rings.size and next != lot
+  claim touches(
+    merging.pieces.bounds,
+    merging.labels(),
+    max(Label(lot), next),
+    min(Label(lot), next),
+  )
+
+  prove borders(merging.lots.by_label, Label(lot), next)
+  prove borders(merging.lots.by_label, next, Label(lot))
+
+  if lot > next {
+    prove touches(merging.pieces.bounds, merging.labels(), Number(lot), next)
+  } else {
+    prove touches(merging.pieces.bounds, merging.labels(), Number(next), Label(lot))
+  }
+}
+
+proof fn lots_stay_whole(merging: Merging) {
+  require merging.is_sound()
+  claim keeps_whole(merging.parcels.grid.labels, merging.labels())
+
+  prove keeps_together(merging.parcels.grid.labels, merging.pieces.bounds, merging.labels())
+}
+
+// The value that each lot's first square has.
+spec fn by_lot<T: Exact>(values: [T], labels: [Label], count: Int, missing: T) -> [T] {
+  range_list(0, count).map(lot => {
+    if lot != outside and labels.find_where(label => label == lot) is some(i) {
+      values.get(i) else missing
+    } else {
+      missing
+    }
+  })
+}
+
+proof fn each_ring_is_a_parcel(merging: Merging) {
+  require merging.is_sound()
+  claim keeps_whole(merging.parcels.grid.labels, merging.joined.labels)
+
+  lots_stay_whole(merging)
+  (labels, parcels) = (merging.labels(), merging.parcels.grid.labels)
+  numbers = by_lot(parcels, labels, merging.rings.size, outside)
+  prove every i, lot in labels { numbers[lot] == parcels[i] }
+  prove every lot, near in merging.neighbours() {
+    every next in near {
+      if merging.rings[next] == merging.rings[lot] { numbers[next] == numbers[lot] }
+    }
+  } by {
+    neighbours_touch(merging, lot, next)
+  }
+
+  prove enclaves.keeps_together(numbers, merging.neighbours(), merging.rings)
+  prove every i, ring in merging.joined.labels { numbers[ring] == parcels[i] }
+}
+
+// Going north from any square leads from lot to lot, and in the end to the outside.
+proof fn none_is_sealed_off(merging: Merging, marks: [Bool], i: Int) {
+  require merging.is_sound() and enclaves.is_sealed(marks, merging.neighbours())
+  require 0 <= i < merging.labels().size
+  claim not marks[merging.labels()[i]]
+
+  (bounds, labels) = (merging.pieces.bounds, merging.labels())
+  above = i - (bounds.east - bounds.west)
+  if above >= 0 {
+    none_is_sealed_off(merging, marks, above)
+    prove is_next_to(bounds, labels, i, labels[above])
+  } else {
+    prove is_next_to(bounds, labels, i, outside)
+  }
+}
+
+proof fn nothing_is_shut_in(merging: Merging, k: Int, marks: List<Bool>) {
+  require merging.is_sound() and 0 <= k < merging.parcels.list.size
+  require grid.is_shut_in(marks, merging.pieces.bounds, merging.parcels.grid.squares_of(k + 1))
+  claim not marks.has(true)
+
+  (bounds, labels, parcels) = (merging.pieces.bounds, merging.labels(), merging.parcels.grid.labels)
+  ring = merging.joined.labels[merging.parcels.list[k].first]
+  each_ring_is_a_parcel(merging)
+  prove ring != outside
+  prove every i, lot in labels { (parcels[i] == k + 1) == (merging.rings[lot] == ring) }
+
+  // Nothing outside the tract is marked, since the tract has no hole.
+  beyond = range_list(0, marks.size).map(i => marks[i] and labels[i] == outside)
+  prove grid.is_shut_in(beyond, bounds, merging.pieces.land())
+  prove every i, lot in labels { lot != outside or not marks[i] } by { prove not beyond[i] }
+
+  // A lot is marked all over or not at all, so the marked lots are shut in.
+  bits = marks.map(mark => if mark { Label(1) } else { Label(0) })
+  prove keeps_together(bits, bounds, labels)
+  prove keeps_whole(bits, labels)
+  lot_marks = by_lot(marks, labels, merging.rings.size, false)
+  prove every i, lot in labels { lot_marks[lot] == marks[i] }
+  prove every lot, near in merging.neighbours() {
+    every next in near {
+      next < lot_marks.size
+        and (merging.rings[lot] == ring
+          or merging.rings[next] == ring
+          or lot_marks[next] == lot_marks[lot])
+    }
+  } by {
+    neighbours_touch(merging, lot, next)
+  }
+
+  prove enclaves.is_shut_in(lot_marks, merging.neighbours(), merging.rings, ring)
+
+  prove every i, lot in labels { not enclaves.is_cut_off(lot, merging.neighbours()) } by {
+    prove every sealed: List<Bool> {
+      if enclaves.is_sealed(sealed, merging.neighbours()) { not sealed[lot] }
+    } by {
+      none_is_sealed_off(merging, sealed, i)
+    }
+  }
+}
+
+proof fn merging_is_right(merging: Merging, min_area: Int) {
+  require merging.is_sound()
+  require every label in 1..merging.lots.by_label.size {
+    not is_sliver(merging.lots.by_label[label], min_area)
+  }
+
+  claim every parcel in merging.parcels.list { parcel.area >= min_area }
+  claim every k in 0..merging.parcels.list.size {
+    has_no_hole(merging.pieces.bounds, merging.parcels.grid.squares_of(k + 1))
+  }
+
+  (labels, parcels) = (merging.labels(), merging.parcels)
+  lots_stay_whole(merging)
+  prove every k, parcel in parcels.list { parcel.area >= min_area } by {
+    count_within(labels, parcels.grid.labels, labels[parcel.first], k + 1)
+  }
+
+  prove every k in 0..parcels.list.size {
+    every marks: List<Bool> {
+      if grid.is_shut_in(marks, merging.pieces.bounds, parcels.grid.squares_of(k + 1)) {
+        not marks.has(true)
+      }
+    }
+  } by {
+    nothing_is_shut_in(merging, k, marks)
+  }
 }
