@@ -59,6 +59,21 @@ pub proof fn swept_joins(first: [Point], second: [Point]) {
   if second.size > 1 { swept_joins(first, second[..second.size - 1]) }
 }
 
+// How many times a closed path that follows the grid goes clockwise around a square. It counts the
+// lines that pass due north of the square's centre, as 1 going east and -1 going west.
+pub spec fn winding(path: [Point], x: Int, y: Int) -> Int {
+  if path.size < 2 { return 0 }
+  (a, b) = (path[path.size - 2], path[path.size - 1])
+  winding(path[..path.size - 1], x, y) + if a.y > y { Int(x < b.x) - Int(x < a.x) } else { 0 }
+}
+
+pub proof fn winding_joins(first: [Point], second: [Point], x: Int, y: Int) {
+  require first.size > 0 and second.size > 0 and first[first.size - 1] == second[0]
+  claim winding(first + second[1..], x, y) == winding(first, x, y) + winding(second, x, y)
+
+  if second.size > 1 { winding_joins(first, second[..second.size - 1], x, y) }
+}
+
 pub data Bounds { west: Int, south: Int, east: Int, north: Int }
 
 pub fn Bounds.around(points: [Point]) -> Bounds {

@@ -35,8 +35,14 @@ pub fn Grid.square_at(self, index: Size) -> Point {
 
 // Any square beyond the rectangle is outside.
 pub fn Grid.label_at(self, square: Point) -> Label {
+  claim result == @label_of(square.x, square.y)
+
   is_within = @bounds.west <= square.x < @bounds.east and @bounds.south <= square.y < @bounds.north
   if is_within { @labels[@index_of(square)] } else { outside }
+}
+
+pub spec fn Grid.label_of(self, x: Int, y: Int) -> Label {
+  if @bounds.has_square(x, y) { @labels.get(index_at(@bounds, x, y)) else outside } else { outside }
 }
 
 // Whether the four squares that meet at a corner have more than one label.

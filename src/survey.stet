@@ -4,7 +4,7 @@ import ./course { Course }
 import ./geometry { Point, shoelace }
 import ./grid { Grid, Label, Number, outside }
 import ./merge
-import ./regions { Region, Regions }
+import ./regions { Regions }
 import ./straighten { straightened }
 import ./trace { Run }
 import ./tract { Tract }
@@ -70,25 +70,28 @@ fn divide(squares: Grid, plan: Plan) -> Regions {
 }
 
 fn traced(lots: Regions, plan: Plan) -> List<Parcel> {
+  proved require lots.grid.is_whole()
   claim result.size == lots.list.size
   claim every k, parcel in result { parcel.number == k + 1 and parcel.area == lots.list[k].area }
   claim result.sum(parcel => parcel.area) == lots.list.sum(lot => lot.area)
 
   var parcels = List<Parcel>()
-  for k, lot in lots.list {
-    parcels.push(Parcel.new(lots.grid, Number(k + 1), lot, plan))
-  }
+  for k in 0..lots.list.size { parcels.push(Parcel.new(lots, Number(k + 1), plan)) }
 
   parcels
 }
 
-fn Parcel.new(lots: Grid, number: Number, region: Region, plan: Plan) -> Parcel {
-  claim result.number == number and result.area == region.area
+fn Parcel.new(lots: Regions, number: Number, plan: Plan) -> Parcel {
+  proved require lots.grid.is_whole() and number <= lots.list.size
+  claim result.number == number and result.area == lots.list[number - 1].area
 
-  runs = trace.boundary(lots, lots.square_at(region.first))
+  region = lots.list[number - 1]
+  first = lots.grid.square_at(region.first)
+  proof trace.first_is_in_top_row(lots, number, first)
+  runs = trace.boundary(lots.grid, first)
   var boundary: List<Point> = [runs[0].path[0]], neighbours = List<Label>()
   for run in runs {
-    path = if plan.is_stepped { run.path } else { surveyed_path(lots, number, run) }
+    path = if plan.is_stepped { run.path } else { surveyed_path(lots.grid, number, run) }
     for corner in trace.corners(path)[1..] {
       boundary.push(corner)
       neighbours.push(run.neighbour)

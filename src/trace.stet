@@ -1,6 +1,9 @@
 // Follows the edges of a parcel's squares.
-import ./geometry { Point, east }
-import ./grid { Grid, Label }
+part proofs/trace
+
+import ./geometry { Bounds, Point, east, follows_grid, swept, winding }
+import ./grid { Grid, Label, Number, index_at, outside, x_at, y_at }
+import ./regions { Regions }
 
 // A stretch of boundary that has one neighbour all along it, in steps of one unit.
 pub data Run { neighbour: Label, path: List<Point> }
@@ -8,15 +11,39 @@ pub data Run { neighbour: Label, path: List<Point> }
 // Walks clockwise around the parcel whose first square in reading order is `first`. Each run starts
 // where the one before it ends, and is as long as it can be, so the neighbour has the same run.
 pub fn boundary(lots: Grid, first: Point) -> List<Run> {
+  proved require is_in_top_row(lots, first)
+  claim is_chain(result) and is_walk_around(joined(result), lots, first)
+
+  var runs = runs_along(lots, walk_around(lots, first))
+
+  // The walk may have begun in the middle of a run.
+  if runs.size > 1 and runs[0].neighbour == runs[runs.size - 1].neighbour {
+    spec before = runs
+    last = runs.remove(runs.size - 1)
+    runs[0].path = last.path + runs[0].path[1..]
+    proof rotation_keeps_the_walk(before, runs, lots, first)
+  }
+
+  runs
+}
+
+// Goes a unit at a time from the north-west corner of `first`, with the parcel on the right.
+fn walk_around(lots: Grid, first: Point) -> List<Point> {
+  proved require is_in_top_row(lots, first)
+  claim is_walk_around(result, lots, first)
+
   parcel = lots.label_at(first)
   start = Point { x: first.x, y: first.y + 1 }
-  var runs = List<Run>(), here = start, heading = east
+  var walk: List<Point> = [start], here = start, heading = east
   loop {
-    neighbour = lots.label_at(square_between(here, heading, heading.turned_left()))
-    if runs.last()?.neighbour != neighbour { runs.push(Run { neighbour, path: [here] }) }
+    invariant is_on_edge_of(lots, parcel, here.x, here.y, here.x + heading.x, here.y + heading.y)
+    invariant follows_edges(walk, lots, parcel) and walk.first() == start and walk.last() == here
+    invariant if walk.size == 1 { heading == east } else { here != start }
+    invariant winding(walk, first.x, first.y) == Int(walk.size > 1)
+
     here = here.plus(heading)
-    runs[runs.size - 1].path.push(here)
-    if here == start { break }
+    walk.push(here)
+    if here == start { return walk }
 
     if lots.label_at(square_between(here, heading, heading.turned_left())) == parcel {
       heading = heading.turned_left()
@@ -24,14 +51,39 @@ pub fn boundary(lots: Grid, first: Point) -> List<Run> {
       heading = heading.turned_right()
     }
   }
+}
 
-  // The walk may have begun in the middle of a run.
-  if runs.size > 1 and runs[0].neighbour == runs[runs.size - 1].neighbour {
-    last = runs.remove(runs.size - 1)
-    runs[0].path = last.path + runs[0].path[1..]
+// Cuts a walk wherever the neighbour on its left changes.
+fn runs_along(lots: Grid, walk: [Point]) -> List<Run> {
+  require walk.size >= 2
+  claim is_chain(result) and joined(result) == walk
+
+  var runs = List<Run>(), start = 0
+  for at in 1..walk.size {
+    invariant 0 <= start < at
+    invariant if runs.is_empty() {
+      start == 0
+    } else {
+      is_chain(runs)
+        and joined(runs) == walk[..=start]
+        and runs[runs.size - 1].path.last() == walk[start]
+    }
+
+    invariant at < walk.size or start == at - 1
+
+    neighbour = left_of(lots, walk[at - 1], walk[at])
+    if at + 1 == walk.size or left_of(lots, walk[at], walk[at + 1]) != neighbour {
+      runs.push(Run { neighbour, path: walk[start..=at] })
+      start = at
+    }
   }
 
   runs
+}
+
+fn left_of(lots: Grid, from: Point, to: Point) -> Label {
+  heading = to.minus(from)
+  lots.label_at(square_between(from, heading, heading.turned_left()))
 }
 
 // The square that has a corner at `corner`, and sides along two unit steps from there.
@@ -50,4 +102,55 @@ pub fn corners(path: [Point]) -> List<Point> {
   }
 
   kept
+}
+
+// The path that some runs make, one after another.
+pub spec fn joined(runs: [Run]) -> [Point] {
+  last = runs.last() else return []
+  if runs.size == 1 {
+    last.path
+  } else {
+    joined(runs[..runs.size - 1]) + last.path[min(1, last.path.size)..]
+  }
+}
+
+// Whether each run starts where the one before it ends.
+pub spec fn is_chain(runs: [Run]) -> Bool {
+  runs.size > 0
+    and (every run in runs { run.path.size >= 2 })
+    and every k in 1..runs.size { runs[k].path.first() == runs[k - 1].path.last() }
+}
+
+// Whether a square is land, and no square with its label is further north.
+pub spec fn is_in_top_row(lots: Grid, first: Point) -> Bool {
+  parcel = lots.label_of(first.x, first.y)
+  parcel != outside and every x in lots.bounds.west..lots.bounds.east {
+    every y in first.y + 1..lots.bounds.north { lots.label_of(x, y) != parcel }
+  }
+}
+
+// Whether a path closes, keeps to the edges of a square's parcel, and goes once around that square.
+pub spec fn is_walk_around(path: [Point], lots: Grid, first: Point) -> Bool {
+  path.size > 0
+    and path.first() == path.last()
+    and follows_edges(path, lots, lots.label_of(first.x, first.y))
+    and winding(path, first.x, first.y) == 1
+}
+
+pub spec fn follows_edges(path: [Point], lots: Grid, parcel: Label) -> Bool {
+  every k in 1..path.size {
+    is_on_edge_of(lots, parcel, path[k - 1].x, path[k - 1].y, path[k].x, path[k].y)
+  }
+}
+
+// Whether a step is one unit long, and has one of the parcel's squares on its right, and none on
+// its left.
+pub spec fn is_on_edge_of(lots: Grid, parcel: Label, x: Int, y: Int, to_x: Int, to_y: Int) -> Bool {
+  (north_west, north_east) = (lots.label_of(x - 1, y) == parcel, lots.label_of(x, y) == parcel)
+  (south_west, south_east) =
+    (lots.label_of(x - 1, y - 1) == parcel, lots.label_of(x, y - 1) == parcel)
+  (to_x == x + 1 and to_y == y and south_east and not north_east)
+    or (to_x == x and to_y == y - 1 and south_west and not south_east)
+    or (to_x == x - 1 and to_y == y and north_west and not south_west)
+    or (to_x == x and to_y == y + 1 and north_east and not north_west)
 }

@@ -1,0 +1,64 @@
+// Why a walk along a parcel's edges goes around just that parcel's squares.
+part of trace
+
+pub spec fn is_first_of(lots: Regions, number: Number, first: Point) -> Bool {
+  lots.grid.is_whole()
+    and number <= lots.list.size
+    and first.x == x_at(lots.grid.bounds, lots.list[number - 1].first)
+    and first.y == y_at(lots.grid.bounds, lots.list[number - 1].first)
+}
+
+pub proof fn first_is_in_top_row(lots: Regions, number: Number, first: Point) {
+  require is_first_of(lots, number, first)
+  claim is_in_top_row(lots.grid, first) and lots.grid.label_of(first.x, first.y) == number
+
+  bounds = lots.grid.bounds
+  grid.index_has_square(lots.grid, lots.list[number - 1].first)
+  prove every x in bounds.west..bounds.east {
+    every y in first.y + 1..bounds.north { lots.grid.label_of(x, y) != number }
+  } by {
+    scaling_keeps_order(bounds.north - 1 - y, bounds.north - 1 - first.y, bounds.east - bounds.west)
+    prove index_at(bounds, x, y) < index_at(bounds, first.x, first.y)
+  }
+}
+
+proof fn joined_has_ends(runs: [Run]) {
+  require is_chain(runs)
+  claim joined(runs).size >= 2 and joined(runs).first() == runs[0].path.first()
+  claim joined(runs).last() == runs[runs.size - 1].path.last()
+
+  if runs.size > 1 { joined_has_ends(runs[..runs.size - 1]) }
+}
+
+// Whether `after` is `before` with a lead-in at the start of its first run.
+spec fn has_lead_in(before: [Run], after: [Run], lead_in: [Point]) -> Bool {
+  is_chain(before)
+    and after.size == before.size
+    and after[0].path == lead_in + before[0].path[1..]
+    and every k in 1..after.size { after[k].path == before[k].path }
+}
+
+proof fn lead_in_comes_first(before: [Run], after: [Run], lead_in: [Point]) {
+  require has_lead_in(before, after, lead_in)
+  claim joined(before).size > 0 and joined(after) == lead_in + joined(before)[1..]
+
+  if before.size > 1 {
+    lead_in_comes_first(before[..before.size - 1], after[..after.size - 1], lead_in)
+  }
+}
+
+proof fn rotation_keeps_the_walk(before: [Run], after: [Run], lots: Grid, first: Point) {
+  require is_chain(before) and is_walk_around(joined(before), lots, first)
+  require has_lead_in(before[..before.size - 1], after, before[before.size - 1].path)
+  claim is_chain(after) and is_walk_around(joined(after), lots, first)
+
+  (rest, last) = (before[..before.size - 1], before[before.size - 1].path)
+  joined_has_ends(rest)
+  lead_in_comes_first(rest, after, last)
+  geometry.winding_joins(joined(rest), last, first.x, first.y)
+  geometry.winding_joins(last, joined(rest), first.x, first.y)
+  parcel = lots.label_of(first.x, first.y)
+  prove follows_edges(joined(rest), lots, parcel)
+  prove last == joined(before)[joined(rest).size - 1..]
+  prove follows_edges(last, lots, parcel)
+}
