@@ -1,5 +1,5 @@
 // Follows the edges of a parcel's squares.
-part proofs/trace
+part proofs/trace, proofs/winding
 
 import ./geometry { Bounds, Point, east, follows_grid, swept, winding }
 import ./grid { Grid, Label, Number, index_at, outside, x_at, y_at }
@@ -153,4 +153,11 @@ pub spec fn is_on_edge_of(lots: Grid, parcel: Label, x: Int, y: Int, to_x: Int, 
     or (to_x == x and to_y == y - 1 and south_west and not south_east)
     or (to_x == x - 1 and to_y == y and north_west and not south_west)
     or (to_x == x and to_y == y + 1 and north_east and not north_west)
+}
+
+// Whether a path closes, and goes once around each square of a parcel, and around no other.
+pub spec fn encloses(path: [Point], lots: Grid, parcel: Label) -> Bool {
+  path.size > 0 and path.first() == path.last() and follows_grid(path) and every x: Int {
+    every y: Int { winding(path, x, y) == Int(lots.label_of(x, y) == parcel) }
+  }
 }

@@ -69,3 +69,15 @@ pub proof fn shares_side_if_beside(squares: Grid, a: Int, b: Int) {
 pub spec fn is_marked(marks: [Bool], bounds: Bounds, x: Int, y: Int) -> Bool {
   bounds.has_square(x, y) and marks.get(index_at(bounds, x, y)) == true
 }
+
+pub proof fn next_square(squares: Grid, index: Int) {
+  require index >= 0
+  claim squares.bounds.west <= x_at(squares.bounds, index) < squares.bounds.east
+  claim if x_at(squares.bounds, index) + 1 < squares.bounds.east {
+    x_at(squares.bounds, index + 1) == x_at(squares.bounds, index) + 1
+      and y_at(squares.bounds, index + 1) == y_at(squares.bounds, index)
+  } else {
+    x_at(squares.bounds, index + 1) == squares.bounds.west
+      and y_at(squares.bounds, index + 1) == y_at(squares.bounds, index) - 1
+  }
+}

@@ -1,4 +1,4 @@
-// Why a walk along a parcel's edges goes around just that parcel's squares.
+// Where a walk starts, and why cutting it into runs loses nothing.
 part of trace
 
 pub spec fn is_first_of(lots: Regions, number: Number, first: Point) -> Bool {
