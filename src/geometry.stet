@@ -59,6 +59,30 @@ pub proof fn swept_joins(first: [Point], second: [Point]) {
   if second.size > 1 { swept_joins(first, second[..second.size - 1]) }
 }
 
+pub proof fn swept_reverses(path: [Point]) {
+  claim swept(path.reversed()) == -swept(path)
+
+  if path.size >= 2 {
+    rest = path[..path.size - 1]
+    swept_reverses(rest)
+    swept_joins([path[path.size - 1], path[path.size - 2]], rest.reversed())
+    prove path.reversed() == [path[path.size - 1], path[path.size - 2]] + rest.reversed()[1..]
+  }
+}
+
+// Whether putting `lines` in place of `path` leaves the areas on both sides as they were.
+pub spec fn moves_no_land(lines: [Point], path: [Point]) -> Bool {
+  lines.size > 0
+    and lines.first() == path.first()
+    and lines.last() == path.last()
+    and swept(lines) == swept(path)
+}
+
+// Whether each corner of `lines` is one of the path's points.
+pub spec fn turns_on(lines: [Point], path: [Point]) -> Bool {
+  every corner in lines { path.has(corner) }
+}
+
 // How many times a closed path that follows the grid goes clockwise around a square. It counts the
 // lines that pass due north of the square's centre, as 1 going east and -1 going west.
 pub spec fn winding(path: [Point], x: Int, y: Int) -> Int {
@@ -72,6 +96,13 @@ pub proof fn winding_joins(first: [Point], second: [Point], x: Int, y: Int) {
   claim winding(first + second[1..], x, y) == winding(first, x, y) + winding(second, x, y)
 
   if second.size > 1 { winding_joins(first, second[..second.size - 1], x, y) }
+}
+
+// Whether putting `lines` in place of `path` leaves every square on the side that it was.
+pub spec fn moves_no_square(lines: [Point], path: [Point]) -> Bool {
+  follows_grid(lines) and every x: Int {
+    every y: Int { winding(lines, x, y) == winding(path, x, y) }
+  }
 }
 
 pub data Bounds { west: Int, south: Int, east: Int, north: Int }

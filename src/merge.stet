@@ -21,9 +21,7 @@ pub fn merged(take pieces: Regions, min_area: Int) -> Regions {
   proved require pieces.grid.is_whole() and has_no_hole(pieces.grid.bounds, pieces.grid.land())
   claim grid.is_same_land(result.grid, (old pieces).grid)
   claim every parcel in result.list { parcel.area >= min_area }
-  claim every k in 0..result.list.size {
-    has_no_hole(result.grid.bounds, result.grid.squares_of(k + 1))
-  }
+  claim result.have_no_holes()
 
   var lots = Lots.of(pieces)
   lots.merge_slivers(proof_only(pieces.grid), min_area)

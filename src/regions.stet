@@ -47,6 +47,10 @@ spec fn links_back(squares: Grid, links: [Link], i: Int) -> Bool {
     and links[from].steps < links[i].steps
 }
 
+pub spec fn Regions.have_no_holes(self) -> Bool {
+  every k in 0..@list.size { grid.has_no_hole(@grid.bounds, @grid.squares_of(k + 1)) }
+}
+
 // What it means for a region to be connected: whatever is the same from each of its squares to the
 // next is the same all over it.
 pub proof fn is_same_all_over<T: Exact>(regions: Regions, values: [T], index: Int) {

@@ -1,7 +1,7 @@
 // Replaces the staircase between two parcels with a few straight lines, as a surveyor would run
 // them. Each line gives one parcel some land and takes some away, so the bends are chosen to make
 // those cancel exactly.
-import ./geometry { Point, east, north, shoelace, swept }
+import ./geometry { Point, east, moves_no_land, north, shoelace, turns_on }
 import ./grid { Grid }
 
 // How far a line may stray from the steps that it replaces, in units.
@@ -10,7 +10,7 @@ const max_stray = 2
 // `path` is a run of unit steps between two of the parcels in `lots`.
 pub fn straightened(lots: Grid, path: [Point]) -> List<Point> {
   require path.size >= 2
-  claim moves_no_land(result, path)
+  claim moves_no_land(result, path) and turns_on(result, path)
 
   if path.size == 2 { return path }
   (farthest, is_bent) = sharpest_bend(path)
@@ -21,14 +21,6 @@ pub fn straightened(lots: Grid, path: [Point]) -> List<Point> {
   proof geometry.swept_joins(before, after)
   proof geometry.swept_joins(path[..=farthest], path[farthest..])
   before + after[1..]
-}
-
-// Whether putting `lines` in place of `path` leaves the areas on both sides as they were.
-pub spec fn moves_no_land(lines: [Point], path: [Point]) -> Bool {
-  lines.size > 0
-    and lines.first() == path.first()
-    and lines.last() == path.last()
-    and swept(lines) == swept(path)
 }
 
 // The inner point that's farthest from the line between the ends, and whether it's so far that it
@@ -49,7 +41,7 @@ fn sharpest_bend(path: [Point]) -> (Size, Bool) {
 // The neatest way to join the ends with at most two bends that has the path's shoelace sum.
 fn best_fit(lots: Grid, path: [Point]) -> List<Point>? {
   require path.size >= 2
-  claim if result is some(fit) { moves_no_land(fit, path) }
+  claim if result is some(fit) { moves_no_land(fit, path) and turns_on(fit, path) }
 
   (sum, last) = (shoelace(path), path.size - 1)
   if path[last].cross(path[0]) == sum and is_shortcut_clear(lots, path) {
@@ -59,7 +51,7 @@ fn best_fit(lots: Grid, path: [Point]) -> List<Point>? {
   // The bends are at i and j, which may be the same point.
   var best: List<Point>? = none, best_cost = F64.infinity()
   for i in 1..last {
-    invariant if best is some(fit) { moves_no_land(fit, path) }
+    invariant if best is some(fit) { moves_no_land(fit, path) and turns_on(fit, path) }
 
     for j in i..last {
       if path[i].cross(path[0]) + path[j].cross(path[i]) + path[last].cross(path[j]) != sum {

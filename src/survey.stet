@@ -1,7 +1,7 @@
 // Divides a tract into parcels.
 import ./cells { Density }
 import ./course { Course }
-import ./geometry { Point, shoelace }
+import ./geometry { Point, moves_no_land, swept, turns_on }
 import ./grid { Grid, Label, Number, outside }
 import ./merge
 import ./regions { Regions }
@@ -35,25 +35,41 @@ pub type Parcel {
   neighbours: List<Label>,
 }
   claim @boundary.size > 0 and @boundary.first() == @boundary.last()
-  claim shoelace(@boundary) == 2 * @area
+  claim swept(@boundary) == 2 * @area
 
+// `lots` has the squares of each parcel.
 pub type Survey {
   pub readonly tract: Tract,
   pub readonly plan: Plan,
   pub readonly parcels: List<Parcel>,
+  lots: ProofOnly<Regions>,
 }
   claim @parcels.sum(parcel => parcel.area) == @tract.area
   claim every k, parcel in @parcels { parcel.number == k + 1 and parcel.area >= @plan.min_area }
+  claim @tract.is_covered_by(@lots.grid) and @parcels.size == @lots.list.size
+  claim every parcel in @parcels { parcel.is_drawn_from(@lots, @plan) }
+
+// Whether a parcel has its squares' area, and turns only on their rim. If it's stepped, it encloses
+// those squares and no others.
+spec fn Parcel.is_drawn_from(self, lots: Regions, plan: Plan) -> Bool {
+  @number <= lots.list.size
+    and @area == lots.list[@number - 1].area
+    and (every corner in @boundary { trace.is_on_rim(corner, lots.grid, @number) })
+    and (not plan.is_stepped or trace.encloses(@boundary, lots.grid, @number))
+}
 
 pub fn Survey.new(land: Tract, plan: Plan) -> Survey {
   claim fails == (plan.min_area > land.area)
+  claim if succeeds {
+    identical(result.tract, land) and identical(result.plan, plan)
+  }
 
   if plan.min_area > land.area {
     fail TractTooSmall { area: land.area, min_area: plan.min_area }
   }
 
   lots = divide(land.squares(), plan)
-  Survey { tract: land, plan, parcels: traced(lots, plan) }
+  Survey { tract: land, plan, parcels: traced(lots, plan), lots: proof_only(lots) }
 }
 
 fn divide(squares: Grid, plan: Plan) -> Regions {
@@ -63,6 +79,7 @@ fn divide(squares: Grid, plan: Plan) -> Regions {
   claim grid.is_same_land(result.grid, squares)
   claim result.list.sum(lot => lot.area) == squares.land_area()
   claim every lot in result.list { lot.area >= plan.min_area }
+  claim result.have_no_holes()
 
   pieces = Regions.of(cells.label(squares, plan.density, plan.seed))
   prove pieces.grid.land() == squares.land()
@@ -70,9 +87,9 @@ fn divide(squares: Grid, plan: Plan) -> Regions {
 }
 
 fn traced(lots: Regions, plan: Plan) -> List<Parcel> {
-  proved require lots.grid.is_whole()
+  proved require lots.grid.is_whole() and lots.have_no_holes()
   claim result.size == lots.list.size
-  claim every k, parcel in result { parcel.number == k + 1 and parcel.area == lots.list[k].area }
+  claim every k, parcel in result { parcel.number == k + 1 and parcel.is_drawn_from(lots, plan) }
   claim result.sum(parcel => parcel.area) == lots.list.sum(lot => lot.area)
 
   var parcels = List<Parcel>()
@@ -82,35 +99,50 @@ fn traced(lots: Regions, plan: Plan) -> List<Parcel> {
 }
 
 fn Parcel.new(lots: Regions, number: Number, plan: Plan) -> Parcel {
-  proved require lots.grid.is_whole() and number <= lots.list.size
-  claim result.number == number and result.area == lots.list[number - 1].area
+  proved require lots.grid.is_whole() and lots.have_no_holes() and number <= lots.list.size
+  claim result.number == number and result.is_drawn_from(lots, plan)
 
   region = lots.list[number - 1]
   first = lots.grid.square_at(region.first)
   proof trace.first_is_in_top_row(lots, number, first)
   runs = trace.boundary(lots.grid, first)
+  proof trace.walk_encloses_its_parcel(trace.joined(runs), lots, number, first)
+
   var boundary: List<Point> = [runs[0].path[0]], neighbours = List<Label>()
-  for run in runs {
+  proof trace.run_is_part_of_walk(runs, 0)
+  for at, run in runs {
+    invariant trace.stands_for(boundary, trace.joined_up_to(runs, at), plan.is_stepped)
+
     path = if plan.is_stepped { run.path } else { surveyed_path(lots.grid, number, run) }
-    for corner in trace.corners(path)[1..] {
-      boundary.push(corner)
-      neighbours.push(run.neighbour)
-    }
+    corners = trace.corners(path)
+    proof trace.run_is_part_of_walk(runs, at)
+    proof trace.stand_ins_join(
+      boundary,
+      trace.joined_up_to(runs, at),
+      corners,
+      run.path,
+      plan.is_stepped,
+    )
+    boundary.extend(corners[1..])
+    neighbours.grow_by(corners.size - 1, run.neighbour)
   }
 
-  if boundary.first() != boundary.last() or shoelace(boundary) != 2 * region.area {
-    panic("the boundary of parcel {number} doesn't close around its area")
-  }
-
+  prove trace.joined_up_to(runs, runs.size) == trace.joined(runs)
   Parcel { number, area: region.area, boundary, neighbours }
 }
 
 // The tract's outline stays as it was given. A run between two parcels is straightened in the
 // direction that the lower-numbered one walks it, so that both get the same lines.
 fn surveyed_path(lots: Grid, number: Number, run: Run) -> List<Point> {
+  require run.path.size >= 2
+  claim moves_no_land(result, run.path) and turns_on(result, run.path)
+
   if run.neighbour == outside { return run.path }
   if number < run.neighbour { return straightened(lots, run.path) }
-  straightened(lots, run.path.reversed()).reversed()
+  backward = straightened(lots, run.path.reversed())
+  proof geometry.swept_reverses(run.path)
+  proof geometry.swept_reverses(backward)
+  backward.reversed()
 }
 
 pub fn Parcel.courses(self) -> List<Course> {

@@ -1,7 +1,9 @@
 // Follows the edges of a parcel's squares.
 part proofs/trace, proofs/winding
 
-import ./geometry { Bounds, Point, east, follows_grid, swept, winding }
+import ./geometry {
+  Bounds, Point, east, follows_grid, moves_no_land, moves_no_square, swept, turns_on, winding,
+}
 import ./grid { Grid, Label, Number, index_at, outside, x_at, y_at }
 import ./regions { Regions }
 
@@ -93,15 +95,22 @@ fn square_between(corner: Point, a: Point, b: Point) -> Point {
 
 // The ends of a path, and the points where it turns.
 pub fn corners(path: [Point]) -> List<Point> {
-  var kept = List<Point>()
-  for at, point in path {
-    is_end = at == 0 or at == path.size - 1
-    if is_end or point.minus(path[at - 1]).cross(path[at + 1].minus(point)) != 0 {
-      kept.push(point)
-    }
+  require path.size >= 2
+  claim moves_no_land(result, path) and turns_on(result, path)
+  claim if follows_grid(path) { moves_no_square(result, path) }
+
+  var kept: List<Point> = [path[0]]
+  for at in 1..path.size - 1 {
+    invariant kept.size > 0
+      and moves_no_land(kept + [path[at]], path[..=at])
+      and turns_on(kept, path)
+    invariant if follows_grid(path) { moves_no_square(kept + [path[at]], path[..=at]) }
+
+    point = path[at]
+    if point.minus(kept[kept.size - 1]).cross(path[at + 1].minus(point)) != 0 { kept.push(point) }
   }
 
-  kept
+  kept + [path[path.size - 1]]
 }
 
 // The path that some runs make, one after another.
@@ -160,4 +169,14 @@ pub spec fn encloses(path: [Point], lots: Grid, parcel: Label) -> Bool {
   path.size > 0 and path.first() == path.last() and follows_grid(path) and every x: Int {
     every y: Int { winding(path, x, y) == Int(lots.label_of(x, y) == parcel) }
   }
+}
+
+// Whether some of the four squares that meet at a corner are the parcel's, but not all.
+pub spec fn is_on_rim(corner: Point, lots: Grid, parcel: Label) -> Bool {
+  (x, y) = (corner.x, corner.y)
+  own = Int(lots.label_of(x, y) == parcel)
+    + Int(lots.label_of(x - 1, y) == parcel)
+    + Int(lots.label_of(x, y - 1) == parcel)
+    + Int(lots.label_of(x - 1, y - 1) == parcel)
+  0 < own < 4
 }

@@ -2,7 +2,7 @@
 part proofs/tract
 
 import ./geometry { Bounds, Point, follows_grid, shoelace }
-import ./grid { Grid, index_at, is_marked, x_at, y_at }
+import ./grid { Grid, index_at, is_marked, outside, x_at, y_at }
 
 // These keep a product of two coordinates within 64 bits, and a square's label within 32.
 const max_coordinate = 1_000_000_000
@@ -125,14 +125,17 @@ fn first_revisit(outline: [Point], bounds: Bounds, edit steps: ProofOnly<List<Po
   none
 }
 
+// Whether the land in a grid is just the squares inside the outline.
+pub spec fn Tract.is_covered_by(self, squares: Grid) -> Bool {
+  squares.is_whole() and squares.bounds == @bounds and every i, label in squares.labels {
+    (label != outside) == is_inside(@outline, @bounds.west, x_at(@bounds, i), y_at(@bounds, i))
+  }
+}
+
 // Labels the squares inside the outline with 1.
 pub fn Tract.squares(self) -> Grid {
-  claim result.land_area() == @area and result.is_whole() and result.bounds == @bounds
+  claim @is_covered_by(result) and result.land_area() == @area
   claim grid.has_no_hole(@bounds, result.land())
-  claim every i, label in result.labels {
-    label
-      == if is_inside(@outline, @bounds.west, x_at(@bounds, i), y_at(@bounds, i)) { 1 } else { 0 }
-  }
 
   // A square is inside if an odd number of sides lie due west of it. So mark the square to the east
   // of each north-south side, and then carry the marks along each row.

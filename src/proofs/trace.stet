@@ -62,3 +62,56 @@ proof fn rotation_keeps_the_walk(before: [Run], after: [Run], lots: Grid, first:
   prove last == joined(before)[joined(rest).size - 1..]
   prove follows_edges(last, lots, parcel)
 }
+
+// Whether `lines` can be drawn in place of `path`. If they're stepped, they follow it exactly.
+pub spec fn stands_for(lines: [Point], path: [Point], is_stepped: Bool) -> Bool {
+  moves_no_land(lines, path)
+    and turns_on(lines, path)
+    and (not is_stepped or moves_no_square(lines, path))
+}
+
+// The path that the first `count` runs make.
+pub spec fn joined_up_to(runs: [Run], count: Int) -> [Point] {
+  if count > 0 { joined(runs.first_items(count)) } else { joined(runs).first_items(1) }
+}
+
+pub proof fn run_is_part_of_walk(runs: [Run], at: Int) {
+  require is_chain(runs) and 0 <= at < runs.size
+  claim joined_up_to(runs, at).size > 0 and joined_up_to(runs, at).last() == runs[at].path.first()
+  claim joined_up_to(runs, at + 1) == joined_up_to(runs, at) + runs[at].path[1..]
+  claim if follows_grid(joined(runs)) { follows_grid(runs[at].path) }
+
+  joined_has_ends(runs)
+  if at > 0 { joined_has_ends(runs[..at]) }
+  if at < runs.size - 1 {
+    joined_has_ends(runs[..runs.size - 1])
+    run_is_part_of_walk(runs[..runs.size - 1], at)
+  } else if at > 0 {
+    prove runs[at].path == joined(runs)[joined(runs[..at]).size - 1..]
+  }
+}
+
+pub proof fn stand_ins_join(
+  lines: [Point],
+  path: [Point],
+  more_lines: [Point],
+  more_path: [Point],
+  is_stepped: Bool,
+) {
+  require stands_for(lines, path, is_stepped) and stands_for(more_lines, more_path, is_stepped)
+  require path.last() == more_path.first()
+  claim stands_for(lines + more_lines[1..], path + more_path[1..], is_stepped)
+
+  geometry.swept_joins(lines, more_lines)
+  geometry.swept_joins(path, more_path)
+  if is_stepped {
+    prove every x: Int {
+      every y: Int {
+        winding(lines + more_lines[1..], x, y) == winding(path + more_path[1..], x, y)
+      }
+    } by {
+      geometry.winding_joins(lines, more_lines, x, y)
+      geometry.winding_joins(path, more_path, x, y)
+    }
+  }
+}

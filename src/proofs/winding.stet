@@ -158,6 +158,7 @@ pub proof fn walk_encloses_its_parcel(path: [Point], lots: Regions, parcel: Numb
   require is_first_of(lots, parcel, first) and is_walk_around(path, lots.grid, first)
   require grid.has_no_hole(lots.grid.bounds, lots.grid.squares_of(parcel))
   claim encloses(path, lots.grid, parcel)
+  claim every corner in path { is_on_rim(corner, lots.grid, parcel) }
   claim swept(path) == 2 * lots.list[parcel - 1].area
 
   first_is_in_top_row(lots, parcel, first)
