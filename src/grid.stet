@@ -123,6 +123,24 @@ pub spec fn has_no_hole(bounds: Bounds, walls: [Bool]) -> Bool {
   }
 }
 
+// Whether the marked squares are land, and share no side with any land that isn't marked.
+pub spec fn is_island(marks: [Bool], bounds: Bounds, land: [Bool]) -> Bool {
+  marks.size == land.size
+    and (every a in 0..marks.size { land[a] or not marks[a] })
+    and every a in 0..marks.size {
+      every b in 0..marks.size {
+        if marks[a] and shares_side(bounds, a, b) { marks[b] == land[b] }
+      }
+    }
+}
+
+// Whether the land is in one piece, and has no hole.
+pub spec fn Grid.is_solid(self) -> Bool {
+  @is_whole() and has_no_hole(@bounds, @land()) and every marks: List<Bool> {
+    if is_island(marks, @bounds, @land()) and marks.has(true) { marks == @land() }
+  }
+}
+
 pub spec fn Grid.squares_of(self, number: Int) -> [Bool] { @labels.map(label => label == number) }
 
 pub spec fn Grid.land(self) -> [Bool] { @labels.map(label => label != outside) }

@@ -18,7 +18,7 @@ type Lots { by_label: List<Lot>, merges: List<Merge> = [] }
 // Returns the parcels that the pieces make. It takes the pieces so that their grid can be freed.
 pub fn merged(take pieces: Regions, min_area: Int) -> Regions {
   require min_area <= pieces.list.sum(piece => piece.area)
-  proved require pieces.grid.is_whole() and has_no_hole(pieces.grid.bounds, pieces.grid.land())
+  proved require pieces.grid.is_solid()
   claim grid.is_same_land(result.grid, (old pieces).grid)
   claim every parcel in result.list { parcel.area >= min_area }
   claim result.have_no_holes()
@@ -41,6 +41,7 @@ pub fn merged(take pieces: Regions, min_area: Int) -> Regions {
 fn Lots.of(pieces: Regions) -> Lots {
   proved require pieces.grid.is_whole()
   claim result.is_sound(pieces.grid)
+  claim every label in 1..result.by_label.size { result.by_label[label].area > 0 }
 
   var by_label = [Lot { area: 0 }] + pieces.list.map(piece => Lot { area: piece.area })
   labels = pieces.grid.labels
@@ -75,13 +76,15 @@ fn Lots.of(pieces: Regions) -> Lots {
 
 // Merges the smallest sliver until there are none. A tie goes to the lower label.
 fn Lots.merge_slivers(edit self, pieces: ProofOnly<Grid>, min_area: Int) {
-  proved require @is_sound(pieces)
+  proved require @is_sound(pieces) and pieces.is_solid() and min_area <= pieces.land_area()
+  proved require every label in 1..@by_label.size { @by_label[label].area > 0 }
   claim @is_sound(pieces)
   claim every label in 1..@by_label.size { not is_sliver(@by_label[label], min_area) }
 
   var slivers = Heap<(Size, Number)>()
   for label in 1..@by_label.size {
     invariant is_queued(@by_label.first_items(label), min_area, slivers.items())
+    invariant every entry in slivers.items() { 0 < entry.0 < min_area }
 
     area = @by_label[label].area
     if area < min_area { slivers.push((area, Number(label)), (a, b) => a < b) }
@@ -90,10 +93,12 @@ fn Lots.merge_slivers(edit self, pieces: ProofOnly<Grid>, min_area: Int) {
   while slivers.pop((a, b) => a < b) is some((area, sliver)) {
     invariant @is_sound(pieces)
     invariant is_queued(@by_label, min_area, slivers.items())
+    invariant every entry in slivers.items() { 0 < entry.0 < min_area }
 
     // It has grown since this entry was made. If it's still a sliver, it has a later entry.
     if @by_label[sliver].area != area { continue }
 
+    proof sliver_has_a_neighbour(self, pieces, sliver)
     neighbour = @closest_neighbour(sliver)
     spec before = self
     @merge(sliver, neighbour)
@@ -106,6 +111,7 @@ fn Lots.merge_slivers(edit self, pieces: ProofOnly<Grid>, min_area: Int) {
 // The neighbour with the longest shared boundary, which keeps parcels compact. A tie goes to the
 // smaller, or else one lot could snowball through a field of single squares.
 fn Lots.closest_neighbour(self, sliver: Number) -> Number {
+  proved require any label: Number { borders(@by_label, sliver, label) }
   claim sliver < @by_label.size and @by_label[sliver].borders.has(result)
 
   borders = @by_label[sliver].borders

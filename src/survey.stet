@@ -73,7 +73,7 @@ pub fn Survey.new(land: Tract, plan: Plan) -> Survey {
 }
 
 fn divide(squares: Grid, plan: Plan) -> Regions {
-  proved require squares.is_whole() and grid.has_no_hole(squares.bounds, squares.land())
+  proved require squares.is_solid()
 
   // Every square of the tract is in a parcel, and no other square is.
   claim grid.is_same_land(result.grid, squares)

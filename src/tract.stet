@@ -134,8 +134,7 @@ pub spec fn Tract.is_covered_by(self, squares: Grid) -> Bool {
 
 // Labels the squares inside the outline with 1.
 pub fn Tract.squares(self) -> Grid {
-  claim @is_covered_by(result) and result.land_area() == @area
-  claim grid.has_no_hole(@bounds, result.land())
+  claim @is_covered_by(result) and result.is_solid() and result.land_area() == @area
 
   // A square is inside if an odd number of sides lie due west of it. So mark the square to the east
   // of each north-south side, and then carry the marks along each row.
@@ -183,6 +182,6 @@ pub fn Tract.squares(self) -> Grid {
   }
 
   if squares.land_area() != @area { panic("the squares inside the outline don't match its area") }
-  proof inside_has_no_hole(self, squares)
+  proof inside_is_solid(self, squares)
   squares
 }

@@ -158,6 +158,32 @@ proof fn pieces_are_connected(pieces: Regions) {
   }
 }
 
+// A lot that has no neighbour is an island, so it's the whole tract.
+proof fn sliver_has_a_neighbour(lots: Lots, pieces: Grid, sliver: Number) {
+  require lots.is_sound(pieces) and pieces.is_solid()
+  require sliver < lots.by_label.size and 0 < lots.by_label[sliver].area < pieces.land_area()
+  claim any label: Number { borders(lots.by_label, sliver, label) }
+
+  if any label: Number { borders(lots.by_label, sliver, label) } { return }
+  labels = lot_labels(pieces, lots.merges)
+  marks = labels.map(label => label == sliver)
+  prove every a in 0..labels.size {
+    every b in 0..labels.size {
+      if marks[a] and shares_side(pieces.bounds, a, b) { marks[b] == pieces.land()[b] }
+    }
+  } by {
+    prove is_next_to(pieces.bounds, labels, a, labels[b])
+  }
+
+  prove grid.is_island(marks, pieces.bounds, pieces.land()) and marks.has(true)
+  prove marks == pieces.land()
+  prove every i, label in labels { (label == sliver) == (pieces.labels[i] != outside) } by {
+    prove marks[i] == pieces.land()[i]
+  }
+
+  prove labels.count(label => label == sliver) == pieces.land_area()
+}
+
 spec fn is_renamed(before: [Label], after: [Label], from: Number, into: Number) -> Bool {
   after.size == before.size and every i in 0..before.size {
     after[i] == if before[i] == from { into } else { before[i] }
@@ -257,8 +283,7 @@ spec fn Merging.labels(self) -> [Label] { lot_labels(@pieces, @lots.merges) }
 spec fn Merging.neighbours(self) -> [List<Label>] { @lots.by_label.map(lot => lot.borders.keys()) }
 
 spec fn Merging.is_sound(self) -> Bool {
-  @pieces.is_whole()
-    and has_no_hole(@pieces.bounds, @pieces.land())
+  @pieces.is_solid()
     and @lots.is_sound(@pieces)
     and enclaves.are_rings(@rings, @neighbours())
     and is_relabelled(@joined.labels, @labels(), @rings)

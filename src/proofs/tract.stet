@@ -1,6 +1,6 @@
-// Which squares are inside an outline, and why they have no hole. The rim of a hole would lie along
-// the outline. It couldn't leave the outline anywhere, since that never touches itself, so it would
-// be the whole outline, and the hole would be the tract.
+// Which squares are inside an outline, and why they're in one piece with no hole. The rim of a hole
+// or an island would lie along the outline. It couldn't leave the outline anywhere, since that
+// never touches itself, so it would be the whole outline, and would hold the whole tract.
 part of tract
 
 // Whether the outline runs along the west edge of a square, an odd number of times.
@@ -101,17 +101,54 @@ proof fn edges_pair_up(steps: [Point], bounds: Bounds, x: Int, y: Int) {
   if steps.size > 1 { edges_pair_up(steps[..steps.size - 1], bounds, x, y) }
 }
 
+proof fn sides_are_within(path: [Point], bounds: Bounds, x: Int, y: Int) {
+  require every corner in path { bounds.has_corner(corner) }
+  claim if has_side(path, x, y) {
+    bounds.west <= x <= bounds.east and bounds.south <= y < bounds.north
+  }
+
+  if path.size > 1 { sides_are_within(path[..path.size - 1], bounds, x, y) }
+}
+
+proof fn sides_are_steps(land: Tract, x: Int, y: Int) {
+  claim has_side(land.outline, x, y) == has_side(land.steps, x, y)
+  claim if has_side(land.outline, x, y) {
+    land.bounds.south <= y < land.bounds.north and steps_on_side(land.steps, x, y)
+  }
+
+  sides_are_within(land.outline, land.bounds, x, y)
+  sides_are_within(land.steps, land.bounds, x, y)
+  edges_are_steps(land.steps, land.bounds, x, y)
+}
+
+spec fn Tract.holds(self, x: Int, y: Int) -> Bool { is_inside(@outline, @bounds.west, x, y) }
+
 proof fn base_parts_inside_from_outside(land: Tract, x: Int, y: Int) {
-  require x < land.bounds.east and land.bounds.south < y < land.bounds.north
   decreases x - land.bounds.west + 1
-  claim (is_inside(land.outline, land.bounds.west, x, y)
-      != is_inside(land.outline, land.bounds.west, x, y - 1))
-    == has_base(land.steps, x, y)
+  claim (land.holds(x, y) != land.holds(x, y - 1)) == has_base(land.steps, x, y)
 
   edges_are_steps(land.steps, land.bounds, x, y)
   if x >= land.bounds.west {
     base_parts_inside_from_outside(land, x - 1, y)
     edges_pair_up(land.steps, land.bounds, x, y)
+    sides_are_steps(land, x, y)
+    sides_are_steps(land, x, y - 1)
+  }
+}
+
+proof fn nothing_is_inside_beyond_the_bounds(land: Tract, x: Int, y: Int) {
+  require not land.bounds.has_square(x, y)
+  decreases max(x - land.bounds.west + 1, 0) + max(y - land.bounds.south + 1, 0)
+  claim not land.holds(x, y)
+
+  if x < land.bounds.west { return }
+  if land.bounds.south <= y < land.bounds.north {
+    nothing_is_inside_beyond_the_bounds(land, x, y - 1)
+    base_parts_inside_from_outside(land, x, y)
+    edges_are_steps(land.steps, land.bounds, x, y)
+  } else {
+    nothing_is_inside_beyond_the_bounds(land, x - 1, y)
+    sides_are_steps(land, x, y)
   }
 }
 
@@ -126,15 +163,13 @@ spec fn is_on_rim(marks: [Bool], bounds: Bounds, from: Point, to: Point) -> Bool
     }
 }
 
-// Whether `marks` is a hole in the squares inside the outline.
-spec fn is_hole(land: Tract, squares: Grid, marks: [Bool]) -> Bool {
-  squares.is_whole()
-    and squares.bounds == land.bounds
-    and has_marks(squares, land.outline, squares.labels.size)
-    and grid.is_shut_in(marks, land.bounds, squares.land())
+spec fn is_hole_or_island(land: Tract, squares: Grid, marks: [Bool]) -> Bool {
+  land.is_covered_by(squares)
+    and (grid.is_shut_in(marks, land.bounds, squares.land())
+      or grid.is_island(marks, land.bounds, squares.land()))
 }
 
-proof fn rim_has_land_beyond(
+proof fn rim_parts_inside_from_outside(
   land: Tract,
   squares: Grid,
   marks: [Bool],
@@ -143,27 +178,28 @@ proof fn rim_has_land_beyond(
   next_x: Int,
   next_y: Int,
 ) {
-  require is_hole(land, squares, marks) and grid.is_beside(x, y, next_x, next_y)
-  claim if is_marked(marks, land.bounds, x, y) {
-    land.bounds.has_square(next_x, next_y)
-      and not is_inside(land.outline, land.bounds.west, x, y)
-      and is_marked(marks, land.bounds, next_x, next_y)
-        != is_inside(land.outline, land.bounds.west, next_x, next_y)
+  require is_hole_or_island(land, squares, marks) and grid.is_beside(x, y, next_x, next_y)
+  claim if is_marked(marks, land.bounds, x, y)
+      and not is_marked(marks, land.bounds, next_x, next_y) {
+    land.holds(x, y) != land.holds(next_x, next_y)
   }
 
-  if is_marked(marks, land.bounds, x, y) {
-    grid.square_has_index(squares, x, y)
+  if not is_marked(marks, land.bounds, x, y) { return }
+  grid.square_has_index(squares, x, y)
+  if land.bounds.has_square(next_x, next_y) {
     grid.square_has_index(squares, next_x, next_y)
     grid.shares_side_if_beside(
       squares,
       index_at(land.bounds, x, y),
       index_at(land.bounds, next_x, next_y),
     )
+  } else {
+    nothing_is_inside_beyond_the_bounds(land, next_x, next_y)
   }
 }
 
 proof fn rim_is_on_outline(land: Tract, squares: Grid, marks: [Bool], x: Int, y: Int) {
-  require is_hole(land, squares, marks)
+  require is_hole_or_island(land, squares, marks)
   claim if is_marked(marks, land.bounds, x, y) != is_marked(marks, land.bounds, x - 1, y) {
     has_side(land.outline, x, y) and steps_on_side(land.steps, x, y)
   }
@@ -172,20 +208,23 @@ proof fn rim_is_on_outline(land: Tract, squares: Grid, marks: [Bool], x: Int, y:
     steps_on_base(land.steps, x, y)
   }
 
-  rim_has_land_beyond(land, squares, marks, x, y, x - 1, y)
-  rim_has_land_beyond(land, squares, marks, x - 1, y, x, y)
-  rim_has_land_beyond(land, squares, marks, x, y, x, y - 1)
-  rim_has_land_beyond(land, squares, marks, x, y - 1, x, y)
+  rim_parts_inside_from_outside(land, squares, marks, x, y, x - 1, y)
+  rim_parts_inside_from_outside(land, squares, marks, x - 1, y, x, y)
+  rim_parts_inside_from_outside(land, squares, marks, x, y, x, y - 1)
+  rim_parts_inside_from_outside(land, squares, marks, x, y - 1, x, y)
+  sides_are_steps(land, x, y)
   edges_are_steps(land.steps, land.bounds, x, y)
-  if land.bounds.has_square(x, y) {
-    if y > land.bounds.south { base_parts_inside_from_outside(land, x, y) }
-  }
+  base_parts_inside_from_outside(land, x, y)
+}
+
+spec fn starts_on_rim(land: Tract, marks: [Bool]) -> Bool {
+  land.steps.size > 1 and is_on_rim(marks, land.bounds, land.steps[0], land.steps[1])
 }
 
 proof fn rim_is_all_or_nothing(land: Tract, squares: Grid, marks: [Bool], k: Int) {
-  require is_hole(land, squares, marks) and 1 <= k < land.steps.size
+  require is_hole_or_island(land, squares, marks) and 1 <= k < land.steps.size
   claim is_on_rim(marks, land.bounds, land.steps[k - 1], land.steps[k])
-    == is_on_rim(marks, land.bounds, land.steps[0], land.steps[1])
+    == starts_on_rim(land, marks)
 
   if k > 1 {
     rim_is_all_or_nothing(land, squares, marks, k - 1)
@@ -199,40 +238,35 @@ proof fn rim_is_all_or_nothing(land: Tract, squares: Grid, marks: [Bool], k: Int
   }
 }
 
-proof fn hole_is_all_or_nothing(land: Tract, squares: Grid, marks: [Bool], x: Int, y: Int) {
-  require is_hole(land, squares, marks)
-    and x < land.bounds.east
-    and land.bounds.south <= y < land.bounds.north
+proof fn marks_are_all_or_nothing(land: Tract, squares: Grid, marks: [Bool], x: Int, y: Int) {
+  require is_hole_or_island(land, squares, marks)
   decreases x - land.bounds.west + 1
-  claim is_marked(marks, land.bounds, x, y)
-    == (is_inside(land.outline, land.bounds.west, x, y)
-      and land.steps.size > 1
-      and is_on_rim(marks, land.bounds, land.steps[0], land.steps[1]))
+  claim is_marked(marks, land.bounds, x, y) == (land.holds(x, y) and starts_on_rim(land, marks))
 
   if x >= land.bounds.west {
-    hole_is_all_or_nothing(land, squares, marks, x - 1, y)
+    marks_are_all_or_nothing(land, squares, marks, x - 1, y)
     rim_is_on_outline(land, squares, marks, x, y)
-    edges_are_steps(land.steps, land.bounds, x, y)
+    sides_are_steps(land, x, y)
     prove every k in 1..land.steps.size {
-      is_on_rim(marks, land.bounds, land.steps[k - 1], land.steps[k])
-        == is_on_rim(marks, land.bounds, land.steps[0], land.steps[1])
+      is_on_rim(marks, land.bounds, land.steps[k - 1], land.steps[k]) == starts_on_rim(land, marks)
     } by {
       rim_is_all_or_nothing(land, squares, marks, k)
     }
   }
 }
 
-proof fn inside_has_no_hole(land: Tract, squares: Grid) {
-  require squares.is_whole() and squares.bounds == land.bounds
-  require has_marks(squares, land.outline, squares.labels.size)
-  claim grid.has_no_hole(land.bounds, squares.land())
+proof fn inside_is_solid(land: Tract, squares: Grid) {
+  require land.is_covered_by(squares)
+  claim squares.is_solid()
 
   prove every marks: List<Bool> {
-    if is_hole(land, squares, marks) { not marks.has(true) }
+    if is_hole_or_island(land, squares, marks) and marks.has(true) { marks == squares.land() }
   } by {
-    prove every i in 0..marks.size { not marks[i] } by {
+    prove every i in 0..marks.size {
+      marks[i] == (squares.land()[i] and starts_on_rim(land, marks))
+    } by {
       grid.index_has_square(squares, i)
-      hole_is_all_or_nothing(land, squares, marks, x_at(land.bounds, i), y_at(land.bounds, i))
+      marks_are_all_or_nothing(land, squares, marks, x_at(land.bounds, i), y_at(land.bounds, i))
     }
   }
 }
