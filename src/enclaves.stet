@@ -72,12 +72,7 @@ fn Search.earliest_reach(self, neighbours: [List<Label>]) -> List<Size> {
   for lot in reverse @order {
     invariant @can_reach(earliest, neighbours)
 
-    for next in neighbours[lot] {
-      invariant @can_reach(earliest, neighbours)
-
-      earliest[lot] = min(earliest[lot], @place(next))
-    }
-
+    for next in neighbours[lot] { earliest[lot] = min(earliest[lot], @place(next)) }
     parent = @parents[lot]
     earliest[parent] = min(earliest[parent], earliest[lot])
   }

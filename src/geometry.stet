@@ -66,7 +66,6 @@ pub proof fn swept_reverses(path: [Point]) {
     rest = path[..path.size - 1]
     swept_reverses(rest)
     swept_joins([path[path.size - 1], path[path.size - 2]], rest.reversed())
-    prove path.reversed() == [path[path.size - 1], path[path.size - 2]] + rest.reversed()[1..]
   }
 }
 

@@ -50,14 +50,8 @@ fn Lots.of(pieces: Regions) -> Lots {
     invariant has_counted(by_label, pieces.grid.bounds, labels, index)
 
     if label == outside { continue }
-    sides = pieces.grid.beside(index)
-    for at, side in sides {
+    for side in pieces.grid.beside(index) {
       invariant has_counted(by_label, pieces.grid.bounds, labels, index)
-      invariant every k in 0..at {
-        neighbour = if sides[k] is some(next) { labels.get(next) else outside } else { outside }
-        neighbour >= label or borders(by_label, label, neighbour)
-      }
-
       invariant has_areas(by_label, labels)
         and has_real_borders(by_label, pieces.grid.bounds, labels)
 
@@ -84,13 +78,13 @@ fn Lots.merge_slivers(edit self, pieces: ProofOnly<Grid>, min_area: Int) {
   var slivers = Heap<(Size, Number)>()
   for label in 1..@by_label.size {
     invariant is_queued(@by_label.first_items(label), min_area, slivers.items())
-    invariant every entry in slivers.items() { 0 < entry.0 < min_area }
 
     area = @by_label[label].area
     if area < min_area { slivers.push((area, Number(label)), (a, b) => a < b) }
   }
 
   while slivers.pop((a, b) => a < b) is some((area, sliver)) {
+    // Each lot stays in one piece, and keeps its true area and neighbours.
     invariant @is_sound(pieces)
     invariant is_queued(@by_label, min_area, slivers.items())
     invariant every entry in slivers.items() { 0 < entry.0 < min_area }
@@ -174,11 +168,6 @@ fn Lots.owners(self) -> List<Number> {
   claim every k, lot in result { lot == owner(@merges, Label.wrap(k + 1)) }
 
   var owners = List.filled_by(@by_label.size - 1, k => Number(k + 1))
-  for at, merge in reverse @merges {
-    invariant every k, lot in owners { lot == owner(@merges[at..], Label.wrap(k + 1)) }
-
-    owners[merge.from - 1] = owners[merge.into - 1]
-  }
-
+  for merge in reverse @merges { owners[merge.from - 1] = owners[merge.into - 1] }
   owners
 }

@@ -71,8 +71,6 @@ fn runs_along(lots: Grid, walk: [Point]) -> List<Run> {
         and runs[runs.size - 1].path.last() == walk[start]
     }
 
-    invariant at < walk.size or start == at - 1
-
     neighbour = left_of(lots, walk[at - 1], walk[at])
     if at + 1 == walk.size or left_of(lots, walk[at], walk[at + 1]) != neighbour {
       runs.push(Run { neighbour, path: walk[start..=at] })

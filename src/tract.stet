@@ -112,7 +112,6 @@ fn first_revisit(outline: [Point], bounds: Bounds, edit steps: ProofOnly<List<Po
       invariant is_simple_walk(steps, bounds)
         and steps.first() == outline.first()
         and steps.last() == here
-      invariant every point in steps[1..] { is_visited.get(corner_index(bounds, point)) == true }
 
       here = here.plus(here.step_toward(corner))
       index = (here.y - bounds.south) * row_size + here.x - bounds.west
@@ -167,11 +166,6 @@ pub fn Tract.squares(self) -> Grid {
     for index in row * width + 1..(row + 1) * width {
       invariant has_marks(squares, @outline, index)
 
-      proof grid.square_has_index(
-        squares,
-        @bounds.west + index - row * width,
-        @bounds.north - 1 - row,
-      )
       proof grid.square_has_index(
         squares,
         @bounds.west + index - 1 - row * width,

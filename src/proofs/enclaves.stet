@@ -168,7 +168,6 @@ proof fn none_is_shut_in(
   none_is_shut_in(search, neighbours, earliest, found, marks, ring, done - 1)
   lot = search.order[done - 1]
   if lot != outside and found[lot] != ring and found[search.parents[lot]] == ring {
-    prove search.parents[lot] == ring and found[lot] == lot
     prove every other in 0..found.size { search.rank(found[other]) <= search.rank(other) } by {
       ring_comes_first(search, neighbours, earliest, found, other)
     }

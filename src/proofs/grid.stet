@@ -25,9 +25,6 @@ pub proof fn index_has_square(squares: Grid, index: Int) {
   require squares.is_whole() and 0 <= index < squares.labels.size
   claim squares.bounds.has_square(x_at(squares.bounds, index), y_at(squares.bounds, index))
   claim index_at(squares.bounds, x_at(squares.bounds, index), y_at(squares.bounds, index)) == index
-
-  bounds = squares.bounds
-  quotient_bound(index, bounds.east - bounds.west, bounds.north - bounds.south)
 }
 
 pub proof fn square_has_index(squares: Grid, x: Int, y: Int) {
@@ -40,12 +37,6 @@ pub proof fn square_has_index(squares: Grid, x: Int, y: Int) {
 
   bounds = squares.bounds
   index_splits(bounds.north - 1 - y, x - bounds.west, bounds.east - bounds.west)
-  scaling_keeps_order(bounds.north - 1 - y, bounds.north - bounds.south, bounds.east - bounds.west)
-  prove every i in 0..squares.labels.size {
-    index_at(bounds, x_at(bounds, i), y_at(bounds, i)) == i
-  } by {
-    index_has_square(squares, i)
-  }
 }
 
 pub spec fn is_beside(x: Int, y: Int, other_x: Int, other_y: Int) -> Bool {
@@ -68,16 +59,4 @@ pub proof fn shares_side_if_beside(squares: Grid, a: Int, b: Int) {
 // Whether a square is one of those that are marked. None is, beyond the rectangle.
 pub spec fn is_marked(marks: [Bool], bounds: Bounds, x: Int, y: Int) -> Bool {
   bounds.has_square(x, y) and marks.get(index_at(bounds, x, y)) == true
-}
-
-pub proof fn next_square(squares: Grid, index: Int) {
-  require index >= 0
-  claim squares.bounds.west <= x_at(squares.bounds, index) < squares.bounds.east
-  claim if x_at(squares.bounds, index) + 1 < squares.bounds.east {
-    x_at(squares.bounds, index + 1) == x_at(squares.bounds, index) + 1
-      and y_at(squares.bounds, index + 1) == y_at(squares.bounds, index)
-  } else {
-    x_at(squares.bounds, index + 1) == squares.bounds.west
-      and y_at(squares.bounds, index + 1) == y_at(squares.bounds, index) - 1
-  }
 }

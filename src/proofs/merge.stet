@@ -171,43 +171,14 @@ proof fn sliver_has_a_neighbour(lots: Lots, pieces: Grid, sliver: Number) {
     every b in 0..labels.size {
       if marks[a] and shares_side(pieces.bounds, a, b) { marks[b] == pieces.land()[b] }
     }
-  } by {
-    prove is_next_to(pieces.bounds, labels, a, labels[b])
   }
 
   prove grid.is_island(marks, pieces.bounds, pieces.land()) and marks.has(true)
-  prove marks == pieces.land()
-  prove every i, label in labels { (label == sliver) == (pieces.labels[i] != outside) } by {
-    prove marks[i] == pieces.land()[i]
-  }
-
-  prove labels.count(label => label == sliver) == pieces.land_area()
 }
 
 spec fn is_renamed(before: [Label], after: [Label], from: Number, into: Number) -> Bool {
   after.size == before.size and every i in 0..before.size {
     after[i] == if before[i] == from { into } else { before[i] }
-  }
-}
-
-proof fn renaming_moves_counts(
-  before: [Label],
-  after: [Label],
-  from: Number,
-  into: Number,
-  k: Int,
-) {
-  require is_renamed(before, after, from, into) and from != into
-  claim after.count(label => label == k)
-    == if k == from {
-      0
-    } else {
-      before.count(label => label == k)
-        + if k == into { before.count(label => label == from) } else { 0 }
-    }
-
-  if before.size > 0 {
-    renaming_moves_counts(before[..before.size - 1], after[..after.size - 1], from, into, k)
   }
 }
 
@@ -221,13 +192,6 @@ proof fn joining_keeps_connected(
   require is_renamed(before, after, from, into) and touches(bounds, before, from, into)
   require is_each_connected(bounds, before)
   claim is_each_connected(bounds, after)
-
-  prove every numbers: List<Label> {
-    if keeps_together(numbers, bounds, after) { keeps_whole(numbers, after) }
-  } by {
-    prove keeps_together(numbers, bounds, before)
-    prove keeps_whole(numbers, before)
-  }
 }
 
 proof fn merging_neighbours_is_sound(
@@ -252,8 +216,6 @@ proof fn merging_neighbours_is_sound(
 
   prove every k in 1..after.by_label.size {
     after.by_label[k].area == labels.count(label => label == k)
-  } by {
-    renaming_moves_counts(old_labels, labels, from, into, k)
   }
 
   prove has_real_borders(after.by_label, pieces.bounds, labels)
@@ -306,12 +268,6 @@ proof fn neighbours_touch(merging: Merging, lot: Int, next: Label) {
 
   prove borders(merging.lots.by_label, Label(lot), next)
   prove borders(merging.lots.by_label, next, Label(lot))
-
-  if lot > next {
-    prove touches(merging.pieces.bounds, merging.labels(), Number(lot), next)
-  } else {
-    prove touches(merging.pieces.bounds, merging.labels(), Number(next), Label(lot))
-  }
 }
 
 proof fn lots_stay_whole(merging: Merging) {
@@ -349,7 +305,6 @@ proof fn each_ring_is_a_parcel(merging: Merging) {
   }
 
   prove enclaves.keeps_together(numbers, merging.neighbours(), merging.rings)
-  prove every i, ring in merging.joined.labels { numbers[ring] == parcels[i] }
 }
 
 // Going north from any square leads from lot to lot, and in the end to the outside.

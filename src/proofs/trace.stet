@@ -12,22 +12,7 @@ pub proof fn first_is_in_top_row(lots: Regions, number: Number, first: Point) {
   require is_first_of(lots, number, first)
   claim is_in_top_row(lots.grid, first) and lots.grid.label_of(first.x, first.y) == number
 
-  bounds = lots.grid.bounds
   grid.index_has_square(lots.grid, lots.list[number - 1].first)
-  prove every x in bounds.west..bounds.east {
-    every y in first.y + 1..bounds.north { lots.grid.label_of(x, y) != number }
-  } by {
-    scaling_keeps_order(bounds.north - 1 - y, bounds.north - 1 - first.y, bounds.east - bounds.west)
-    prove index_at(bounds, x, y) < index_at(bounds, first.x, first.y)
-  }
-}
-
-proof fn joined_has_ends(runs: [Run]) {
-  require is_chain(runs)
-  claim joined(runs).size >= 2 and joined(runs).first() == runs[0].path.first()
-  claim joined(runs).last() == runs[runs.size - 1].path.last()
-
-  if runs.size > 1 { joined_has_ends(runs[..runs.size - 1]) }
 }
 
 // Whether `after` is `before` with a lead-in at the start of its first run.
@@ -53,14 +38,9 @@ proof fn rotation_keeps_the_walk(before: [Run], after: [Run], lots: Grid, first:
   claim is_chain(after) and is_walk_around(joined(after), lots, first)
 
   (rest, last) = (before[..before.size - 1], before[before.size - 1].path)
-  joined_has_ends(rest)
   lead_in_comes_first(rest, after, last)
   geometry.winding_joins(joined(rest), last, first.x, first.y)
   geometry.winding_joins(last, joined(rest), first.x, first.y)
-  parcel = lots.label_of(first.x, first.y)
-  prove follows_edges(joined(rest), lots, parcel)
-  prove last == joined(before)[joined(rest).size - 1..]
-  prove follows_edges(last, lots, parcel)
 }
 
 // Whether `lines` can be drawn in place of `path`. If they're stepped, they follow it exactly.
@@ -81,14 +61,7 @@ pub proof fn run_is_part_of_walk(runs: [Run], at: Int) {
   claim joined_up_to(runs, at + 1) == joined_up_to(runs, at) + runs[at].path[1..]
   claim if follows_grid(joined(runs)) { follows_grid(runs[at].path) }
 
-  joined_has_ends(runs)
-  if at > 0 { joined_has_ends(runs[..at]) }
-  if at < runs.size - 1 {
-    joined_has_ends(runs[..runs.size - 1])
-    run_is_part_of_walk(runs[..runs.size - 1], at)
-  } else if at > 0 {
-    prove runs[at].path == joined(runs)[joined(runs[..at]).size - 1..]
-  }
+  if at < runs.size - 1 { run_is_part_of_walk(runs[..runs.size - 1], at) }
 }
 
 pub proof fn stand_ins_join(

@@ -118,7 +118,6 @@ proof fn sides_are_steps(land: Tract, x: Int, y: Int) {
 
   sides_are_within(land.outline, land.bounds, x, y)
   sides_are_within(land.steps, land.bounds, x, y)
-  edges_are_steps(land.steps, land.bounds, x, y)
 }
 
 spec fn Tract.holds(self, x: Int, y: Int) -> Bool { is_inside(@outline, @bounds.west, x, y) }
@@ -127,7 +126,6 @@ proof fn base_parts_inside_from_outside(land: Tract, x: Int, y: Int) {
   decreases x - land.bounds.west + 1
   claim (land.holds(x, y) != land.holds(x, y - 1)) == has_base(land.steps, x, y)
 
-  edges_are_steps(land.steps, land.bounds, x, y)
   if x >= land.bounds.west {
     base_parts_inside_from_outside(land, x - 1, y)
     edges_pair_up(land.steps, land.bounds, x, y)
@@ -148,7 +146,6 @@ proof fn nothing_is_inside_beyond_the_bounds(land: Tract, x: Int, y: Int) {
     edges_are_steps(land.steps, land.bounds, x, y)
   } else {
     nothing_is_inside_beyond_the_bounds(land, x - 1, y)
-    sides_are_steps(land, x, y)
   }
 }
 
@@ -212,7 +209,6 @@ proof fn rim_is_on_outline(land: Tract, squares: Grid, marks: [Bool], x: Int, y:
   rim_parts_inside_from_outside(land, squares, marks, x - 1, y, x, y)
   rim_parts_inside_from_outside(land, squares, marks, x, y, x, y - 1)
   rim_parts_inside_from_outside(land, squares, marks, x, y - 1, x, y)
-  sides_are_steps(land, x, y)
   edges_are_steps(land.steps, land.bounds, x, y)
   base_parts_inside_from_outside(land, x, y)
 }
@@ -265,7 +261,6 @@ proof fn inside_is_solid(land: Tract, squares: Grid) {
     prove every i in 0..marks.size {
       marks[i] == (squares.land()[i] and starts_on_rim(land, marks))
     } by {
-      grid.index_has_square(squares, i)
       marks_are_all_or_nothing(land, squares, marks, x_at(land.bounds, i), y_at(land.bounds, i))
     }
   }

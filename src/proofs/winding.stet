@@ -55,8 +55,6 @@ proof fn neighbours_wind_alike(path: [Point], lots: Grid, parcel: Number, a: Int
   }
 
   grid.shares_side_if_beside(lots, a, b)
-  grid.index_has_square(lots, a)
-  grid.index_has_square(lots, b)
   winding_only_changes_at_edges(path, lots, parcel, x_at(lots.bounds, a), y_at(lots.bounds, a))
   winding_only_changes_at_edges(path, lots, parcel, x_at(lots.bounds, b), y_at(lots.bounds, b))
 }
@@ -67,7 +65,6 @@ proof fn edge_is_not_enclosed(path: [Point], lots: Grid, parcel: Number, i: Int)
     windings(path, lots)[i] == 0
   }
 
-  grid.index_has_square(lots, i)
   (x, y) = (x_at(lots.bounds, i), y_at(lots.bounds, i))
   winding_only_changes_at_edges(path, lots, parcel, x, y)
   winding_only_changes_at_edges(path, lots, parcel, x + 1, y)
@@ -107,7 +104,6 @@ proof fn winds_around_the_parcel(path: [Point], lots: Regions, parcel: Number, f
   }
 
   prove grid.is_shut_in(hole, bounds, lots.grid.squares_of(parcel))
-  prove every i, label in labels { label == parcel or counts[i] == 0 } by { prove not hole[i] }
 }
 
 // The winding numbers of the first `count` squares, added up.
@@ -131,10 +127,7 @@ proof fn step_winds_the_squares_below(path: [Point], lots: Grid, parcel: Number,
       count,
     )
 
-  if count > 0 {
-    step_winds_the_squares_below(path, lots, parcel, count - 1)
-    grid.next_square(lots, count - 1)
-  }
+  if count > 0 { step_winds_the_squares_below(path, lots, parcel, count - 1) }
 }
 
 proof fn shoelace_adds_up_windings(path: [Point], lots: Grid, parcel: Number) {
@@ -149,8 +142,6 @@ proof fn shoelace_adds_up_windings(path: [Point], lots: Grid, parcel: Number) {
     step_winds_the_squares_below(path, lots, parcel, lots.labels.size)
     prove x_at(lots.bounds, lots.labels.size) == lots.bounds.west
       and y_at(lots.bounds, lots.labels.size) == lots.bounds.south - 1
-  } else {
-    prove every count in 0..=lots.labels.size { wound(path, lots.bounds, count) == 0 }
   }
 }
 
