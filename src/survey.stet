@@ -36,6 +36,7 @@ pub type Parcel {
 }
   claim @boundary.size > 0 and @boundary.first() == @boundary.last()
   claim swept(@boundary) == 2 * @area
+  claim @neighbours.size == @boundary.size - 1
 
 // `lots` has the squares of each parcel.
 pub type Survey {
@@ -144,6 +145,9 @@ fn surveyed_path(lots: Grid, number: Number, run: Run) -> List<Point> {
 }
 
 pub fn Parcel.courses(self) -> List<Course> {
+  claim result.size == @boundary.size - 1
+  claim every at, line in result { line.from == @boundary[at] and line.to == @boundary[at + 1] }
+
   List.filled_by(@neighbours.size, at => {
     Course { from: @boundary[at], to: @boundary[at + 1], neighbour: @neighbours[at] }
   })

@@ -1,20 +1,22 @@
 // Reads and checks the outline of the land that's to be divided.
 part proofs/tract
 
-import ./geometry { Bounds, Point, follows_grid, shoelace }
+import ./geometry { Bounds, Point, follows_grid, shoelace, swept }
 import ./grid { Grid, index_at, is_marked, outside, x_at, y_at }
 
 // These keep a product of two coordinates within 64 bits, and a square's label within 32.
 const max_coordinate = 1_000_000_000
 const max_squares = 1_000_000_000
 
-// The outline runs along grid lines, never touches itself, and ends where it starts.
+// The outline runs along grid lines, never touches itself, and ends where it starts. `steps`
+// is the same outline, a unit at a time.
 pub type Tract {
   pub readonly outline: List<Point>,
   pub readonly bounds: Bounds,
   pub readonly area: Int,
   steps: ProofOnly<List<Point>>,
 }
+  claim @area == swept(@outline).abs() / 2
   claim is_simple_walk(@steps, @bounds) and @steps.first() == @steps.last()
   claim has_same_sides(@steps, @outline)
   claim @outline.size > 0 and every corner in @outline { @bounds.has_corner(corner) }
