@@ -302,3 +302,38 @@ test "the number of a very thin parcel doesn't shrink to nothing" {
   plat = Survey(land, Plan { density: 5.0, seed: 1, min_area: land.area, is_stepped: false })
   expect viewer.open(svg(plat)).only("number").axes.x.length() >= 0.1
 }
+
+// The middle of each character, in type that's 10 pixels high and about 5 wide.
+fn characters(word: Element) -> List<Spot> {
+  count = word.text.char_count()
+  List.filled_by(count, at => {
+    word.axes.spot(word.number("x") + 2.5 * F64(2 * at + 1 - count), word.number("y") - 3.5)
+  })
+}
+
+test "no bearing, length or tag is written over another" {
+  picture = each_sample().sheet
+  labels = picture.all("course") + picture.all("tag")
+  words = labels.flat_map(label => label.named("text")).map(characters)
+  for at, word in words {
+    for other in words[..at] {
+      if (word[0] - other[0]).length() > 150.0 { continue }
+      expect word.all(a => other.all(b => (a - b).length() > 8.0))
+    }
+  }
+}
+
+const path_commands = ascii_set("Mlvz ")
+
+test "the north arrow points up, at its N" {
+  heading = viewer.open(svg(sample(30.0, 100))).only("heading")
+  north = heading.named("text").first_where(word => word.text == "N") else panic("it has an N")
+  expect heading.named("path").size == 2
+  for half in heading.named("path") {
+    // Each starts at the tip, and goes down the sheet from there.
+    numbers =
+      (half.tag.get("d") else "").split_in(path_commands).filter_map(word => word.to_float())
+    (tip, drop) = (half.axes.spot(numbers[0], numbers[1]), max(numbers[2], numbers[3]))
+    expect (tip - north.spot()).length() < 10.0 and drop > 20.0
+  }
+}
