@@ -50,7 +50,14 @@ fn Lots.of(pieces: Regions) -> Lots {
     invariant has_counted(by_label, pieces.grid.bounds, labels, index)
 
     if label == outside { continue }
-    for side in pieces.grid.beside(index) {
+    sides = pieces.grid.beside(index)
+    for at, side in sides {
+      // The prover can find this one by itself, but only after a long search.
+      invariant every k in 0..at {
+        beyond = if sides[k] is some(next) { labels.get(next) else outside } else { outside }
+        beyond >= label or borders(by_label, label, beyond)
+      }
+
       invariant has_counted(by_label, pieces.grid.bounds, labels, index)
       invariant has_areas(by_label, labels)
         and has_real_borders(by_label, pieces.grid.bounds, labels)
@@ -63,6 +70,8 @@ fn Lots.of(pieces: Regions) -> Lots {
     }
   }
 
+  // As with the invariant above, this step only saves a long search.
+  proof counting_finds_every_border(by_label, pieces.grid.bounds, labels)
   proof pieces_are_connected(pieces)
   prove lot_labels(pieces.grid, []) == labels
   Lots { by_label }

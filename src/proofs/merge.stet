@@ -77,6 +77,21 @@ spec fn has_counted(lots: [Lot], bounds: Bounds, labels: [Label], done: Int) -> 
   }
 }
 
+// An edge with a higher label beyond it was counted from the other side.
+proof fn counting_finds_every_border(lots: [Lot], bounds: Bounds, labels: [Label]) {
+  require is_mutual(lots) and has_counted(lots, bounds, labels, labels.size)
+  claim has_every_border(lots, bounds, labels)
+
+  // This names the square that the edge was counted from.
+  prove every i in 0..labels.size {
+    every j in 0..labels.size {
+      if shares_side(bounds, i, j) and labels[i] < labels[j] { borders(lots, labels[i], labels[j]) }
+    }
+  } by {
+    prove is_next_to(bounds, labels, j, labels[i])
+  }
+}
+
 spec fn touches(bounds: Bounds, labels: [Label], a: Label, b: Label) -> Bool {
   any i in 0..labels.size { labels[i] == a and is_next_to(bounds, labels, i, b) }
 }
