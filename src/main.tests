@@ -50,6 +50,13 @@ test "says what's wrong with an outline" with scenarios {
     expect run_command("lost") == refusal("\"lost\": no such file or folder")
     expect run_command("-", input: "0 0\n4 0\n4 3\n1 3")
       == refusal("the side from (1, 3) to (0, 0) slants, but each side has to follow a grid line")
+    expect run_command("-", input: "0 0\n4 x")
+      == refusal("line 2: expected x and y, as whole numbers from -1,000,000,000 to 1,000,000,000")
+    expect run_command("-", input: "0 0\n4 0") == refusal("an outline needs at least four corners")
+    expect run_command("-", input: "0 1\n2 1\n2 0\n1 0\n1 2\n0 2")
+      == refusal("the outline touches itself at (1, 1)")
+    expect run_command("-", input: "0 0\n40000 0\n40000 40000\n0 40000")
+      == refusal("the outline's width times its height is more than 1,000,000,000")
   })
 }
 
