@@ -7,11 +7,12 @@
 
 ## Rules that must always hold
 1. No land is lost or sold twice. Every square of the tract is in exactly one parcel, and the areas add up to the tract's.
-2. A parcel's boundary closes, and its shoelace area is the area in the table.
+2. A parcel's boundary closes around its own land, and its shoelace area is the area in the table.
 3. Every parcel is in one piece, and is at least the minimum area.
 4. Parcels are numbered in the reading order of their first squares, and a rerun gives the same plat.
 5. Neighbours agree on the line between them, and no two lines cross.
 6. Every line's bearing and length is on the plat.
+7. The plat is to scale with north up, and each number, bearing and tag is at the parcel or line that it describes.
 
 ## Other rules
 - A square belongs to the cell that holds its centre. The noise is fixed to the coordinates, so moving a tract changes its parcels.

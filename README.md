@@ -21,22 +21,29 @@ The area table is printed, and is on the plat too. An outline has one corner on 
 
 Unless you ask for `--stepped`, the staircase between two parcels becomes a few straight lines. They end on grid points, stay within 2 units of the steps, and are bent so that neither parcel gains or loses any area. A line that has no room for its bearing and length is listed in the plat's line table, under a tag such as L7.
 
-A tract of 10,000 by 10,000 units, with 50,000 parcels, takes about 20 seconds and 800 MB.
+A tract of 10,000 by 10,000 units, with 50,000 parcels, takes 20 to 30 seconds and 1.2 GB, with or without `-o`. That's 12 bytes for each square of the rectangle around the tract. A very high density takes more: about 400 bytes a square at 10,000.
 
 ## How sure it is
-**Proved**
-- Each of the tract's squares is in exactly one parcel, and no other square is. A parcel's area is its count of squares, and the areas add up to the count for the tract.
-- A parcel's squares are connected, side to side.
+**Proved,** of every survey that's made. The longer proofs are in src/proofs/.
+- The tract's squares are those with an odd number of the outline's sides due west of them. Each is in exactly one parcel, and no other square is.
+- A parcel's area is its count of squares, and the areas add up to the count for the tract.
+- A parcel's squares are connected, side to side, and have no hole.
+- Every parcel is at least the minimum area. A minimum is refused if it's above the tract's area, and only then.
 - Parcels are numbered in the reading order of their first squares.
-- Straightening a stretch of boundary keeps its ends and its shoelace sum, so it changes no area.
+- A parcel's polygon closes, its shoelace area is the parcel's count of squares, and each of its corners is on the rim of those squares.
+- With `--stepped`, the polygon encloses each of the parcel's squares, and no other.
 
-**Checked on every run,** which stops before it writes anything if one fails
-- The count of the tract's squares equals its outline's shoelace area.
-- Each boundary closes, and its shoelace area equals its parcel's count of squares.
-- Every parcel is at least the minimum area.
+**Where the proofs stop**
+- They start from the outline as it was read, and end at the polygons, before anything is printed or drawn.
+- A straightened polygon has the right area, and its corners are on the rim. Where its lines go between those corners is only tested.
+- They don't show that a run ends, or that no index or sum is out of range. One that was would stop the run.
+
+**Checked on every run,** which stops before it writes anything if this fails
+- The count of the tract's squares equals its outline's shoelace area. So that check is the last link from the parcels' total to the outline's area.
 
 **Only tested**
-- Reading the outline, finding which squares are inside it, and which cell each is in.
-- Which neighbour a sliver joins.
-- That a boundary goes around its own parcel's squares, that neighbours share their lines, and that no two lines cross.
-- Bearings, lengths, the tables and the drawing, and that a rerun gives the same plat.
+- Reading the outline and the options, and which cell each square is in.
+- Which neighbour a sliver joins, and that a parcel takes in no more than it surrounds.
+- That neighbours share their lines, that no two lines cross, and that straight lines stay within 2 units of the steps.
+- Bearings, lengths, the printed tables and which parcel a line adjoins, and that a rerun gives the same plat.
+- The drawing. The tests read the finished SVG, and measure where the polygons, corners, numbers, bearings, tags, tables and scale bar are. They estimate the size of the text, and don't render it.
