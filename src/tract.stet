@@ -168,11 +168,6 @@ pub fn Tract.squares(self) -> Grid {
     for index in row * width + 1..(row + 1) * width {
       invariant has_marks(squares, @outline, index)
 
-      proof grid.square_has_index(
-        squares,
-        @bounds.west + index - 1 - row * width,
-        @bounds.north - 1 - row,
-      )
       squares.labels[index] ^= squares.labels[index - 1]
     }
   }
