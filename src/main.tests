@@ -156,6 +156,14 @@ test "the plat never replaces the outline" with scenarios {
   })
 }
 
+test "nor does it when the outline comes from standard input" with scenarios {
+  with_tool(() => {
+    expect run_command("- -o field", input: field)
+      == CommandResult { exit_code: 2, stderr: "plat: --out is the outline (see --help)\n" }
+    expect read_file("field") == field
+  })
+}
+
 test "whatever fails, the plat is saved whole or not at all" with scenarios {
   with_tool(() => check_all_or_nothing("field -o a.svg"))
 }
