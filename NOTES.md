@@ -27,4 +27,5 @@
 - A parcel's number and area shrink to fit inside it, but to no less than a tenth of their size.
 - A tag that has no room on the map is left off it, but its row in the line table says where the line starts.
 - The plat's polygons are in whole units from the map's south-west corner. The tables use the outline's own coordinates.
+- The plat is never saved over a file that has the same bytes as the outline, however the outline was given. So an exact copy is refused too.
 - The exit code is 1 for a bad outline, a tract that's too small or a file error, and 2 for a bad command line, which includes saving the plat over the outline.

@@ -22,13 +22,17 @@ Options is cli.Cli { outline as "OUTLINE", out as "-o --out" }
 
 type OverwritesOutline {}
 
-fn run(options: Options) {
-  if options.out is some(out) and options.outline.path() is some(outline) {
-    if io.is_same_file(out.path(), outline) { fail OverwritesOutline {} }
-  }
+// A pipe doesn't say which file it comes from, so the outline's file is known by what's in it.
+fn holds_outline(file: Path, outline: [u8]) -> Bool {
+  stat = io.stat(file) else return false
+  stat.kind == :file and stat.size == outline.size and io.read(file) == outline
+}
 
-  input = io.reader_or_stdin(options.outline.path())
-  land = tract.parse(input.read_all().utf8_lossy())
+fn run(options: Options) {
+  outline = io.reader_or_stdin(options.outline.path()).read_all()
+  land = tract.parse(outline.utf8_lossy())
+  if options.out is some(out) and holds_outline(out.path(), outline) { fail OverwritesOutline {} }
+
   min_area = options.min_area else survey.default_min_area(land, options.density)
   plan = Plan {
     density: options.density,
