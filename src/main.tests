@@ -148,6 +148,15 @@ test "a rerun saves the same plat" with scenarios {
   })
 }
 
+test "a plat that's sent to standard output has nothing after it" with scenarios {
+  with_tool(() => {
+    tables = run_command("field --courses -o a.svg").stdout
+    plat = read_file("a.svg") else panic("the plat was saved")
+    expect run_command("field --courses -o /dev/stdout")
+      == CommandResult { stdout: plat, stderr: tables }
+  })
+}
+
 test "the plat never replaces the outline" with scenarios {
   with_tool(() => {
     expect run_command("field -o ./field")
