@@ -12,7 +12,7 @@ The area table is printed, and is on the plat too. An outline has one corner on 
 
 | Option | |
 |-|-|
-| `-o FILE` | Where to save the plat. Without it, only the table is printed. |
+| `-o FILE` | Where to save the plat. Without it, only the table is printed. With `-o /dev/stdout`, the tables go to standard error. |
 | `--density N` | About how many parcels to make in 10,000 square units (5). |
 | `--seed N` | Each seed gives a different subdivision (1). |
 | `--min-area N` | Anything smaller is merged into a neighbour (a third of 10,000 / density). |

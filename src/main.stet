@@ -1,6 +1,7 @@
 // The command line, and all of the program's input and output.
 import cli
 import io
+import unix { Stderr }
 import ./cells { Density }
 import ./drawing
 import ./report
@@ -28,6 +29,24 @@ fn holds_outline(file: Path, outline: [u8]) -> Bool {
   stat.kind == :file and stat.size == outline.size and io.read(file) == outline
 }
 
+// `io.save_or_print` knows two names for it, even on a system that has no such files. Under any
+// other name a device doesn't count, so that `-o /dev/null > /dev/null` stays quiet.
+fn is_standard_output(out: cli.File) -> Bool {
+  if out.text() is "/dev/stdout" | "/dev/fd/1" { return true }
+  io.is_same_file(out.path(), "/dev/stdout") and io.stat(out.path())?.kind != :char_device
+}
+
+type Stream = output | error
+
+fn Stream.write(self, text: Str) {
+  match self {
+    :output => io.write_stdout(text)
+    :error => if Stderr.write(text) is :failed(reason) {
+      fail io.Error { path: "standard error", reason }
+    }
+  }
+}
+
 fn run(options: Options) {
   outline = io.reader_or_stdin(options.outline.path()).read_all()
   land = tract.parse(outline.utf8_lossy())
@@ -42,9 +61,14 @@ fn run(options: Options) {
   }
 
   plat = Survey.new(land, plan)
-  if options.out is some(out) { io.save_or_print(out.path(), add => add(drawing.svg(plat))) }
-  io.write_stdout(report.area_table(plat))
-  if options.courses { io.write_stdout(report.courses(plat)) }
+  var tables_to = Stream.output
+  if options.out is some(out) {
+    if is_standard_output(out) { tables_to = :error }
+    io.save_or_print(out.path(), add => add(drawing.svg(plat)))
+  }
+
+  tables_to.write(report.area_table(plat))
+  if options.courses { tables_to.write(report.courses(plat)) }
 }
 
 fn main() -> u8 {
