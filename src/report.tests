@@ -27,3 +27,15 @@ test "a line adjoins the parcel that lists it the other way round, or else nothi
     expect row.adjoins == (opposite?.parcel else "-")
   }
 }
+
+test "a share that's halfway between two hundredths always rounds up" {
+  land = tract.parse("0 0\n200 0\n200 100\n0 100")
+  plat = Survey(land, Plan { density: 10.0, seed: 1, min_area: 334, is_stepped: false })
+  expect area_rows(plat)[1..=5] == [
+    ["1", "1360", "6.80%"],
+    ["2", "431", "2.16%"],
+    ["3", "1014", "5.07%"],
+    ["4", "757", "3.79%"],
+    ["5", "1053", "5.27%"],
+  ]
+}
