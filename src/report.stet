@@ -3,6 +3,10 @@ import unicode
 import ./grid { outside }
 import ./survey { Survey }
 
+type Percent = Decimal(2)
+
+const whole: Percent = 100
+
 // The area table's heading, a row for each parcel, and the total.
 pub fn area_rows(plat: Survey) -> List<List<Text>> {
   var rows: List<List<Text>> = [["Parcel", "Area", "Share"]]
@@ -12,8 +16,8 @@ pub fn area_rows(plat: Survey) -> List<List<Text>> {
 }
 
 fn area_row(name: Str, area: Int, plat: Survey) -> List<Text> {
-  percent = 100.0 * F64(area) / F64(plat.tract.area)
-  [name, "{area}", "{percent.to_fixed(2)}%"]
+  share = whole.mul_div(area, plat.tract.area, :half_up) else panic("a tract has some area")
+  [name, "{area}", "{share}%"]
 }
 
 pub fn area_table(plat: Survey) -> Text {
