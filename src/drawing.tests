@@ -303,6 +303,15 @@ test "the number of a very thin parcel doesn't shrink to nothing" {
   expect viewer.open(svg(plat)).only("number").axes.x.length() >= 0.1
 }
 
+test "the number of a flag lot is in the flag, and not in the pole" {
+  land = tract.parse("0 0\n2 0\n2 950\n50 950\n50 1000\n0 1000")
+  drawn =
+    Drawn(Survey(land, Plan { density: 5.0, seed: 1, min_area: land.area, is_stepped: false }))
+  number = drawn.sheet.only("number")
+  expect (number.spot() - drawn.spot(Point { x: 25, y: 975 })).length() < 10.0 * drawn.scale
+  expect number.axes.x.length() > 0.3
+}
+
 // The middle of each character, in type that's 10 pixels high and about 5 wide.
 fn characters(word: Element) -> List<Spot> {
   count = word.text.char_count()
