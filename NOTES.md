@@ -24,7 +24,7 @@
 - Coordinates are within 1,000,000,000 of 0, and the outline's width times its height is at most 1,000,000,000. Those keep the arithmetic and the labels in range.
 - Bearings are quadrant bearings to the second, and a line along the grid is just North, East, South or West. Lengths and shares are rounded to two places, with a half going up, so the shares may not add up to 100%.
 - `--courses` goes clockwise around each parcel. On the plat, a shared line runs clockwise around the lower-numbered parcel.
-- A parcel's number and area shrink to fit inside it, but to no less than a tenth of their size.
+- A parcel's number and area go where it has the most room, or nearly. They shrink to fit there, but to no less than a tenth of their size.
 - A tag that has no room on the map is left off it, but its row in the line table says where the line starts.
 - The plat's polygons are in whole units from the map's south-west corner. The tables use the outline's own coordinates.
 - The plat is never saved over a file that has the same bytes as the outline, however the outline was given. So an exact copy is refused too.

@@ -47,30 +47,64 @@ pub fn distance_to_segment(spot: Spot, from: Spot, to: Spot) -> F64 {
   (spot - from.mix(to, part)).length()
 }
 
-// A spot well inside a closed polygon, and how far it is from the nearest side. The centroid won't
-// do, since a bent parcel may not hold it.
+// A spot inside a closed polygon, and how far it is from the nearest side. No other spot has more
+// room by over a tenth and 2 pixels. The centroid won't do, since a bent parcel may not hold it.
 pub fn roomiest_spot(polygon: [Spot]) -> (Spot, F64) {
   require polygon.size > 0
 
-  var top = polygon[0].y, bottom = top
-  for corner in polygon { (top, bottom) = (min(top, corner.y), max(bottom, corner.y)) }
+  var low = polygon[0], high = low
+  for corner in polygon { (low, high) = (low.min(corner), high.max(corner)) }
+  var (best, best_room) = roomiest_on_rows(polygon, low.y, high.y)
 
+  // The rows may have missed the widest part. So cover the polygon with a square, and keep
+  // quartering each square that could hold a better spot.
+  var centres: List<Spot> = [low.mix(high, 0.5)], side = max(high.x - low.x, high.y - low.y)
+  while not centres.is_empty() {
+    var quarters = List<Spot>()
+    for centre in centres {
+      room = room_at(centre, polygon)
+      if room > best_room * 1.1 { (best, best_room) = (centre, room) }
+      if room + side / 2.0.sqrt() <= best_room * 1.1 + 2.0 { continue }
+      for x in [-0.25, 0.25] {
+        for y in [-0.25, 0.25] { quarters.push(centre + vec2(x, y).scale(side)) }
+      }
+    }
+
+    (centres, side) = (quarters, side / 2.0)
+  }
+
+  (best, best_room)
+}
+
+// Finds a spot inside a polygon, however thin it is.
+fn roomiest_on_rows(polygon: [Spot], top: F64, bottom: F64) -> (Spot, F64) {
   // The rows are tried from the middle outward, and a later one has to be clearly better.
   var best = polygon[0], best_room = 0.0
   for row in [0, 1, -1, 2, -2, 3, -3, 4, -4, 5, -5, 6, -6, 7, -7] {
     y = (top + bottom) / 2.0 + (bottom - top) * F64(row) / 16.0
     for span in crossings(polygon, y).chunks(2) {
       spot = vec2((span[0] + span[1]) / 2.0, y)
-      var room = F64.infinity()
-      for at in 1..polygon.size {
-        room = min(room, distance_to_segment(spot, polygon[at - 1], polygon[at]))
-      }
-
+      room = distance_to_sides(spot, polygon)
       if room > best_room * 1.02 { (best, best_room) = (spot, room) }
     }
   }
 
   (best, best_room)
+}
+
+// This is negative outside the polygon.
+fn room_at(spot: Spot, polygon: [Spot]) -> F64 {
+  distance = distance_to_sides(spot, polygon)
+  if crossings(polygon, spot.y).count(x => x < spot.x) % 2 == 1 { distance } else { -distance }
+}
+
+fn distance_to_sides(spot: Spot, polygon: [Spot]) -> F64 {
+  var nearest = F64.infinity()
+  for at in 1..polygon.size {
+    nearest = min(nearest, distance_to_segment(spot, polygon[at - 1], polygon[at]))
+  }
+
+  nearest
 }
 
 // Where a level line enters and leaves a closed polygon, from left to right.
