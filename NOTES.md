@@ -25,7 +25,7 @@
 - Bearings are quadrant bearings to the second, and a line along the grid is just North, East, South or West. Lengths and shares are rounded to two places, with a half going up, so the shares may not add up to 100%.
 - `--courses` goes clockwise around each parcel. On the plat, a shared line runs clockwise around the lower-numbered parcel.
 - A parcel's number and area go where it has the most room, or nearly. They shrink to fit there, but to no less than a tenth of their size.
-- A tag that has no room on the map is left off it, but its row in the line table says where the line starts.
+- A tag that has no room on the map is left off it, as are any later ones for lines centred on the same pixel. Its row in the line table says where the line starts.
 - The plat's polygons are in whole units from the map's south-west corner. The tables use the outline's own coordinates.
 - The plat is never saved over a file that has the same bytes as the outline, however the outline was given. So an exact copy is refused too.
 - The exit code is 1 for a bad outline, a tract that's too small or a file error, and 2 for a bad command line, which includes saving the plat over the outline.

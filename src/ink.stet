@@ -44,6 +44,11 @@ fn tile_of(pixels: F64) -> Int {
 
 fn Stroke.overlaps(self, other: Stroke) -> Bool {
   reach = @radius + other.radius
+
+  // Most of the strokes in a tile are far apart, which the boxes around them show quickly.
+  gap = @from.min(@to).max(other.from.min(other.to)) - @from.max(@to).min(other.from.max(other.to))
+  if gap.x > reach or gap.y > reach { return false }
+
   (@separates(other) and other.separates(self))
     or min(@distance_to_ends(other), other.distance_to_ends(self)) < reach
 }

@@ -37,12 +37,26 @@ pub fn letter(plat: Survey, frame: Frame) -> Lettering {
     }
   }
 
-  // If even a tag has no room, the table still says where the line starts.
+  // If even a tag has no room, the table still says where the line starts. Thousands of lines may
+  // be centred on one pixel, so once one of them has found no room, the rest don't look.
+  var full_pixels = Set<(Int, Int)>()
   for at, line in tagged {
-    if tag(edit page, tag_name(at), line, frame) is some(label) { parts.push(label) }
+    pixel = pixel_at(frame.spot(line.from).mix(frame.spot(line.to), 0.5))
+    if full_pixels.has(pixel) { continue }
+    if tag(edit page, tag_name(at), line, frame) is some(label) {
+      parts.push(label)
+    } else {
+      full_pixels.add(pixel)
+    }
   }
 
   Lettering { parts, tagged }
+}
+
+fn pixel_at(spot: Spot) -> (Int, Int) {
+  (some(x), some(y)) =
+    (spot.x.floor().to_int(), spot.y.floor().to_int()) else panic("the sheet's size is finite")
+  (x, y)
 }
 
 fn tag_name(at: Int) -> Text { "L{at + 1}" }

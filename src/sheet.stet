@@ -76,17 +76,18 @@ pub fn roomiest_spot(polygon: [Spot]) -> (Spot, F64) {
   (best, best_room)
 }
 
-// Finds a spot inside a polygon, however thin it is.
+// Finds a spot inside a polygon, however thin it is, by trying the widest span of a few rows.
 fn roomiest_on_rows(polygon: [Spot], top: F64, bottom: F64) -> (Spot, F64) {
   // The rows are tried from the middle outward, and a later one has to be clearly better.
   var best = polygon[0], best_room = 0.0
   for row in [0, 1, -1, 2, -2, 3, -3, 4, -4, 5, -5, 6, -6, 7, -7] {
     y = (top + bottom) / 2.0 + (bottom - top) * F64(row) / 16.0
-    for span in crossings(polygon, y).chunks(2) {
-      spot = vec2((span[0] + span[1]) / 2.0, y)
-      room = distance_to_sides(spot, polygon)
-      if room > best_room * 1.02 { (best, best_room) = (spot, room) }
-    }
+    xs = crossings(polygon, y).sorted_by(x => x)
+    spans = xs.chunks(2).map(span => (span[0], span[1]))
+    (left, right) = spans.max_by(span => span.1 - span.0) else panic("each row meets the polygon")
+    spot = vec2((left + right) / 2.0, y)
+    room = distance_to_sides(spot, polygon)
+    if room > best_room * 1.02 { (best, best_room) = (spot, room) }
   }
 
   (best, best_room)
@@ -107,7 +108,7 @@ fn distance_to_sides(spot: Spot, polygon: [Spot]) -> F64 {
   nearest
 }
 
-// Where a level line enters and leaves a closed polygon, from left to right.
+// Where a level line enters and leaves a closed polygon.
 fn crossings(polygon: [Spot], y: F64) -> List<F64> {
   var xs = List<F64>()
   for at in 1..polygon.size {
@@ -115,5 +116,5 @@ fn crossings(polygon: [Spot], y: F64) -> List<F64> {
     if (a.y <= y) != (b.y <= y) { xs.push(a.mix(b, (y - a.y) / (b.y - a.y)).x) }
   }
 
-  xs.sorted_by(x => x)
+  xs
 }
