@@ -4,6 +4,9 @@
 - **May a side of the tract slant?** The spec has the squares add up exactly to the tract's area, and a slanted side cuts through squares. So each side has to follow a grid line, and one that slants is refused.
 - **Does a boundary have to follow the squares' edges?** It would then be a staircase, with no bearings but the four compass points, which doesn't look surveyed. So a line between two parcels is straightened in a way that keeps both areas exactly. `--stepped` keeps the staircase.
 - **What if merging closes a ring around a parcel?** The ring couldn't be one closed polygon with the right area, so it takes in what it surrounds, even if that's no sliver.
+- **Should a very thin parcel's number go beside it?** It's written inside, so on a parcel of 400 by 1 the boundary hides it. It could go outside with a leader, as a tag does.
+- **Should the sheet grow until every tag fits?** It grows with the number of parcels, and not of lines. So with `--stepped` and large parcels, half or more of the tags can be left off the map, and those lines are only in the line table.
+- **Should a run that needs too much memory be refused at the start?** Only the outline's size is limited, so a large tract at a high density runs until the memory is gone. README.md has the figures.
 
 ## Rules that must always hold
 1. No land is lost or sold twice. Every square of the tract is in exactly one parcel, and the areas add up to the tract's.

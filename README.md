@@ -21,7 +21,7 @@ The area table is printed, and is on the plat too. An outline has one corner on 
 
 Unless you ask for `--stepped`, the staircase between two parcels becomes a few straight lines. They end on grid points, stay within 2 units of the steps, and are bent so that neither parcel gains or loses any area. A line that has no room for its bearing and length is listed in the plat's line table, under a tag such as L7.
 
-A tract of 10,000 by 10,000 units, with 50,000 parcels, takes 20 to 30 seconds and 1.2 GB, with or without `-o`. That's 12 bytes for each square of the rectangle around the tract. A very high density takes more: about 400 bytes a square at 10,000.
+A tract of 10,000 by 10,000 units, with 50,000 parcels, takes 20 to 30 seconds and 1.2 GB, with or without `-o`. That's 12 bytes for each square of the rectangle around the tract. The largest square tract takes about 3 minutes and 12 GB. A long strip one unit wide takes up to 65 bytes a square. A density of 10,000 takes about 400, or 2,800 with `-o`.
 
 ## How sure it is
 **Proved,** of every survey that's made. The longer proofs are in src/proofs/.
@@ -35,6 +35,7 @@ A tract of 10,000 by 10,000 units, with 50,000 parcels, takes 20 to 30 seconds a
 
 **Where the proofs stop**
 - They start from the outline as it was read, and end at the polygons, before anything is printed or drawn.
+- They don't show that the parcels follow the cells, or that only slivers are merged. One parcel for the whole tract would meet them.
 - A straightened polygon has the right area, and its corners are on the rim. Where its lines go between those corners is only tested.
 - They don't show that a run ends, or that no index or sum is out of range. One that was would stop the run.
 
@@ -43,7 +44,8 @@ A tract of 10,000 by 10,000 units, with 50,000 parcels, takes 20 to 30 seconds a
 
 **Only tested**
 - Reading the outline and the options, and which cell each square is in.
-- Which neighbour a sliver joins, and that a parcel takes in no more than it surrounds.
+- That only slivers are merged, which neighbour each joins, and that a parcel takes in no more than it surrounds.
 - That neighbours share their lines, that no two lines cross, and that straight lines stay within 2 units of the steps.
 - Bearings, lengths, the printed tables and which parcel a line adjoins, and that a rerun gives the same plat.
+- That the plat is saved whole, never over the outline, and apart from the printed tables.
 - The drawing. The tests read the finished SVG, and measure where the polygons, corners, numbers, bearings, tags, tables and scale bar are. They estimate the size of the text, and don't render it.
