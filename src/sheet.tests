@@ -1,4 +1,3 @@
-import arrays
 import ./survey { Plan }
 import ./tract
 
@@ -37,7 +36,7 @@ test "a parcel of any shape has its number where there's nearly the most room" (
 ) {
   var top = List<Spot>(), bottom = List<Spot>(), edges: List<F64> = [0.0], known_room = 0.0
   for at, block in blocks {
-    [width, above, below] = arrays.map([block.width, block.above, block.below], n => 2.0.powi(n))
+    (width, above, below) = (2.0.powi(block.width), 2.0.powi(block.above), 2.0.powi(block.below))
     edges.push(edges[at] + width)
     top.append(edges[at..].map(x => vec2(x, -above)))
     bottom.append(edges[at..].map(x => vec2(x, below)))
