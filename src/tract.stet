@@ -1,11 +1,11 @@
 // Reads and checks the outline of the land that's to be divided.
 part proofs/tract
 
+import ./coordinates
 import ./geometry { Bounds, Point, follows_grid, shoelace, swept }
 import ./grid { Grid, index_at, is_marked, outside, x_at, y_at }
 
-// These keep a product of two coordinates within 64 bits, and a square's label within 32.
-const max_coordinate = 1_000_000_000
+// This keeps a square's label within 32 bits.
 const max_squares = 1_000_000_000
 
 // The outline runs along grid lines, never touches itself, and ends where it starts. `steps`
@@ -45,24 +45,12 @@ pub OutlineError is Shown {
 // Reads an outline that has one corner on each line, such as "120 80" or "120, 80".
 pub fn parse(text: Str) -> Tract {
   var corners = List<Point>()
-  for index, line in text.trim_prefix("\u{feff}").lines() {
-    (content, _) = line.cut('#')
-    if content.is_blank() { continue }
-    corners.push(parse_corner(content) else fail OutlineError.not_a_corner(index + 1))
+  for (number, line) in coordinates.numbered_lines(text) {
+    some([x, y]) = coordinates.parse(line) else fail OutlineError.not_a_corner(number)
+    corners.push(Point { x, y })
   }
 
   Tract.new(corners)
-}
-
-fn parse_corner(text: Str) -> Point? {
-  fields = if text.has(',') { text.split(',').list() } else { text.words().list() }
-  [x, y] = fields else return none
-  Point { x: try parse_coordinate(x), y: try parse_coordinate(y) }
-}
-
-fn parse_coordinate(text: Str) -> Int? {
-  number = try text.trim().to_int()
-  if -max_coordinate <= number <= max_coordinate { number } else { none }
 }
 
 // The corners may run either way around, and the first may be repeated at the end.
