@@ -134,3 +134,12 @@ pub spec fn Bounds.has_square(self, x: Int, y: Int) -> Bool {
 pub fn Bounds.width(self) -> Int { @east - @west }
 
 pub fn Bounds.height(self) -> Int { @north - @south }
+
+pub fn Bounds.widened(self, margin: Int) -> Bounds {
+  Bounds {
+    west: @west - margin,
+    south: @south - margin,
+    east: @east + margin,
+    north: @north + margin,
+  }
+}

@@ -1,4 +1,4 @@
-// Reads the roads, and finds which squares they cover and how much frontage they give.
+// Reads the file of roads.
 import ./coordinates
 import ./geometry { Bounds, Point }
 
