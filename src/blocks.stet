@@ -1,0 +1,99 @@
+// Takes the roads out of a tract, and checks that the blocks they leave can be divided.
+import ./coverage { Coverage, is_covered }
+import ./frontage { frontage_of, is_known_around }
+import ./geometry { Bounds, Point, north }
+import ./grid { Grid, Label, has_no_hole, is_island, outside, x_at, y_at }
+import ./regions { Region, Regions }
+
+// What a parcel needs. With no roads, the frontage is 0.
+pub data Minimum { area: Int, frontage: Int }
+
+// A stretch of road or a block is known by the north-west corner of its first square.
+pub data Block { corner: Point, area: Int, frontage: Int }
+
+pub type LayoutError = cut_off(Point) | no_land | short_block(Block, Minimum)
+
+pub LayoutError is Shown {
+  fn text(self) -> LogLine {
+    match self {
+      :cut_off(corner) => "the road at {corner} doesn't reach the outline"
+      :no_land => "the roads cover the whole tract"
+      :short_block(block, minimum) => "the block at {block.corner} is under {block.lacks(minimum)}"
+    }
+  }
+}
+
+fn Block.lacks(self, minimum: Minimum) -> LogLine {
+  area: LogLine = "the minimum area of {minimum.area}, with {@area}"
+  frontage: LogLine = "the minimum frontage of {minimum.frontage}, with {@frontage}"
+  if @frontage >= minimum.frontage { return area }
+  if @area >= minimum.area { return frontage }
+  "{area}, and {frontage}"
+}
+
+// Whether each block, taken whole, would do as a parcel.
+pub spec fn can_meet(land: Grid, roads: [Bounds], minimum: Minimum) -> Bool {
+  every marks: List<Bool> {
+    if is_island(marks, land.bounds, land.land()) and marks.has(true) {
+      marks.count(mark => mark) >= minimum.area
+        and frontage_of(marks, land.bounds, roads) >= minimum.frontage
+    }
+  }
+}
+
+// Returns the land that the roads leave, and the area that they take.
+pub fn left_by(roads: Coverage, take tract: Grid, minimum: Minimum) -> (Grid, Size) {
+  road_area = checked_road_area(tract, roads)
+  if road_area == tract.land_area() { fail LayoutError.no_land }
+  land = squares_where(tract, roads, is_road: false)
+  check_blocks(land, roads, minimum)
+  (land, road_area)
+}
+
+// The tract's road, in stretches that are connected side to side.
+pub fn stretches(tract: Grid, roads: Coverage) -> Regions {
+  Regions.of(squares_where(tract, roads, is_road: true))
+}
+
+// The tract's squares that are road, or else those that aren't.
+fn squares_where(tract: Grid, roads: Coverage, is_road: Bool) -> Grid {
+  labels = List.filled_by(tract.labels.size, index => {
+    is_kept = tract.labels[index] != outside and roads.has(tract.square_at(index)) == is_road
+    if is_kept { Label(1) } else { outside }
+  })
+
+  Grid { bounds: tract.bounds, labels }
+}
+
+// Fails unless each stretch has an edge on the outline.
+fn checked_road_area(tract: Grid, roads: Coverage) -> Size {
+  road = stretches(tract, roads)
+  var reaches_outline = List.filled(road.list.size, false)
+  for index, stretch in road.grid.labels {
+    if stretch != outside and is_on_outline(tract, index) { reaches_outline[stretch - 1] = true }
+  }
+
+  if reaches_outline.find(false) is some(k) {
+    fail LayoutError.cut_off(corner_of(road.list[k], tract))
+  }
+
+  road.list.sum(stretch => stretch.area)
+}
+
+fn is_on_outline(tract: Grid, index: Size) -> Bool {
+  tract.beside(index)
+    .any(side => if side is some(next) { tract.labels[next] == outside } else { true })
+}
+
+fn check_blocks(land: Grid, roads: Coverage, minimum: Minimum) {
+  blocks = Regions.of(land)
+  frontages = frontage.measure(blocks, roads)
+  for k, region in blocks.list {
+    if region.area < minimum.area or frontages[k] < minimum.frontage {
+      block = Block { corner: corner_of(region, land), area: region.area, frontage: frontages[k] }
+      fail LayoutError.short_block(block, minimum)
+    }
+  }
+}
+
+fn corner_of(region: Region, squares: Grid) -> Point { squares.square_at(region.first).plus(north) }
