@@ -1,14 +1,18 @@
-// Merges the pieces that are too small to be parcels into their neighbours.
+// Merges the pieces that have too little area or frontage to be parcels into their neighbours.
 part proofs/merge
 
+import ./blocks { Minimum, can_meet }
+import ./coverage { Coverage }
 import ./enclaves
+import ./frontage { frontage_of, is_known_around }
 import ./geometry { Bounds }
 import ./grid { Grid, Label, Number, has_no_hole, is_on_edge, keeps_together, outside, shares_side }
 import ./regions { Regions }
 
 // One or more pieces that have been merged, known by the label of the piece that took in the rest.
-// `borders` has the length of boundary that's shared with each neighbour, and with the outside.
-type Lot { area: Size, borders: Map<Label, Int> = Map() }
+// `borders` has the length of boundary that's shared with each neighbour, and with the outside,
+// which here includes the roads.
+type Lot { area: Size, frontage: Size = 0, borders: Map<Label, Int> = Map() }
 
 type Merge { from: Number, into: Number }
 
@@ -16,15 +20,24 @@ type Merge { from: Number, into: Number }
 type Lots { by_label: List<Lot>, merges: List<Merge> = [] }
 
 // Returns the parcels that the pieces make. It takes the pieces so that their grid can be freed.
-pub fn merged(take pieces: Regions, min_area: Int) -> Regions {
-  require min_area <= pieces.list.sum(piece => piece.area)
-  proved require pieces.grid.is_solid()
+pub fn merged(take pieces: Regions, roads: Coverage, minimum: Minimum) -> Regions {
+  proved require pieces.grid.is_whole() and has_no_hole(pieces.grid.bounds, pieces.grid.land())
+  proved require is_known_around(roads, pieces.grid.bounds)
+  proved require can_meet(pieces.grid, roads.rectangles, minimum)
   claim grid.is_same_land(result.grid, (old pieces).grid)
-  claim every parcel in result.list { parcel.area >= min_area }
+  claim every parcel in result.list { parcel.area >= minimum.area }
+  claim every k in 0..result.list.size {
+    frontage_of(result.grid.squares_of(k + 1), result.grid.bounds, roads.rectangles)
+      >= minimum.frontage
+  }
+
   claim result.have_no_holes()
 
-  var lots = Lots.of(pieces)
-  lots.merge_slivers(proof_only(pieces.grid), min_area)
+  // The slivers go first, whatever their frontage.
+  var lots = Lots.of(pieces, frontage.measure(pieces, roads))
+  spec site = Site { pieces: pieces.grid, roads: roads.rectangles }
+  lots.merge_short(proof_only(site), Minimum { ..minimum, frontage: 0 })
+  lots.merge_short(proof_only(site), minimum)
   spec sound = lots
 
   // A lot with a hole in it can't be one polygon, so it takes in whatever it surrounds.
@@ -33,17 +46,23 @@ pub fn merged(take pieces: Regions, min_area: Int) -> Regions {
   parcels = Regions.of(joined)
   proof merging_is_right(
     Merging { pieces: (old pieces).grid, lots: sound, rings, joined, parcels },
-    min_area,
+    roads.rectangles,
+    minimum,
   )
   parcels
 }
 
-fn Lots.of(pieces: Regions) -> Lots {
+fn Lots.of(pieces: Regions, frontages: [Size]) -> Lots {
   proved require pieces.grid.is_whole()
   claim result.is_sound(pieces.grid)
-  claim every label in 1..result.by_label.size { result.by_label[label].area > 0 }
+  claim result.merges.is_empty() and result.by_label.size == pieces.list.size + 1
+  claim every k in 0..pieces.list.size { frontages.get(k) == result.by_label[k + 1].frontage }
 
-  var by_label = [Lot { area: 0 }] + pieces.list.map(piece => Lot { area: piece.area })
+  var by_label = [Lot { area: 0 }] + List.filled_by(pieces.list.size, k => Lot {
+    area: pieces.list[k].area,
+    frontage: frontages[k],
+  })
+
   labels = pieces.grid.labels
   for index, label in labels {
     invariant has_areas(by_label, labels) and has_real_borders(by_label, pieces.grid.bounds, labels)
@@ -77,38 +96,54 @@ fn Lots.of(pieces: Regions) -> Lots {
   Lots { by_label }
 }
 
-// Merges the smallest sliver until there are none. A tie goes to the lower label.
-fn Lots.merge_slivers(edit self, pieces: ProofOnly<Grid>, min_area: Int) {
-  proved require @is_sound(pieces) and pieces.is_solid() and min_area <= pieces.land_area()
-  proved require every label in 1..@by_label.size { @by_label[label].area > 0 }
-  claim @is_sound(pieces)
-  claim every label in 1..@by_label.size { not is_sliver(@by_label[label], min_area) }
+fn Lot.is_short(self, minimum: Minimum) -> Bool {
+  @area > 0 and (@area < minimum.area or @frontage < minimum.frontage)
+}
 
-  var slivers = Heap<(Size, Number)>()
+// Merges the smallest lot that's short of the minimum until there are none. A tie goes to the lower
+// label.
+fn Lots.merge_short(edit self, site: ProofOnly<Site>, minimum: Minimum) {
+  proved require @describes(site) and can_meet(site.pieces, site.roads, minimum)
+  claim @describes(site)
+  claim every label in 1..@by_label.size { not @by_label[label].is_short(minimum) }
+
+  var queue = Heap<(Size, Number)>()
   for label in 1..@by_label.size {
-    invariant is_queued(@by_label.first_items(label), min_area, slivers.items())
+    invariant is_queued(@by_label.first_items(label), minimum, queue.items())
 
-    area = @by_label[label].area
-    if area < min_area { slivers.push((area, Number(label)), (a, b) => a < b) }
+    lot = @by_label[label]
+    if lot.is_short(minimum) { queue.push((lot.area, Number(label)), (a, b) => a < b) }
   }
 
-  while slivers.pop((a, b) => a < b) is some((area, sliver)) {
-    // Each lot stays in one piece, and keeps its true area and neighbours.
-    invariant @is_sound(pieces)
-    invariant is_queued(@by_label, min_area, slivers.items())
-    invariant every entry in slivers.items() { 0 < entry.0 < min_area }
+  while queue.pop((a, b) => a < b) is some((area, short)) {
+    // Each lot stays in one piece, and keeps its true area, frontage and neighbours.
+    invariant @describes(site)
+    invariant is_queued(@by_label, minimum, queue.items())
 
-    // It has grown since this entry was made. If it's still a sliver, it has a later entry.
-    if @by_label[sliver].area != area { continue }
+    // It has grown since this entry was made. If it's still short, it has a later entry.
+    if @by_label[short].area != area { continue }
 
-    proof sliver_has_a_neighbour(self, pieces, sliver)
-    neighbour = @closest_neighbour(sliver)
+    proof short_lot_has_a_neighbour(self, site, minimum, short)
+    neighbour = @fronting_neighbour(short, minimum) else @closest_neighbour(short)
     spec before = self
-    @merge(sliver, neighbour)
-    proof merging_neighbours_is_sound(before, self, pieces, sliver, neighbour)
-    grown = @by_label[neighbour].area
-    if grown < min_area { slivers.push((grown, neighbour), (a, b) => a < b) }
+    @merge(short, neighbour)
+    proof merging_neighbours_is_sound(before, self, site.pieces, short, neighbour)
+    grown = @by_label[neighbour]
+    if grown.is_short(minimum) { queue.push((grown.area, neighbour), (a, b) => a < b) }
   }
+}
+
+// For a lot that's short of frontage, the smallest neighbour that has some, and that it would join
+// by a neck at least as wide as the minimum frontage.
+fn Lots.fronting_neighbour(self, short: Number, minimum: Minimum) -> Number? {
+  claim if result is some(label) { borders(@by_label, short, label) }
+
+  lot = @by_label[short]
+  if lot.frontage >= minimum.frontage { return none }
+  lot.borders.keys()
+    .filter_map(label => Number.of(label))
+    .filter(label => @by_label[label].frontage > 0 and lot.borders[label] >= minimum.frontage)
+    .min_by(label => (@by_label[label].area, label))
 }
 
 // The neighbour with the longest shared boundary, which keeps parcels compact. A tie goes to the
@@ -120,7 +155,7 @@ fn Lots.closest_neighbour(self, sliver: Number) -> Number {
   borders = @by_label[sliver].borders
   neighbours = borders.keys().filter_map(label => Number.of(label))
   neighbours.min_by(label => (-borders[label], @by_label[label].area, label))
-    else panic("a tract is connected, so a lot that isn't all of it has a neighbour")
+    else panic("a block is connected, so a lot that isn't all of it has a neighbour")
 }
 
 fn Lots.neighbours(self) -> List<List<Label>> {
@@ -134,15 +169,16 @@ fn Lots.neighbours(self) -> List<List<Label>> {
 fn Lots.merge(edit self, from: Number, into: Number) {
   claim @merges == old @merges + [Merge { from, into }]
   claim if is_mutual(old @by_label) and from != into {
-    has_merged_areas(old @by_label, @by_label, from, into)
+    has_merged_sizes(old @by_label, @by_label, from, into)
       and has_moved_borders(old @by_label, @by_label, from, into, [])
   }
 
   gone = replace(edit @by_label[from], Lot { area: 0 })
   @by_label[into].area += gone.area
+  @by_label[into].frontage += gone.frontage
   for neighbour, length in gone.borders {
     invariant if is_mutual(old @by_label) and from != into {
-      has_merged_areas(old @by_label, @by_label, from, into)
+      has_merged_sizes(old @by_label, @by_label, from, into)
         and has_moved_borders(old @by_label, @by_label, from, into, _rest.keys())
     }
 

@@ -1,7 +1,13 @@
-import ./pictures { grid_of, picture_of }
+import random
+import ./geometry { Point }
+import ./pictures { grid_of, picture_of, roads_of }
 
-fn after_merging(picture: Str, min_area: Int) -> Text {
-  picture_of(merged(Regions.of(grid_of(picture)), min_area).grid)
+fn parcels_of(picture: Str, area: Int, frontage: Int = 0) -> Regions {
+  merged(Regions.of(grid_of(picture)), roads_of(picture), Minimum { area, frontage })
+}
+
+fn after_merging(picture: Str, area: Int, frontage: Int = 0) -> Text {
+  picture_of(parcels_of(picture, area, frontage).grid)
 }
 
 test "a piece of exactly the minimum area stays, and a smaller one goes" {
@@ -20,8 +26,8 @@ test "a tie goes to the smaller neighbour, and then to the one that comes first"
 }
 
 test "a field of single squares doesn't snowball into one parcel" {
-  checkers = grid_of(("12".repeat(20) + " " + "21".repeat(20) + " ").repeat(20))
-  parcels = merged(Regions.of(checkers), 20)
+  checkers = ("12".repeat(20) + " " + "21".repeat(20) + " ").repeat(20)
+  parcels = parcels_of(checkers, 20)
   expect parcels.list.all(parcel => 20 <= parcel.area < 100)
 }
 
@@ -55,4 +61,102 @@ test "a ring takes in several parcels, and rings inside rings" {
 
 test "a parcel that two others surround stays" {
   expect after_merging("111 123 333", 1) == "111 123 333"
+}
+
+test "nothing merges across a road" {
+  expect after_merging("112=22 112=22", 3, frontage: 1) == "111.22 111.22"
+}
+
+test "a parcel with exactly the minimum frontage stays, and one with less goes" {
+  expect after_merging("11222 =====", 1, frontage: 2) == "11222 ....."
+  expect after_merging("11222 =====", 1, frontage: 3) == "11111 ....."
+}
+
+test "a landlocked parcel joins its smallest neighbour that has frontage" {
+  expect after_merging("1111 2223 ====", 1, frontage: 1) == "1111 2221 ...."
+  expect after_merging("1111 2233 ====", 1, frontage: 1) == "1111 1122 ...."
+}
+
+test "it passes over a neighbour that shares less boundary than the minimum frontage" {
+  expect after_merging("1111. 22233 =====", 1, frontage: 2) == "1111. 11122 ....."
+}
+
+test "if no neighbour will do, it joins the one that a sliver would" {
+  expect after_merging("11... 22233 22233 =====", 1, frontage: 2) == "11... 11122 11122 ....."
+  expect after_merging("2211333 2211333 44..555 =======", 1, frontage: 2)
+    == "1111222 1111222 11..222 ......."
+}
+
+test "the smallest parcel that's short goes first, and two may make enough frontage" {
+  expect after_merging("11223 ==.==", 1, frontage: 2) == "11222 ....."
+  expect after_merging("1111 2223 4.55 ====", 1, frontage: 1) == "1111 2221 2.11 ...."
+}
+
+test "slivers merge first, with no thought for frontage" {
+  expect after_merging("=1111 =1221 =3344 =3344 =====", 3, frontage: 1)
+    == ".1111 .1111 .2233 .2233 ....."
+}
+
+// The rules for merging with roads, measured afresh from the squares at every step.
+type Model { lots: Grid, roads: Coverage }
+
+// What's beyond each side of each of a lot's squares.
+fn Model.beyond(self, lot: Label) -> List<Point> {
+  var squares = List<Point>()
+  for index, label in @lots.labels {
+    if label != lot { continue }
+    for (x, y) in [(1, 0), (-1, 0), (0, 1), (0, -1)] {
+      squares.push(@lots.square_at(index).plus(Point { x, y }))
+    }
+  }
+
+  squares
+}
+
+fn Model.area(self, lot: Label) -> Int { @lots.labels.count(label => label == lot) }
+
+fn Model.frontage(self, lot: Label) -> Int { @beyond(lot).count(square => @roads.has(square)) }
+
+fn Model.shared(self, lot: Label, other: Label) -> Int {
+  @beyond(lot).count(square => @lots.label_at(square) == other)
+}
+
+fn Model.by_size(self) -> List<Label> {
+  Set.of(@lots.labels).keys().filter(lot => lot != outside).sorted_by(lot => (@area(lot), lot))
+}
+
+fn Model.closest(self, lot: Label) -> Label {
+  @by_size().filter(other => other != lot).sorted_by(other => -@shared(lot, other))[0]
+}
+
+fn Model.join(edit self, lot: Label, other: Label) {
+  @lots.labels = @lots.labels.map(label => if label == lot { other } else { label })
+}
+
+fn Model.merge(edit self, minimum: Minimum) {
+  while @by_size().first_where(lot => @area(lot) < minimum.area) is some(lot) {
+    @join(lot, @closest(lot))
+  }
+
+  while @by_size().first_where(lot => @frontage(lot) < minimum.frontage) is some(lot) {
+    fronting = @by_size().first_where(other => {
+      other != lot and @frontage(other) > 0 and @shared(lot, other) >= minimum.frontage
+    })
+
+    @join(lot, fronting else @closest(lot))
+  }
+}
+
+test "random pieces beside a street and a dead end merge as the plain rules say" (seed: u64) {
+  var rng = random.new(seed), rows = List<Text>()
+  for row in 0..8 {
+    digits = List.filled_by(9, _ => "{1 + rng.below(3)}").join("")
+    rows.push(if row == 2 { "===" + digits[3..] } else { digits })
+  }
+
+  picture = rows.join(" ") + " ========="
+  minimum = Minimum { area: 1 + rng.below(5), frontage: 1 + rng.below(4) }
+  var model = Model { lots: Regions.of(grid_of(picture)).grid, roads: roads_of(picture) }
+  model.merge(minimum)
+  expect parcels_of(picture, minimum.area, minimum.frontage).grid == Regions.of(model.lots).grid
 }

@@ -1,6 +1,8 @@
 // Divides a tract into parcels.
+import ./blocks { Minimum }
 import ./cells { Density }
 import ./course { Course }
+import ./coverage { Coverage }
 import ./geometry { Point, moves_no_land, swept, turns_on }
 import ./grid { Grid, Label, Number, outside }
 import ./merge
@@ -83,7 +85,8 @@ fn divide(squares: Grid, plan: Plan) -> Regions {
   claim result.have_no_holes()
 
   pieces = Regions.of(cells.label(squares, plan.density, plan.seed))
-  merge.merged(pieces, plan.min_area)
+  roads = Coverage([], squares.bounds.widened(1))
+  merge.merged(pieces, roads, Minimum { area: plan.min_area, frontage: 0 })
 }
 
 fn traced(lots: Regions, plan: Plan) -> List<Parcel> {

@@ -186,7 +186,8 @@ test "the same holds for parcels of any shape" (seed: u64) {
   pieces = Regions.of(Grid { bounds: Bounds { west: 0, south: 0, east: 14, north: 14 }, labels })
 
   plan = Plan { density: 1.0, seed, min_area: 1 + rng.below(12), is_stepped: false }
-  lots = merge.merged(pieces, plan.min_area)
+  roads = Coverage([], pieces.grid.bounds.widened(1))
+  lots = merge.merged(pieces, roads, Minimum { area: plan.min_area, frontage: 0 })
   expect lots.list.all(lot => lot.area >= plan.min_area)
   compare_with_steps(traced(lots, plan), traced(lots, Plan { ..plan, is_stepped: true }))
 }

@@ -34,6 +34,21 @@ spec fn Lots.is_sound(self, pieces: Grid) -> Bool {
     and is_each_connected(pieces.bounds, labels)
 }
 
+// What the lots are made from.
+spec data Site { pieces: Grid, roads: List<Bounds> }
+
+// Whether the lots are sound, and have their true frontages.
+spec fn Lots.describes(self, site: Site) -> Bool {
+  @is_sound(site.pieces)
+    and has_frontages(@by_label, site.pieces.bounds, lot_labels(site.pieces, @merges), site.roads)
+}
+
+spec fn has_frontages(lots: [Lot], bounds: Bounds, labels: [Label], roads: [Bounds]) -> Bool {
+  every k in 1..lots.size {
+    lots[k].frontage == frontage_of(labels.map(label => label == k), bounds, roads)
+  }
+}
+
 spec fn has_areas(lots: [Lot], labels: [Label]) -> Bool {
   0 < lots.size <= Label.max_value() + 1
     and (every label in labels { label < lots.size })
@@ -116,24 +131,27 @@ spec fn keeps_whole(numbers: [Label], labels: [Label]) -> Bool {
   }
 }
 
-// A lot that's gone has no area.
-spec fn is_sliver(lot: Lot, min_area: Int) -> Bool { 0 < lot.area < min_area }
-
-spec fn is_queued(lots: [Lot], min_area: Int, queue: [(Size, Number)]) -> Bool {
+spec fn is_queued(lots: [Lot], minimum: Minimum, queue: [(Size, Number)]) -> Bool {
   every k in 1..lots.size {
-    if is_sliver(lots[k], min_area) {
+    if lots[k].is_short(minimum) {
       k <= Label.max_value() and queue.has((lots[k].area, Number(k)))
     }
   }
 }
 
-spec fn has_merged_areas(before: [Lot], after: [Lot], from: Number, into: Number) -> Bool {
+spec fn has_merged_sizes(before: [Lot], after: [Lot], from: Number, into: Number) -> Bool {
   after.size == before.size
     and from < before.size
     and into < before.size
     and after[from].area == 0
     and after[into].area == before[into].area + before[from].area
-    and every k in 0..before.size { k == from or k == into or after[k].area == before[k].area }
+    and after[from].frontage == 0
+    and after[into].frontage == before[into].frontage + before[from].frontage
+    and every k in 0..before.size {
+      k == from
+        or k == into
+        or (after[k].area == before[k].area and after[k].frontage == before[k].frontage)
+    }
 }
 
 // Whether `into` has taken over the neighbours of `from`, apart from those that are `left`.
@@ -173,15 +191,16 @@ proof fn pieces_are_connected(pieces: Regions) {
   }
 }
 
-// A lot that has no neighbour is an island, so it's the whole tract.
-proof fn sliver_has_a_neighbour(lots: Lots, pieces: Grid, sliver: Number) {
-  require lots.is_sound(pieces) and pieces.is_solid()
-  require sliver < lots.by_label.size and 0 < lots.by_label[sliver].area < pieces.land_area()
-  claim any label: Number { borders(lots.by_label, sliver, label) }
+// A lot that has no neighbour is an island, so it's a whole block.
+proof fn short_lot_has_a_neighbour(lots: Lots, site: Site, minimum: Minimum, short: Number) {
+  require lots.describes(site) and can_meet(site.pieces, site.roads, minimum)
+  require short < lots.by_label.size and lots.by_label[short].is_short(minimum)
+  claim any label: Number { borders(lots.by_label, short, label) }
 
-  if any label: Number { borders(lots.by_label, sliver, label) } { return }
+  if any label: Number { borders(lots.by_label, short, label) } { return }
+  pieces = site.pieces
   labels = lot_labels(pieces, lots.merges)
-  marks = labels.map(label => label == sliver)
+  marks = labels.map(label => label == short)
   prove every a in 0..labels.size {
     every b in 0..labels.size {
       if marks[a] and shares_side(pieces.bounds, a, b) { marks[b] == pieces.land()[b] }
@@ -217,7 +236,7 @@ proof fn merging_neighbours_is_sound(
   into: Number,
 ) {
   require before.is_sound(pieces) and borders(before.by_label, from, into)
-  require has_merged_areas(before.by_label, after.by_label, from, into)
+  require has_merged_sizes(before.by_label, after.by_label, from, into)
   require has_moved_borders(before.by_label, after.by_label, from, into, [])
   require after.merges == before.merges + [Merge { from, into }]
   claim after.is_sound(pieces)
@@ -260,7 +279,8 @@ spec fn Merging.labels(self) -> [Label] { lot_labels(@pieces, @lots.merges) }
 spec fn Merging.neighbours(self) -> [List<Label>] { @lots.by_label.map(lot => lot.borders.keys()) }
 
 spec fn Merging.is_sound(self) -> Bool {
-  @pieces.is_solid()
+  @pieces.is_whole()
+    and has_no_hole(@pieces.bounds, @pieces.land())
     and @lots.is_sound(@pieces)
     and enclaves.are_rings(@rings, @neighbours())
     and is_relabelled(@joined.labels, @labels(), @rings)
@@ -382,20 +402,20 @@ proof fn nothing_is_shut_in(merging: Merging, k: Int, marks: List<Bool>) {
   }
 }
 
-proof fn merging_is_right(merging: Merging, min_area: Int) {
+proof fn merging_is_right(merging: Merging, roads: [Bounds], minimum: Minimum) {
   require merging.is_sound()
   require every label in 1..merging.lots.by_label.size {
-    not is_sliver(merging.lots.by_label[label], min_area)
+    not merging.lots.by_label[label].is_short(minimum)
   }
 
-  claim every parcel in merging.parcels.list { parcel.area >= min_area }
+  claim every parcel in merging.parcels.list { parcel.area >= minimum.area }
   claim every k in 0..merging.parcels.list.size {
     has_no_hole(merging.pieces.bounds, merging.parcels.grid.squares_of(k + 1))
   }
 
   (labels, parcels) = (merging.labels(), merging.parcels)
   lots_stay_whole(merging)
-  prove every k, parcel in parcels.list { parcel.area >= min_area } by {
+  prove every k, parcel in parcels.list { parcel.area >= minimum.area } by {
     count_within(labels, parcels.grid.labels, labels[parcel.first], k + 1)
   }
 
