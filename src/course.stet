@@ -1,9 +1,12 @@
 // A straight line of a boundary, and how a surveyor describes it.
 import ./geometry { Point }
-import ./grid { Label }
+import ./grid { Number }
+
+// What lies beyond a line. A road may be inside the tract or outside it.
+pub type Neighbour = parcel(Number) | road | outside
 
 // `neighbour` is what lies on the left.
-pub data Course { from: Point, to: Point, neighbour: Label }
+pub data Course { from: Point, to: Point, neighbour: Neighbour }
 
 // A quadrant bearing to the nearest second, such as N 36°52'12" E, or else a point of the compass.
 pub fn Course.bearing(self) -> Text {

@@ -1,5 +1,5 @@
 fn toward(x: Int, y: Int) -> Course {
-  Course { from: Point { x: 7, y: -2 }, to: Point { x: 7 + x, y: y - 2 }, neighbour: 0 }
+  Course { from: Point { x: 7, y: -2 }, to: Point { x: 7 + x, y: y - 2 }, neighbour: :outside }
 }
 
 test "a bearing is measured from north or south, toward east or west" {

@@ -1,7 +1,6 @@
 // Draws a survey as an SVG plat.
 import markup
 import ./geometry { Point }
-import ./grid { outside }
 import ./labels
 import ./legend { Table }
 import ./report
@@ -56,8 +55,10 @@ fn points_text(ring: [Point], origin: Point) -> Text {
 fn tint_choices(parcels: [Parcel]) -> List<Int> {
   var chosen = List<Int>()
   for k, parcel in parcels {
-    earlier = parcel.courses().filter(line => line.neighbour != outside and line.neighbour <= k)
-    taken = earlier.map(line => chosen[line.neighbour - 1])
+    taken = parcel.courses().filter_map(line => {
+      if line.neighbour is :parcel(number) { chosen.get(number - 1) } else { none }
+    })
+
     in_turn = List.filled_by(tints.size, offset => (k + offset) % tints.size)
     chosen.push(in_turn.first_where(tint => not taken.has(tint)) else in_turn[0])
   }

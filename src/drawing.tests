@@ -25,7 +25,7 @@ test "neighbours have different tints" {
   chosen = tint_choices(parcels)
   for k, parcel in parcels {
     for line in parcel.courses() {
-      if line.neighbour != outside { expect chosen[k] != chosen[line.neighbour - 1] }
+      if line.neighbour is :parcel(other) { expect chosen[k] != chosen[other - 1] }
     }
   }
 }
@@ -168,7 +168,7 @@ fn Drawn.lines(self) -> List<Course> {
     for at in 1..parcel.boundary.size {
       (from, to) = (parcel.boundary[at - 1], parcel.boundary[at])
       if lines.any(line => line.from == to and line.to == from) { continue }
-      lines.push(Course { from, to, neighbour: outside })
+      lines.push(Course { from, to, neighbour: :outside })
     }
   }
 

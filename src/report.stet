@@ -1,6 +1,5 @@
 // The survey as plain text.
 import unicode
-import ./grid { outside }
 import ./survey { Survey }
 
 type Percent = Decimal(2)
@@ -30,7 +29,12 @@ pub fn courses(plat: Survey) -> Text {
   for parcel in plat.parcels {
     var rows: List<List<Text>> = [["From", "To", "Bearing", "Length", "Adjoins"]]
     for course in parcel.courses() {
-      adjoins = if course.neighbour == outside { "-" } else { "{course.neighbour}" }
+      adjoins = match course.neighbour {
+        :parcel(number) => "{number}"
+        :road => "Road"
+        :outside => "-"
+      }
+
       rows.push(["{course.from}", "{course.to}", course.bearing(), course.length_text(), adjoins])
     }
 

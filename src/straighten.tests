@@ -1,11 +1,12 @@
-import ./pictures { grid_of, path_text }
+import ./pictures { grid_of, path_text, roads_of }
 import ./trace
 
 // Straightens the run between parcel 1, which has the north-west square, and parcel 2.
 fn between(picture: Str) -> Text {
   lots = grid_of(picture)
-  runs = trace.boundary(lots, lots.square_at(0))
-  run = runs.first_where(each_run => each_run.neighbour == 2) else panic("the parcels meet")
+  runs = trace.boundary(lots, roads_of(picture), lots.square_at(0))
+  run = runs.first_where(each_run => each_run.neighbour == :parcel(2))
+    else panic("the parcels meet")
   path_text(straightened(lots, run.path))
 }
 

@@ -1,10 +1,10 @@
 // Divides a tract into parcels.
 import ./blocks { Minimum }
 import ./cells { Density }
-import ./course { Course }
+import ./course { Course, Neighbour }
 import ./coverage { Coverage }
 import ./geometry { Point, moves_no_land, swept, turns_on }
-import ./grid { Grid, Label, Number, outside }
+import ./grid { Grid, Number }
 import ./merge
 import ./regions { Regions }
 import ./straighten { straightened }
@@ -34,7 +34,7 @@ pub type Parcel {
   pub readonly number: Number,
   pub readonly area: Size,
   pub readonly boundary: List<Point>,
-  neighbours: List<Label>,
+  neighbours: List<Neighbour>,
 }
   claim @boundary.size > 0 and @boundary.first() == @boundary.last()
   claim swept(@boundary) == 2 * @area
@@ -71,11 +71,12 @@ pub fn Survey.new(land: Tract, plan: Plan) -> Survey {
     fail TractTooSmall { area: land.area, min_area: plan.min_area }
   }
 
-  lots = divide(land.squares(), plan)
-  Survey { tract: land, plan, parcels: traced(lots, plan), lots: proof_only(lots) }
+  roads = Coverage([], land.bounds.widened(1))
+  lots = divide(land.squares(), roads, plan)
+  Survey { tract: land, plan, parcels: traced(lots, roads, plan), lots: proof_only(lots) }
 }
 
-fn divide(squares: Grid, plan: Plan) -> Regions {
+fn divide(squares: Grid, roads: Coverage, plan: Plan) -> Regions {
   proved require squares.is_solid()
 
   // Every square of the tract is in a parcel, and no other square is.
@@ -85,33 +86,32 @@ fn divide(squares: Grid, plan: Plan) -> Regions {
   claim result.have_no_holes()
 
   pieces = Regions.of(cells.label(squares, plan.density, plan.seed))
-  roads = Coverage([], squares.bounds.widened(1))
   merge.merged(pieces, roads, Minimum { area: plan.min_area, frontage: 0 })
 }
 
-fn traced(lots: Regions, plan: Plan) -> List<Parcel> {
+fn traced(lots: Regions, roads: Coverage, plan: Plan) -> List<Parcel> {
   proved require lots.grid.is_whole() and lots.have_no_holes()
   claim result.size == lots.list.size
   claim every k, parcel in result { parcel.number == k + 1 and parcel.is_drawn_from(lots, plan) }
   claim result.sum(parcel => parcel.area) == lots.list.sum(lot => lot.area)
 
   var parcels = List<Parcel>()
-  for k in 0..lots.list.size { parcels.push(Parcel.new(lots, Number(k + 1), plan)) }
+  for k in 0..lots.list.size { parcels.push(Parcel.new(lots, roads, Number(k + 1), plan)) }
 
   parcels
 }
 
-fn Parcel.new(lots: Regions, number: Number, plan: Plan) -> Parcel {
+fn Parcel.new(lots: Regions, roads: Coverage, number: Number, plan: Plan) -> Parcel {
   proved require lots.grid.is_whole() and lots.have_no_holes() and number <= lots.list.size
   claim result.number == number and result.is_drawn_from(lots, plan)
 
   region = lots.list[number - 1]
   first = lots.grid.square_at(region.first)
   proof trace.first_is_in_top_row(lots, number, first)
-  runs = trace.boundary(lots.grid, first)
+  runs = trace.boundary(lots.grid, roads, first)
   proof trace.walk_encloses_its_parcel(trace.joined(runs), lots, number, first)
 
-  var boundary: List<Point> = [runs[0].path[0]], neighbours = List<Label>()
+  var boundary: List<Point> = [runs[0].path[0]], neighbours = List<Neighbour>()
   proof trace.run_is_part_of_walk(runs, 0)
   for at, run in runs {
     invariant trace.stands_for(boundary, trace.joined_up_to(runs, at), plan.is_stepped)
@@ -134,14 +134,15 @@ fn Parcel.new(lots: Regions, number: Number, plan: Plan) -> Parcel {
   Parcel { number, area: region.area, boundary, neighbours }
 }
 
-// The tract's outline stays as it was given. A run between two parcels is straightened in the
-// direction that the lower-numbered one walks it, so that both get the same lines.
+// The tract's outline and the roads stay as they were given. A run between two parcels is
+// straightened in the direction that the lower-numbered one walks it, so that both get the same
+// lines.
 fn surveyed_path(lots: Grid, number: Number, run: Run) -> List<Point> {
   require run.path.size >= 2
   claim moves_no_land(result, run.path) and turns_on(result, run.path)
 
-  if run.neighbour == outside { return run.path }
-  if number < run.neighbour { return straightened(lots, run.path) }
+  :parcel(neighbour) = run.neighbour else return run.path
+  if number < neighbour { return straightened(lots, run.path) }
   backward = straightened(lots, run.path.reversed())
   proof geometry.swept_reverses(run.path)
   backward.reversed()
@@ -159,6 +160,7 @@ pub fn Parcel.courses(self) -> List<Course> {
 // Every line once. Each runs clockwise around the lower-numbered of its parcels.
 pub fn Survey.lines(self) -> List<Course> {
   @parcels.flat_map(parcel => {
-    parcel.courses().filter(line => line.neighbour == outside or line.neighbour > parcel.number)
+    parcel.courses()
+      .filter(line => not (line.neighbour is :parcel(other) and other < parcel.number))
   })
 }

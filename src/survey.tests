@@ -1,6 +1,7 @@
 // Checks whole surveys of generated tracts against the rules, in slow and obvious ways.
 import random
 import ./geometry { Bounds }
+import ./grid { Label }
 import ./tract
 
 type Side = Int where 1 <= it <= 12
@@ -144,17 +145,18 @@ fn compare_with_steps(parcels: [Parcel], stepped: [Parcel]) {
     courses = parcel.courses()
     expect doubled_area(parcel.boundary) == 2 * parcel.area
     expect Set.of(parcel.boundary).size == courses.size
-    expect courses.filter(line => line.neighbour == outside)
-      == stepped[k].courses().filter(line => line.neighbour == outside)
+    expect courses.filter(line => line.neighbour is not :parcel(_))
+      == stepped[k].courses().filter(line => line.neighbour is not :parcel(_))
     for corner in stepped[k].boundary { expect courses.any(line => distance(line, corner) <= 2.0) }
 
     for line in courses {
-      if line.neighbour != outside {
-        mirror = Course { from: line.to, to: line.from, neighbour: parcel.number }
-        expect parcels[line.neighbour - 1].courses().has(mirror)
+      if line.neighbour is :parcel(other) {
+        mirror = Course { from: line.to, to: line.from, neighbour: :parcel(parcel.number) }
+        expect parcels[other - 1].courses().has(mirror)
+        if other > parcel.number { continue }
       }
 
-      if line.neighbour < parcel.number { lines.push(line) }
+      lines.push(line)
     }
   }
 
@@ -189,5 +191,8 @@ test "the same holds for parcels of any shape" (seed: u64) {
   roads = Coverage([], pieces.grid.bounds.widened(1))
   lots = merge.merged(pieces, roads, Minimum { area: plan.min_area, frontage: 0 })
   expect lots.list.all(lot => lot.area >= plan.min_area)
-  compare_with_steps(traced(lots, plan), traced(lots, Plan { ..plan, is_stepped: true }))
+  compare_with_steps(
+    traced(lots, roads, plan),
+    traced(lots, roads, Plan { ..plan, is_stepped: true }),
+  )
 }

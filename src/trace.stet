@@ -1,6 +1,8 @@
 // Follows the edges of a parcel's squares.
 part proofs/trace, proofs/winding
 
+import ./course { Neighbour }
+import ./coverage { Coverage }
 import ./geometry {
   Bounds, Point, east, follows_grid, moves_no_land, moves_no_square, swept, turns_on, winding,
 }
@@ -8,15 +10,15 @@ import ./grid { Grid, Label, Number, index_at, outside, x_at, y_at }
 import ./regions { Regions }
 
 // A stretch of boundary that has one neighbour all along it, in steps of one unit.
-pub data Run { neighbour: Label, path: List<Point> }
+pub data Run { neighbour: Neighbour, path: List<Point> }
 
 // Walks clockwise around the parcel whose first square in reading order is `first`. Each run starts
 // where the one before it ends, and is as long as it can be, so the neighbour has the same run.
-pub fn boundary(lots: Grid, first: Point) -> List<Run> {
+pub fn boundary(lots: Grid, roads: Coverage, first: Point) -> List<Run> {
   proved require is_in_top_row(lots, first)
   claim is_chain(result) and is_walk_around(joined(result), lots, first)
 
-  var runs = runs_along(lots, walk_around(lots, first))
+  var runs = runs_along(lots, roads, walk_around(lots, first))
 
   // The walk may have begun in the middle of a run.
   if runs.size > 1 and runs[0].neighbour == runs[runs.size - 1].neighbour {
@@ -56,7 +58,7 @@ fn walk_around(lots: Grid, first: Point) -> List<Point> {
 }
 
 // Cuts a walk wherever the neighbour on its left changes.
-fn runs_along(lots: Grid, walk: [Point]) -> List<Run> {
+fn runs_along(lots: Grid, roads: Coverage, walk: [Point]) -> List<Run> {
   require walk.size >= 2
   claim is_chain(result) and joined(result) == walk
 
@@ -71,8 +73,8 @@ fn runs_along(lots: Grid, walk: [Point]) -> List<Run> {
         and runs[runs.size - 1].path.last() == walk[start]
     }
 
-    neighbour = left_of(lots, walk[at - 1], walk[at])
-    if at + 1 == walk.size or left_of(lots, walk[at], walk[at + 1]) != neighbour {
+    neighbour = left_of(lots, roads, walk[at - 1], walk[at])
+    if at + 1 == walk.size or left_of(lots, roads, walk[at], walk[at + 1]) != neighbour {
       runs.push(Run { neighbour, path: walk[start..=at] })
       start = at
     }
@@ -81,9 +83,11 @@ fn runs_along(lots: Grid, walk: [Point]) -> List<Run> {
   runs
 }
 
-fn left_of(lots: Grid, from: Point, to: Point) -> Label {
+fn left_of(lots: Grid, roads: Coverage, from: Point, to: Point) -> Neighbour {
   heading = to.minus(from)
-  lots.label_at(square_between(from, heading, heading.turned_left()))
+  square = square_between(from, heading, heading.turned_left())
+  if Number.of(lots.label_at(square)) is some(number) { return :parcel(number) }
+  if roads.has(square) { :road } else { :outside }
 }
 
 // The square that has a corner at `corner`, and sides along two unit steps from there.
