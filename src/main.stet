@@ -2,6 +2,7 @@
 import cli
 import io
 import unix { Stderr }
+import ./blocks { LayoutError }
 import ./cells { Density }
 import ./drawing
 import ./report
@@ -77,6 +78,7 @@ fn main() -> u8 {
     return match e {
       OutlineError(problem) => io.report(1, "plat: {problem}")
       TractTooSmall(problem) => io.report(1, "plat: {problem}")
+      LayoutError(problem) => io.report(1, "plat: {problem}")
       OverwritesOutline(_) => cli.report(cli.invalid("plat", "--out is the outline"))
       io.Error(problem) => io.report(1, "plat: {problem}")
     }

@@ -1,9 +1,10 @@
 // Divides a tract into parcels.
-import ./blocks { Minimum }
+import ./blocks { Minimum, can_meet }
 import ./cells { Density }
 import ./course { Course, Neighbour }
 import ./coverage { Coverage }
-import ./geometry { Point, moves_no_land, swept, turns_on }
+import ./frontage { frontage_of, is_known_around }
+import ./geometry { Bounds, Point, moves_no_land, swept, turns_on }
 import ./grid { Grid, Number }
 import ./merge
 import ./regions { Regions }
@@ -13,8 +14,26 @@ import ./tract { Tract }
 
 pub type MinArea = Int where it >= 1, "has to be at least 1"
 
+pub type MinFrontage = Int where it >= 1, "has to be at least 1"
+
+pub data RoadPlan { rectangles: List<Bounds>, min_frontage: MinFrontage }
+
 // If `is_stepped` is set, the boundaries follow the edges of the squares.
-pub data Plan { density: Density, seed: u64, min_area: MinArea, is_stepped: Bool }
+pub data Plan {
+  density: Density,
+  seed: u64,
+  min_area: MinArea,
+  is_stepped: Bool,
+  roads: RoadPlan? = none,
+}
+
+fn Plan.rectangles(self) -> [Bounds] {
+  if @roads is some(roads) { roads.rectangles } else { [] }
+}
+
+fn Plan.minimum(self) -> Minimum {
+  Minimum { area: @min_area, frontage: @roads?.min_frontage else 0 }
+}
 
 pub data TractTooSmall { area: Int, min_area: Int }
 
@@ -33,6 +52,7 @@ pub fn default_min_area(land: Tract, density: Density) -> MinArea {
 pub type Parcel {
   pub readonly number: Number,
   pub readonly area: Size,
+  pub readonly frontage: Size,
   pub readonly boundary: List<Point>,
   neighbours: List<Neighbour>,
 }
@@ -40,53 +60,70 @@ pub type Parcel {
   claim swept(@boundary) == 2 * @area
   claim @neighbours.size == @boundary.size - 1
 
-// `lots` has the squares of each parcel.
+// `road_area` is that of the road inside the tract. `lots` has the squares of each parcel.
 pub type Survey {
   pub readonly tract: Tract,
   pub readonly plan: Plan,
   pub readonly parcels: List<Parcel>,
+  pub readonly roads: Coverage,
+  pub readonly road_area: Size,
   lots: ProofOnly<Regions>,
 }
-  claim @parcels.sum(parcel => parcel.area) == @tract.area
+  claim @parcels.sum(parcel => parcel.area) + @road_area == @tract.area
   claim every k, parcel in @parcels { parcel.number == k + 1 and parcel.area >= @plan.min_area }
-  claim @tract.is_covered_by(@lots.grid) and @parcels.size == @lots.list.size
+  claim if @plan.roads is some(roads) {
+    every parcel in @parcels { parcel.frontage >= roads.min_frontage }
+  }
+  claim @tract.is_shared_by(@lots.grid, @plan.rectangles(), @road_area)
+    and @parcels.size == @lots.list.size
   claim every parcel in @parcels { parcel.is_drawn_from(@lots, @plan) }
 
-// Whether a parcel has its squares' area, and turns only on their rim. If it's stepped, it encloses
-// those squares and no others.
+// Whether a parcel has its squares' area and frontage, and turns only on their rim. If it's
+// stepped, it encloses those squares and no others.
 spec fn Parcel.is_drawn_from(self, lots: Regions, plan: Plan) -> Bool {
   @number <= lots.list.size
     and @area == lots.list[@number - 1].area
+    and @frontage == frontage_of(lots.grid.squares_of(@number), lots.grid.bounds, plan.rectangles())
     and (every corner in @boundary { trace.is_on_rim(corner, lots.grid, @number) })
     and (not plan.is_stepped or trace.encloses(@boundary, lots.grid, @number))
 }
 
 pub fn Survey.new(land: Tract, plan: Plan) -> Survey {
-  claim fails == (plan.min_area > land.area)
+  claim if plan.roads is none { fails == (plan.min_area > land.area) }
   claim if succeeds {
     identical(result.tract, land) and identical(result.plan, plan)
   }
 
+  roads = Coverage(plan.rectangles(), land.bounds.widened(1))
+  (squares, road_area) = land_to_divide(land, roads, plan)
+  lots = divide(squares, roads, plan)
+  parcels = traced(lots, roads, plan)
+  Survey { tract: land, plan, parcels, roads, road_area, lots: proof_only(lots) }
+}
+
+// The tract's squares that aren't road, and the area of those that are.
+fn land_to_divide(land: Tract, roads: Coverage, plan: Plan) -> (Grid, Size) {
+  if plan.roads is not none { return blocks.left_by(roads, land.squares(), plan.minimum()) }
   if plan.min_area > land.area {
     fail TractTooSmall { area: land.area, min_area: plan.min_area }
   }
 
-  roads = Coverage([], land.bounds.widened(1))
-  lots = divide(land.squares(), roads, plan)
-  Survey { tract: land, plan, parcels: traced(lots, roads, plan), lots: proof_only(lots) }
+  (land.squares(), 0)
 }
 
 fn divide(squares: Grid, roads: Coverage, plan: Plan) -> Regions {
-  proved require squares.is_solid()
+  proved require squares.is_whole() and grid.has_no_hole(squares.bounds, squares.land())
+  proved require is_known_around(roads, squares.bounds)
+    and can_meet(squares, roads.rectangles, plan.minimum())
 
-  // Every square of the tract is in a parcel, and no other square is.
+  // Every square of the land is in a parcel, and no other square is.
   claim grid.is_same_land(result.grid, squares)
   claim result.list.sum(lot => lot.area) == squares.land_area()
   claim every lot in result.list { lot.area >= plan.min_area }
   claim result.have_no_holes()
 
   pieces = Regions.of(cells.label(squares, plan.density, plan.seed))
-  merge.merged(pieces, roads, Minimum { area: plan.min_area, frontage: 0 })
+  merge.merged(pieces, roads, plan.minimum())
 }
 
 fn traced(lots: Regions, roads: Coverage, plan: Plan) -> List<Parcel> {
@@ -96,12 +133,20 @@ fn traced(lots: Regions, roads: Coverage, plan: Plan) -> List<Parcel> {
   claim result.sum(parcel => parcel.area) == lots.list.sum(lot => lot.area)
 
   var parcels = List<Parcel>()
-  for k in 0..lots.list.size { parcels.push(Parcel.new(lots, roads, Number(k + 1), plan)) }
+  for k, edges in frontage.measure(lots, roads) {
+    parcels.push(Parcel.new(lots, roads, Number(k + 1), edges, plan))
+  }
 
   parcels
 }
 
-fn Parcel.new(lots: Regions, roads: Coverage, number: Number, plan: Plan) -> Parcel {
+fn Parcel.new(
+  lots: Regions,
+  roads: Coverage,
+  number: Number,
+  frontage: Size,
+  plan: Plan,
+) -> Parcel {
   proved require lots.grid.is_whole() and lots.have_no_holes() and number <= lots.list.size
   claim result.number == number and result.is_drawn_from(lots, plan)
 
@@ -131,7 +176,7 @@ fn Parcel.new(lots: Regions, roads: Coverage, number: Number, plan: Plan) -> Par
   }
 
   prove trace.joined_up_to(runs, runs.size) == trace.joined(runs)
-  Parcel { number, area: region.area, boundary, neighbours }
+  Parcel { number, area: region.area, frontage, boundary, neighbours }
 }
 
 // The tract's outline and the roads stay as they were given. A run between two parcels is

@@ -1,6 +1,5 @@
 // Checks whole surveys of generated tracts against the rules, in slow and obvious ways.
 import random
-import ./geometry { Bounds }
 import ./grid { Label }
 import ./tract
 
@@ -195,4 +194,158 @@ test "the same holds for parcels of any shape" (seed: u64) {
     traced(lots, roads, plan),
     traced(lots, roads, Plan { ..plan, is_stepped: true }),
   )
+}
+
+// Roads that are drawn at random mostly miss the tract or are refused, so each case tries several.
+fn Case.plans_with_roads(self) -> List<Plan> {
+  var rng = random.new(@seed), plans = List<Plan>()
+  bounds = @land().bounds
+  for _ in 0..6 {
+    var rectangles = List<Bounds>()
+    for _ in 0..=rng.below(4) {
+      west = bounds.west - 2 + rng.below(bounds.width() + 3)
+      south = bounds.south - 2 + rng.below(bounds.height() + 3)
+      (across, along) = (1 + rng.below(2), 1 + rng.below(30))
+      (width, height) = if rng.below(2) == 0 { (across, along) } else { (along, across) }
+      rectangles.push(Bounds { west, south, east: west + width, north: south + height })
+    }
+
+    roads = RoadPlan { rectangles, min_frontage: 1 + rng.below(4) }
+    plans.push(Plan { ..@plan(is_stepped: true), min_area: 1 + rng.below(8), roads })
+  }
+
+  plans
+}
+
+fn is_road(square: Point, plan: Plan) -> Bool {
+  plan.rectangles()
+    .any(road => road.west <= square.x < road.east and road.south <= square.y < road.north)
+}
+
+fn beside(square: Point) -> List<Point> {
+  [(1, 0), (-1, 0), (0, 1), (0, -1)].map(((x, y)) => Point { x: square.x + x, y: square.y + y })
+}
+
+fn edges_on_road(squares: [Point], plan: Plan) -> Int {
+  squares.flat_map(beside).count(square => is_road(square, plan))
+}
+
+// The groups of squares that are connected side to side, in the order of their first squares.
+fn groups_of(squares: [Point]) -> List<List<Point>> {
+  var groups = List<List<Point>>(), left = Set.of(squares)
+  for first in squares {
+    if not left.swap_remove(first) { continue }
+    var group: List<Point> = [first], done = 0
+    while done < group.size {
+      for next in beside(group[done]) {
+        if left.swap_remove(next) { group.push(next) }
+      }
+
+      done += 1
+    }
+
+    groups.push(group)
+  }
+
+  groups
+}
+
+fn plain_refusal(squares: [Point], plan: Plan) -> blocks.LayoutError? {
+  for stretch in groups_of(squares.filter(square => is_road(square, plan))) {
+    if stretch.flat_map(beside).all(square => squares.has(square)) {
+      return :cut_off(Point { x: stretch[0].x, y: stretch[0].y + 1 })
+    }
+  }
+
+  land = squares.filter(square => not is_road(square, plan))
+  if land.is_empty() { return :no_land }
+  for block in groups_of(land) {
+    edges = edges_on_road(block, plan)
+    if block.size < plan.min_area or edges < plan.minimum().frontage {
+      corner = Point { x: block[0].x, y: block[0].y + 1 }
+      return :short_block(
+        blocks.Block { corner, area: block.size, frontage: edges },
+        plan.minimum(),
+      )
+    }
+  }
+
+  none
+}
+
+test "roads are refused just when the plain rules say, and for the same reason" (case: Case) {
+  for plan in case.plans_with_roads() {
+    match plain_refusal(case.squares(), plan) {
+      some(wanted) =>
+        expect Survey.new(case.land(), plan) fails blocks.LayoutError(found) and found == wanted
+      none => expect Survey.new(case.land(), plan).parcels.size > 0
+    }
+  }
+}
+
+fn Case.accepted_plans(self) -> List<Plan> {
+  @plans_with_roads().filter(plan => plain_refusal(@squares(), plan) is none)
+}
+
+test "each square is in one parcel or the road, and each parcel has enough frontage" (case: Case) {
+  squares = case.squares()
+  for plan in case.accepted_plans() {
+    plat = Survey.new(case.land(), plan)
+    for square in squares {
+      expect plat.parcels.count(parcel => holds(parcel.boundary, square))
+        == Int(not is_road(square, plan))
+    }
+
+    expect plat.road_area == squares.count(square => is_road(square, plan))
+    for parcel in plat.parcels {
+      own = squares.filter(square => holds(parcel.boundary, square))
+      expect parcel.area == own.size and parcel.area >= plan.min_area and is_connected(own)
+      expect parcel.frontage == edges_on_road(own, plan)
+        and parcel.frontage >= plan.minimum().frontage
+
+      along_road = parcel.courses().filter(line => line.neighbour == :road)
+      expect along_road.sum(line => line.length()) == F64(parcel.frontage)
+    }
+  }
+}
+
+// This shows that the lines along a road stay as they are, and that no other line crosses one.
+test "straight lines keep out of the roads" (case: Case) {
+  for plan in case.accepted_plans() {
+    check_straightening(case.land(), Plan { ..plan, is_stepped: false })
+  }
+}
+
+test "so do the lines between parcels of any shape" (seed: u64) {
+  streets = [
+    Bounds { west: 0, south: 3, east: 10, north: 4 },
+    Bounds { west: 9, south: 4, east: 11, north: 9 },
+    Bounds { west: 3, south: 8, east: 4, north: 20 },
+  ]
+  bounds = Bounds { west: 0, south: 0, east: 14, north: 14 }
+  (squares, roads) = (Grid.blank(bounds), Coverage(streets, bounds.widened(1)))
+  var rng = random.new(seed), labels = List<Label>()
+  for index in 0..196 {
+    labels.push(if roads.has(squares.square_at(index)) { 0 } else { u32(1 + rng.below(3)) })
+  }
+
+  plan = Plan {
+    density: 1.0,
+    seed,
+    min_area: 1 + rng.below(6),
+    is_stepped: false,
+    roads: RoadPlan { rectangles: streets, min_frontage: 1 + rng.below(2) },
+  }
+
+  lots = merge.merged(Regions.of(Grid { bounds, labels }), roads, plan.minimum())
+  compare_with_steps(
+    traced(lots, roads, plan),
+    traced(lots, roads, Plan { ..plan, is_stepped: true }),
+  )
+}
+
+test "the generated roads are sometimes accepted, and sometimes refused" {
+  strips: Strips = [Strip { width: 9, north: 8, south: 3 }, Strip { width: 6, north: 4, south: 7 }]
+  cases = List.filled_by(20, seed => Case { strips, spacing: :four, seed: u64(seed), min_area: 0 })
+  expect 40 <= cases.sum(case => case.accepted_plans().size) <= 100
 }
