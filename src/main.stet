@@ -6,28 +6,34 @@ import ./blocks { LayoutError }
 import ./cells { Density }
 import ./drawing
 import ./report
-import ./survey { MinArea, Plan, Survey, TractTooSmall }
+import ./roads { RoadsFileError }
+import ./survey { MinArea, MinFrontage, Plan, RoadPlan, Survey, TractTooSmall }
 import ./tract { OutlineError }
 
 // Splits a tract into irregular parcels, saves a plat of them and prints their areas.
 data Options {
   outline: cli.FileOrDash,  // the tract's corners in order, with "x y" on each line
-  out: cli.File?,           // where to save the SVG plat
-  density: Density = 5.0,   // about how many parcels to make in 10,000 square units
-  seed: u64 = 1,            // each seed gives a different subdivision
-  min_area: MinArea?,       // merge any parcel that's smaller (a third of the average by default)
-  stepped: Bool,            // follow the edges of the squares, and don't straighten the lines
-  courses: Bool,            // also print each parcel's corners, bearings and lengths
-}
+  out: cli.File?,  // where to save the SVG plat
+  density: Density = 5.0,  // about how many parcels to make in 10,000 square units
+  seed: u64 = 1,  // each seed gives a different subdivision
+  min_area: MinArea?,  // merge any parcel that's smaller (a third of the average by default)
+  roads: cli.File?,  // the roads as rectangles, with "x1 y1 x2 y2" on each line
+  min_frontage: MinFrontage?,  // merge any parcel that has less frontage on a road (1 by default)
+  stepped: Bool,  // follow the edges of the squares, and don't straighten the lines
+  courses: Bool,  // also print each parcel's corners, bearings and lengths
+} where min_frontage is none or roads is not none, "--min-frontage needs --roads"
 
 Options is cli.Cli { outline as "OUTLINE", out as "-o --out" }
 
-type OverwritesOutline {}
+type Overwrites = outline | roads
 
-// A pipe doesn't say which file it comes from, so the outline's file is known by what's in it.
-fn holds_outline(file: Path, outline: [u8]) -> Bool {
-  stat = io.stat(file) else return false
-  stat.kind == :file and stat.size == outline.size and io.read(file) == outline
+data BadRoadsFile { name: Text, problem: RoadsFileError }
+
+// A pipe doesn't say which file it comes from, so an input's file is known by what's in it.
+fn would_overwrite(options: Options, input: [u8]) -> Bool {
+  out = options.out else return false
+  stat = io.stat(out.path()) else return false
+  stat.kind == :file and stat.size == input.size and io.read(out.path()) == input
 }
 
 // `io.save_or_print` knows two names for it, even on a system that has no such files. Under any
@@ -48,10 +54,21 @@ fn Stream.write(self, text: Str) {
   }
 }
 
+fn read_roads(options: Options) -> RoadPlan? {
+  file = try options.roads
+  text = io.reader(file.path()).read_all()
+  if would_overwrite(options, text) { fail Overwrites.roads }
+  rectangles = roads.parse(text.utf8_lossy()) catch problem {
+    fail BadRoadsFile { name: file.text(), problem }
+  }
+
+  RoadPlan { rectangles, min_frontage: options.min_frontage else 1 }
+}
+
 fn run(options: Options) {
   outline = io.reader_or_stdin(options.outline.path()).read_all()
   land = tract.parse(outline.utf8_lossy())
-  if options.out is some(out) and holds_outline(out.path(), outline) { fail OverwritesOutline {} }
+  if would_overwrite(options, outline) { fail Overwrites.outline }
 
   min_area = options.min_area else survey.default_min_area(land, options.density)
   plan = Plan {
@@ -59,6 +76,7 @@ fn run(options: Options) {
     seed: options.seed,
     min_area,
     is_stepped: options.stepped,
+    roads: read_roads(options),
   }
 
   plat = Survey.new(land, plan)
@@ -79,7 +97,9 @@ fn main() -> u8 {
       OutlineError(problem) => io.report(1, "plat: {problem}")
       TractTooSmall(problem) => io.report(1, "plat: {problem}")
       LayoutError(problem) => io.report(1, "plat: {problem}")
-      OverwritesOutline(_) => cli.report(cli.invalid("plat", "--out is the outline"))
+      BadRoadsFile(bad) => io.report(1, "plat: the roads file {bad.name}, {bad.problem}")
+      Overwrites(:outline) => cli.report(cli.invalid("plat", "--out is the outline"))
+      Overwrites(:roads) => cli.report(cli.invalid("plat", "--out is the roads file"))
       io.Error(problem) => io.report(1, "plat: {problem}")
     }
   }

@@ -6,21 +6,31 @@ type Percent = Decimal(2)
 
 const whole: Percent = 100
 
-// The area table's heading, a row for each parcel, and the total.
+// The area table's heading, a row for each parcel, and the total. Only a survey with roads has the
+// road's row, and the column for frontage.
 pub fn area_rows(plat: Survey) -> List<List<Text>> {
-  var rows: List<List<Text>> = [["Parcel", "Area", "Share"]]
-  for parcel in plat.parcels { rows.push(area_row("{parcel.number}", parcel.area, plat)) }
-  rows.push(area_row("Total", plat.parcels.sum(parcel => parcel.area), plat))
+  has_roads = plat.plan.roads is not none
+  var rows: List<List<Text>> = [["Parcel", "Area", "Share", "Frontage"]]
+  for parcel in plat.parcels {
+    rows.push(area_row("{parcel.number}", parcel.area, "{parcel.frontage}", plat))
+  }
+
+  if has_roads { rows.push(area_row("Road", plat.road_area, "-", plat)) }
+  rows.push(area_row("Total", plat.parcels.sum(parcel => parcel.area) + plat.road_area, "-", plat))
+  if not has_roads {
+    for edit row in rows { _ = row.pop() }
+  }
+
   rows
 }
 
-fn area_row(name: Str, area: Int, plat: Survey) -> List<Text> {
+fn area_row(name: Str, area: Int, frontage: Str, plat: Survey) -> List<Text> {
   share = whole.mul_div(area, plat.tract.area, :half_up) else panic("a tract has some area")
-  [name, "{area}", "{share}%"]
+  [name, "{area}", "{share}%", frontage]
 }
 
 pub fn area_table(plat: Survey) -> Text {
-  unicode.format_table(area_rows(plat), [:right, :right, :right])
+  unicode.format_table(area_rows(plat), [:right, :right, :right, :right])
 }
 
 // Describes each parcel clockwise, with the corners that its area can be worked out from.
