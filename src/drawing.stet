@@ -70,6 +70,7 @@ fn tint_choices(parcels: [Parcel]) -> List<Int> {
 fn monuments(plat: Survey, frame: Frame) -> List<Html> {
   var corners = Set<Point>()
   for parcel in plat.parcels { corners.extend(parcel.boundary) }
+  for line in plat.road_ends() { corners.extend([line.from, line.to]) }
   corners.map(corner => monument(frame.spot(corner)))
 }
 

@@ -1,6 +1,7 @@
 import vectors { vec2 }
 import ./course { Course }
-import ./survey { Plan }
+import ./roads
+import ./survey { Plan, RoadPlan }
 import ./tract
 import ./viewer { Element }
 
@@ -48,6 +49,18 @@ const samples: List<(Text, F64, Int)> = [
   ("0 0\n2 0\n2 2\n0 2", 10_000.0, 1),
 ]
 
+// The first sample's outline has a corner in the road, a loop, an alley that's one unit wide, and a
+// road outside. In the second, two stretches meet at a corner, and the third has only a road
+// outside.
+const road_samples: List<(Text, Text)> = [
+  (
+    samples[0].0,
+    "60 90 80 160\n20 110 60 114\n20 114 24 140\n24 136 60 140\n-20 120 5 121\n-99 90 99 100",
+  ),
+  ("0 0\n30 0\n30 30\n0 30", "0 10 15 15\n15 15 30 20"),
+  ("0 0\n30 0\n30 30\n0 30", "-1000000000 30 20 1000000000"),
+]
+
 // `north_west` and `scale` are measured from the tract's outline on the sheet.
 type Drawn { plat: Survey, sheet: Element, north_west: Spot, scale: F64 }
 
@@ -57,7 +70,18 @@ fn Drawn.new(plat: Survey) -> Drawn {
   Drawn { plat, sheet, north_west: low, scale: (high.x - low.x) / F64(plat.tract.bounds.width()) }
 }
 
+fn road_sample(at: Int, is_stepped: Bool = false) -> Drawn {
+  (outline, rectangles) = road_samples[at]
+  road_plan = RoadPlan { rectangles: roads.parse(rectangles), min_frontage: 3 }
+  plan = Plan { density: 20.0, seed: 3, min_area: 60, is_stepped, roads: road_plan }
+  Drawn(Survey(tract.parse(outline), plan))
+}
+
 fn each_sample() -> Drawn {
+  if each(false, true) {
+    return road_sample(each(0..road_samples.size), each(false, true))
+  }
+
   (outline, density, min_area) = each(samples)
   plan = Plan { density, seed: 3, min_area, is_stepped: each(false, true) }
   Drawn(Survey(tract.parse(outline), plan))
@@ -86,8 +110,12 @@ test "the polygons are drawn to one scale with north up, and have a circle at ea
     drawn.expect_at(polygons[k].spots("points"), parcel.boundary[1..])
   }
 
-  corners = Set.of(drawn.plat.parcels.flat_map(parcel => parcel.boundary)).keys()
-  drawn.expect_at(drawn.sheet.all("monument").map(circle => circle.spot("cx", "cy")), corners)
+  var corners = Set.of(drawn.plat.parcels.flat_map(parcel => parcel.boundary))
+  for line in drawn.plat.road_ends() { corners.extend([line.from, line.to]) }
+  drawn.expect_at(
+    drawn.sheet.all("monument").map(circle => circle.spot("cx", "cy")),
+    corners.keys(),
+  )
 }
 
 test "the scale bar is as long as it says, and half of it is filled" {
@@ -157,11 +185,21 @@ test "the area table has a row for each parcel, and the total" {
     wanted.push(["{k + 1}", "{parcel.area}", "{share.to_fixed(2)}%"])
   }
 
-  wanted.push(["Total", "{total}", "100.00%"])
-  expect drawn.rows("Area table", ["Parcel", "Area", "Share"]) == wanted
+  if drawn.plat.plan.roads is none {
+    wanted.push(["Total", "{total}", "100.00%"])
+    expect drawn.rows("Area table", ["Parcel", "Area", "Share"]) == wanted
+    return
+  }
+
+  for k, parcel in drawn.plat.parcels { wanted[k].push("{parcel.frontage}") }
+  road = total - drawn.plat.parcels.sum(parcel => parcel.area)
+  wanted.push(["Road", "{road}", "{(F64(100 * road) / F64(total)).to_fixed(2)}%", "-"])
+  wanted.push(["Total", "{total}", "100.00%", "-"])
+  expect drawn.rows("Area table", ["Parcel", "Area", "Share", "Frontage"]) == wanted
 }
 
-// Each side of each polygon, in the direction that the first polygon to have it goes.
+// Each side of each polygon, in the direction that the first polygon to have it goes, and the
+// lines where a road meets the outline.
 fn Drawn.lines(self) -> List<Course> {
   var lines = List<Course>()
   for parcel in @plat.parcels {
@@ -172,7 +210,7 @@ fn Drawn.lines(self) -> List<Course> {
     }
   }
 
-  lines
+  lines + @plat.road_ends()
 }
 
 // The one line that a label is centred on, which has to run the way that the text does.
@@ -220,6 +258,12 @@ test "every line has its bearing and length once, along the line or in the line 
   }
 
   expect described.size == lines.size and Set.of(described) == Set.of(lines)
+}
+
+test "the lines that are described include those where a road meets the outline" {
+  drawn = road_sample(0)
+  expect drawn.plat.road_ends().map(line => (line.bearing(), line.length_text())).sorted()
+    == [("East", "10.00"), ("North", "1.00"), ("South", "60.00"), ("West", "10.00")]
 }
 
 test "a tag points to the middle of the line that its row describes" {

@@ -8,6 +8,7 @@ import ./geometry { Bounds, Point, moves_no_land, swept, turns_on }
 import ./grid { Grid, Number }
 import ./merge
 import ./regions { Regions }
+import ./roadside
 import ./straighten { straightened }
 import ./trace { Run }
 import ./tract { Tract }
@@ -202,10 +203,15 @@ pub fn Parcel.courses(self) -> List<Course> {
   })
 }
 
-// Every line once. Each runs clockwise around the lower-numbered of its parcels.
+// The lines where the tract's road meets the outline, which are no parcel's.
+pub fn Survey.road_ends(self) -> List<Course> { roadside.lines(@tract, @roads, :inner) }
+
+// Every line once. Each runs clockwise around the lower-numbered of its parcels, if it has any.
 pub fn Survey.lines(self) -> List<Course> {
-  @parcels.flat_map(parcel => {
+  of_parcels = @parcels.flat_map(parcel => {
     parcel.courses()
       .filter(line => not (line.neighbour is :parcel(other) and other < parcel.number))
   })
+
+  of_parcels + @road_ends()
 }

@@ -91,7 +91,7 @@ fn left_of(lots: Grid, roads: Coverage, from: Point, to: Point) -> Neighbour {
 }
 
 // The square that has a corner at `corner`, and sides along two unit steps from there.
-fn square_between(corner: Point, a: Point, b: Point) -> Point {
+pub fn square_between(corner: Point, a: Point, b: Point) -> Point {
   Point { x: corner.x + min(a.x, b.x), y: corner.y + min(a.y, b.y) }
 }
 
