@@ -3,25 +3,29 @@ import markup
 import ./geometry { Point }
 import ./labels
 import ./legend { Table }
+import ./paving
 import ./report
 import ./sheet { Frame, Spot, px }
 import ./survey { Parcel, Survey }
 
 const style: Html = embed "style.html"
+const road_style: Html = embed "road_style.html"
 const tints: List<Text> = ["#f3e7c3", "#dbe8c9", "#f2dccd", "#d7e5e6", "#e6dde8", "#ebe9d9"]
 
 pub fn svg(plat: Survey) -> Text {
   frame = Frame(plat)
   areas = Table { title: "Area table", rows: report.area_rows(plat) }
-  lettering = labels.letter(plat, frame)
+  (road, bands) = (paving.strips(plat), paving.bands(plat, frame))
+  lettering = labels.letter(plat, frame, road)
   lines = Table { title: "Line table", rows: lettering.line_rows() }
-  (notes, right) = legend.draw(plat, frame, [areas, lines])
+  (notes, right) = legend.draw(plat, frame, [areas, lines], has_bands: not bands.is_empty())
+  styles: List<Html> = if plat.plan.roads is none { [style] } else { [style, road_style] }
   (width, height) = (px(right.ceil()), px(frame.size().y.ceil()))
   picture: Html = """
     <svg xmlns="http://www.w3.org/2000/svg" width="{width}" height="{height}" viewBox="0 0 {width} {height}">
     <title>Plat of survey</title>
-    {style}<rect class="paper" width="{width}" height="{height}"/>
-    {shapes(plat, frame)}{monuments(plat, frame)}{lettering.parts}{notes}</svg>
+    {styles}<rect class="paper" width="{width}" height="{height}"/>
+    {bands}{paving.shading(road, frame)}{shapes(plat, frame)}{monuments(plat, frame)}{lettering.parts}{notes}</svg>
 
     """
   picture.xml()

@@ -1,5 +1,7 @@
 import vectors { vec2 }
+import ./blocks
 import ./course { Course }
+import ./grid { outside }
 import ./roads
 import ./survey { Plan, RoadPlan }
 import ./tract
@@ -389,4 +391,93 @@ test "the north arrow points up, at its N" {
     (tip, drop) = (half.axes.spot(numbers[0], numbers[1]), max(numbers[2], numbers[3]))
     expect (tip - north.spot()).length() < 10.0 and drop > 20.0
   }
+}
+
+// Each figure in the paths of a class has four corners.
+fn Drawn.is_shaded(self, class: Str, spot: Spot) -> Bool {
+  @sheet.all(class).any(path => path.spots("d").chunks(4).any(figure => holds(figure, spot)))
+}
+
+fn Drawn.is_road(self, x: Int, y: Int) -> Bool {
+  @plat.plan.roads is some(plan)
+    and plan.rectangles.any(road => road.west <= x < road.east and road.south <= y < road.north)
+}
+
+test "the tract's road is shaded, no other square is, and no parcel is drawn over it" {
+  drawn = road_sample(each(0..road_samples.size))
+  outline = drawn.sheet.only("tract").spots("points")
+  polygons = drawn.sheet.all("parcel").map(polygon => polygon.spots("points"))
+  figures = drawn.sheet.all("road").flat_map(path => path.spots("d"))
+  window = drawn.plat.tract.bounds.widened(2)
+  for x in window.west..window.east {
+    for y in window.south..window.north {
+      centre = drawn.spot(Point { x, y }) + vec2(0.5, -0.5).scale(drawn.scale)
+      is_paved = drawn.is_road(x, y) and holds(outline, centre)
+      expect figures.chunks(4).list().count(figure => holds(figure, centre)) == Int(is_paved)
+      if is_paved { expect not polygons.any(polygon => holds(polygon, centre)) }
+    }
+  }
+}
+
+test "each stretch of road is named, on the road" {
+  (at, stretches) = each((0, 2), (1, 2), (2, 0))
+  drawn = road_sample(at)
+  road = blocks.stretches(drawn.plat.tract.squares(), drawn.plat.roads)
+  var named = Set<Int>()
+  for name in drawn.sheet.all("road-name") {
+    expect name.text == "Road" and drawn.is_shaded("road", name.axes.origin)
+    offset = (name.axes.origin - drawn.north_west).scale(1.0 / drawn.scale)
+    (some(east), some(south)) =
+      (offset.x.floor().to_int(), offset.y.floor().to_int()) else panic("it's finite")
+    named.add(road.grid.labels[south * road.grid.bounds.width() + east])
+  }
+
+  expect named.size == stretches and not named.has(0)
+}
+
+test "a band shows each part of the outline that has a road outside it, and no other" {
+  drawn = road_sample(each(0..road_samples.size))
+  (squares, bounds) = (drawn.plat.tract.squares(), drawn.plat.tract.bounds)
+  var has_band = false
+  for x in bounds.west..bounds.east {
+    for y in bounds.south..bounds.north {
+      for (east, north) in [(1, 0), (-1, 0), (0, 1), (0, -1)] {
+        beyond = Point { x: x + east, y: y + north }
+        if squares.label_at(Point { x, y }) == outside or squares.label_at(beyond) != outside {
+          continue
+        }
+
+        centre = drawn.spot(Point { x, y }) + vec2(0.5, -0.5).scale(drawn.scale)
+        spot = centre + vec2(F64(east), F64(-north)).scale(drawn.scale / 2.0 + 4.0)
+        expect drawn.is_shaded("outer-road", spot) == drawn.is_road(beyond.x, beyond.y)
+        has_band = has_band or drawn.is_road(beyond.x, beyond.y)
+      }
+    }
+  }
+
+  expect drawn.sheet.all("key").size == Int(has_band)
+}
+
+test "the size of a road outside makes no difference to the plat" {
+  (outline, plan) = (road_samples[2].0, road_sample(2).plat.plan)
+  narrow = RoadPlan { rectangles: roads.parse("0 30 20 31"), min_frontage: 3 }
+  expect svg(Survey(tract.parse(outline), Plan { ..plan, roads: narrow }))
+    == svg(road_sample(2).plat)
+}
+
+test "the heading gives the minimum frontage" {
+  expect road_sample(0).sheet.only("heading").named("text")[3].text
+    == "Minimum area 60, and frontage 3"
+}
+
+test "a plat with no roads says nothing of them" {
+  expect not svg(sample(30.0, 100)).lower_ascii().contains("road")
+}
+
+test "an alley's name leaves room for the tags of its sides" {
+  alley = RoadPlan { rectangles: roads.parse("0 50 200 51"), min_frontage: 1 }
+  plan = Plan { density: 0.001, seed: 1, min_area: 9000, is_stepped: false, roads: alley }
+  drawn = Drawn(Survey(tract.parse("0 0\n200 0\n200 100\n0 100"), plan))
+  expect drawn.sheet.all("road-name").size == 1
+  expect drawn.sheet.all("tag").size == 4 and drawn.tabled(drawn.lines()).size == 4
 }

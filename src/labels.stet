@@ -3,7 +3,10 @@
 import markup
 import vectors { vec2 }
 import ./course { Course }
+import ./geometry { Point }
+import ./grid { Label }
 import ./ink { Ink, Stroke }
+import ./paving { Strip }
 import ./sheet { Frame, Spot, px }
 import ./survey { Parcel, Survey }
 
@@ -15,13 +18,20 @@ const char_width = 5.4
 const text_radius = 4.5
 const name_radius = 40.0
 
+// These describe the type in road_style.html.
+const road_name_width = 36.0
+const road_name_radius = 7.0
+
+// A stretch of road is only named again on a strip that's this long, and this far from other names.
+const road_name_spacing = 120.0
+
 // A parcel's name shrinks no further than this, even if it then spills over the boundary.
 const min_name_size = 0.1
 
 // From a line to the middle of the text beside it.
 const text_offset = 8.0
 
-pub fn letter(plat: Survey, frame: Frame) -> Lettering {
+pub fn letter(plat: Survey, frame: Frame, road: [Strip] = []) -> Lettering {
   lines = plat.lines()
   var page = Ink(), parts = List<Html>(), tagged = List<Course>()
   for line in lines {
@@ -29,6 +39,7 @@ pub fn letter(plat: Survey, frame: Frame) -> Lettering {
   }
 
   for parcel in plat.parcels { parts.push(name(edit page, parcel, frame)) }
+  parts.append(road_names(edit page, road, frame))
   for line in lines {
     if description(edit page, line, frame) is some(label) {
       parts.push(label)
@@ -79,6 +90,39 @@ fn name(edit page: Ink, parcel: Parcel, frame: Frame) -> Html {
   """
     <g class="name" transform="translate({px(spot.x)} {px(spot.y)}) scale({size.to_fixed(3)})">
     <text class="number" y="2">{parcel.number}</text><text y="22">{parcel.area} sq</text></g>
+
+    """
+}
+
+// Names each stretch along its largest strip, however narrow that is, and then its other streets.
+fn road_names(edit page: Ink, road: [Strip], frame: Frame) -> List<Html> {
+  var names = List<Html>(), named = Set<Label>(), spacing = Ink()
+  for strip in road.sorted_by(it => -it.bounds.width() * it.bounds.height()) {
+    low = frame.spot(Point { x: strip.bounds.west, y: strip.bounds.north })
+    high = frame.spot(Point { x: strip.bounds.east, y: strip.bounds.south })
+    is_upright = strip.bounds.height() > strip.bounds.width()
+    (along, angle) = if is_upright { (vec2(0.0, -1.0), -90) } else { (vec2(1.0, 0.0), 0) }
+    length = (high - low).dot(along).abs()
+
+    // The middle is left for the bearings or the tags of the strip's sides.
+    spot = low.mix(high, 0.5) + along.scale(max(length - road_name_width, 0.0) / 4.0)
+    berth = Stroke { from: spot, to: spot, radius: road_name_spacing / 2.0 }
+    has_room = length >= road_name_spacing and spacing.is_clear(berth)
+    if named.has(strip.stretch) and not has_room { continue }
+    named.add(strip.stretch)
+    spacing.add(berth)
+
+    half = along.scale(road_name_width / 2.0 - road_name_radius)
+    page.add(Stroke { from: spot - half, to: spot + half, radius: road_name_radius })
+    names.push(road_name(spot, angle))
+  }
+
+  names
+}
+
+fn road_name(spot: Spot, angle: Int) -> Html {
+  """
+    <text class="road-name" y="5" transform="translate({px(spot.x)} {px(spot.y)}) rotate({angle})">Road</text>
 
     """
 }

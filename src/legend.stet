@@ -19,9 +19,15 @@ const column_gap = 36.0
 
 // Returns the legend, and the width of the sheet with it. The tables run down the sheet, and carry
 // on in as many columns as they need.
-pub fn draw(plat: Survey, frame: Frame, tables: [Table]) -> (List<Html>, F64) {
+pub fn draw(
+  plat: Survey,
+  frame: Frame,
+  tables: [Table],
+  has_bands: Bool = false,
+) -> (List<Html>, F64) {
   map = frame.size()
   var parts: List<Html> = [heading(plat, frame)]
+  if has_bands { parts.push(key_to_bands(frame)) }
   var pen = vec2(map.x, top + heading_height)
 
   // On a tiny tract, a bar of one unit is wider than the rest of the heading.
@@ -85,6 +91,12 @@ fn cell(text: Str, right: F64) -> Html { "<tspan x=\"{px(right)}\">{text}</tspan
 fn heading(plat: Survey, frame: Frame) -> Html {
   parcels = plat.parcels.size.with_noun("parcel", "parcels")
   origin = Point { x: frame.bounds.west, y: frame.bounds.south }
+  frontage = if plat.plan.roads is some(roads) {
+    ", and frontage {roads.min_frontage.with_commas()}"
+  } else {
+    ""
+  }
+
   units = bar_units(frame)
   (bar, half) = (px(F64(units) * frame.scale), px(F64(units) * frame.scale / 2.0))
   """
@@ -92,7 +104,7 @@ fn heading(plat: Survey, frame: Frame) -> Html {
     <text class="title" y="30">PLAT OF SURVEY</text>
     <text y="58">{parcels} on {plat.tract.area.with_commas()} square units</text>
     <text y="78">Density {plat.plan.density}, seed {plat.plan.seed}</text>
-    <text y="98">Minimum area {plat.plan.min_area.with_commas()}</text>
+    <text y="98">Minimum area {plat.plan.min_area.with_commas()}{frontage}</text>
     <text y="118">The map's south-west corner is at {origin}</text>
     <path class="rule" d="M12 152l10 38l-10 -9l-10 9z"/><path d="M12 152v29l-10 9z"/>
     <text x="7" y="147">N</text>
@@ -100,6 +112,15 @@ fn heading(plat: Survey, frame: Frame) -> Html {
     <rect x="{bar_left}" y="180" width="{half}" height="7"/>
     <text x="{bar_left}" y="173">{units.with_noun("unit", "units")}</text>
     </g>
+
+    """
+}
+
+// This goes between the heading's text and the scale bar.
+fn key_to_bands(frame: Frame) -> Html {
+  """
+    <g class="key" transform="translate({px(frame.size().x + bar_left)} {px(top + 132.0)})">
+    <rect width="30" height="15"/><text x="38" y="12">Road outside the tract, not to scale</text></g>
 
     """
 }
