@@ -1,5 +1,7 @@
 // Finds the squares of a window that some rectangles cover. The time doesn't depend on how large
 // the rectangles are, or on how much they overlap.
+part proofs/coverage
+
 import ./geometry { Bounds, Point }
 import ./grid { index_at, is_marked }
 
@@ -27,10 +29,19 @@ pub fn Coverage.new(rectangles: [Bounds], window: Bounds) -> Coverage {
   // Note where the depth of rectangles changes, which is only at their corners. Adding those
   // changes up from the north-west then gives the depth at each square.
   var depths = Tally(window)
-  for rectangle in rectangles { depths.add_corners(rectangle) }
+  for at, rectangle in rectangles {
+    invariant depths.window == window
+      and depths.is_added_up_to(rectangles[..at], window.west, window.north - 1)
+
+    depths.add_corners(rectangle)
+  }
 
   for y in reverse window.south..window.north {
+    invariant depths.window == window and depths.is_added_up_to(rectangles, window.west, y - 1)
+
     for x in window.west..window.east {
+      invariant depths.window == window and depths.is_added_up_to(rectangles, x, y)
+
       depths.add(x, y, depths.at(x - 1, y) + depths.at(x, y + 1) - depths.at(x - 1, y + 1))
     }
   }
@@ -61,19 +72,45 @@ fn index_in(window: Bounds, x: Int, y: Int) -> Int? {
 type Tally { window: Bounds, counts: List<i32> }
 
 fn Tally.new(window: Bounds) -> Tally {
+  claim result.window == window and every count in result.counts { count == 0 }
+
   Tally { window, counts: List.filled(window.width() * window.height(), i32(0)) }
 }
 
 fn Tally.at(self, x: Int, y: Int) -> Int {
+  claim result == @count(x, y)
+
   if index_in(@window, x, y) is some(index) { @counts[index] } else { 0 }
 }
 
 fn Tally.add(edit self, x: Int, y: Int, amount: Int) {
+  claim @window == old @window and every a in @window.west..@window.east {
+    every b in @window.south..@window.north {
+      @count(a, b) == (old self).count(a, b) + if a == x and b == y { amount } else { 0 }
+    }
+  }
+
+  prove every a in @window.west..@window.east {
+    every b in @window.south..@window.north {
+      if @window.has_square(x, y) {
+        (index_at(@window, a, b) == index_at(@window, x, y)) == (a == x and b == y)
+      }
+    }
+  } by {
+    indexes_differ(@window, a, b, x, y)
+  }
+
   if index_in(@window, x, y) is some(index) { @counts[index] = i32(amount + @counts[index]) }
 }
 
 // A corner to the north or west of the window is moved onto its edge.
 fn Tally.add_corners(edit self, rectangle: Bounds) {
+  claim @window == old @window and every x in @window.west..@window.east {
+    every y in @window.south..@window.north {
+      @count(x, y) == (old self).count(x, y) + change_by(rectangle, @window, x, y)
+    }
+  }
+
   if rectangle.west >= rectangle.east or rectangle.south >= rectangle.north { return }
   (west, east) = (max(rectangle.west, @window.west), max(rectangle.east, @window.west))
   (north, south) = (min(rectangle.north, @window.north), min(rectangle.south, @window.north))

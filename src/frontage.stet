@@ -6,7 +6,7 @@ import ./regions { Regions }
 
 // The frontage of the marked squares.
 pub spec fn frontage_of(marks: [Bool], bounds: Bounds, roads: [Bounds]) -> Int {
-  claim result >= 0
+  claim result >= 0 and (result == 0 or (roads.size > 0 and marks.has(true)))
 
   last = marks.size - 1
   if last < 0 { return 0 }
@@ -19,6 +19,26 @@ spec fn roads_beside(roads: [Bounds], x: Int, y: Int) -> Int {
     + Int(is_covered(roads, x - 1, y))
     + Int(is_covered(roads, x + 1, y))
     + Int(is_covered(roads, x, y - 1))
+}
+
+pub proof fn grows_with_squares(few: [Bool], whole: [Bool], bounds: Bounds, roads: [Bounds]) {
+  require few.size == whole.size and every i, is_marked in few { whole[i] or not is_marked }
+  claim frontage_of(few, bounds, roads) <= frontage_of(whole, bounds, roads)
+  claim few.count(mark => mark) <= whole.count(mark => mark)
+
+  if few.size > 0 {
+    grows_with_squares(few[..few.size - 1], whole[..few.size - 1], bounds, roads)
+  }
+}
+
+pub proof fn adds_up(a: [Bool], b: [Bool], both: [Bool], bounds: Bounds, roads: [Bounds]) {
+  require a.size == both.size and b.size == both.size
+  require every i, is_marked in both { Int(is_marked) == Int(a[i]) + Int(b[i]) }
+  claim frontage_of(both, bounds, roads)
+    == frontage_of(a, bounds, roads) + frontage_of(b, bounds, roads)
+
+  last = both.size - 1
+  if last >= 0 { adds_up(a[..last], b[..last], both[..last], bounds, roads) }
 }
 
 // Whether the roads are known on both sides of every edge within some bounds.
@@ -40,6 +60,15 @@ pub fn measure(regions: Regions, roads: Coverage) -> List<Size> {
   var frontages: List<Size> = List.filled(regions.list.size, 0)
   if roads.rectangles.is_empty() { return frontages }
   for index, label in regions.grid.labels {
+    invariant frontages.size == regions.list.size and every k, frontage in frontages {
+      frontage == frontage_of(
+        regions.grid.squares_of(k + 1)[..index],
+        regions.grid.bounds,
+        roads.rectangles,
+      )
+    }
+
+    proof grid.index_has_square(regions.grid, index)
     if label == outside { continue }
     frontages[label - 1] += edges_on_road(regions.grid.square_at(index), roads)
   }
@@ -48,6 +77,11 @@ pub fn measure(regions: Regions, roads: Coverage) -> List<Size> {
 }
 
 fn edges_on_road(square: Point, roads: Coverage) -> Size {
+  claim if roads.window.west < square.x < roads.window.east - 1
+      and roads.window.south < square.y < roads.window.north - 1 {
+    result == roads_beside(roads.rectangles, square.x, square.y)
+  }
+
   (x, y) = (square.x, square.y)
   Int(roads.has(Point { x, y: y + 1 }))
     + Int(roads.has(Point { x: x - 1, y }))

@@ -36,6 +36,7 @@ pub fn merged(take pieces: Regions, roads: Coverage, minimum: Minimum) -> Region
   // The slivers go first, whatever their frontage.
   var lots = Lots.of(pieces, frontage.measure(pieces, roads))
   spec site = Site { pieces: pieces.grid, roads: roads.rectangles }
+  proof pieces_have_their_frontages(lots, pieces, site)
   lots.merge_short(proof_only(site), Minimum { ..minimum, frontage: 0 })
   lots.merge_short(proof_only(site), minimum)
   spec sound = lots
@@ -119,15 +120,20 @@ fn Lots.merge_short(edit self, site: ProofOnly<Site>, minimum: Minimum) {
     // Each lot stays in one piece, and keeps its true area, frontage and neighbours.
     invariant @describes(site)
     invariant is_queued(@by_label, minimum, queue.items())
+    invariant every entry in queue.items() {
+      is_current_or_stale(@by_label, minimum, entry.0, entry.1)
+    }
 
     // It has grown since this entry was made. If it's still short, it has a later entry.
     if @by_label[short].area != area { continue }
 
     proof short_lot_has_a_neighbour(self, site, minimum, short)
     neighbour = @fronting_neighbour(short, minimum) else @closest_neighbour(short)
+    proof neighbour_is_not_gone(self, site.pieces, short, neighbour)
     spec before = self
     @merge(short, neighbour)
     proof merging_neighbours_is_sound(before, self, site.pieces, short, neighbour)
+    proof merging_adds_frontages(before, self, site, short, neighbour)
     grown = @by_label[neighbour]
     if grown.is_short(minimum) { queue.push((grown.area, neighbour), (a, b) => a < b) }
   }

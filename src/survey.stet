@@ -104,6 +104,18 @@ pub fn Survey.new(land: Tract, plan: Plan) -> Survey {
 
 // The tract's squares that aren't road, and the area of those that are.
 fn land_to_divide(land: Tract, roads: Coverage, plan: Plan) -> (Grid, Size) {
+  proved require is_known_around(roads, land.bounds) and roads.rectangles == plan.rectangles()
+  claim if plan.roads is none { fails == (plan.min_area > land.area) }
+  claim if succeeds {
+    land.is_shared_by(result.0, roads.rectangles, result.1)
+      and result.0.land_area() + result.1 == land.area
+  }
+
+  claim if succeeds {
+    grid.has_no_hole(land.bounds, result.0.land())
+      and can_meet(result.0, roads.rectangles, plan.minimum())
+  }
+
   if plan.roads is not none { return blocks.left_by(roads, land.squares(), plan.minimum()) }
   if plan.min_area > land.area {
     fail TractTooSmall { area: land.area, min_area: plan.min_area }
@@ -121,14 +133,21 @@ fn divide(squares: Grid, roads: Coverage, plan: Plan) -> Regions {
   claim grid.is_same_land(result.grid, squares)
   claim result.list.sum(lot => lot.area) == squares.land_area()
   claim every lot in result.list { lot.area >= plan.min_area }
+  claim every k in 0..result.list.size {
+    frontage_of(result.grid.squares_of(k + 1), squares.bounds, roads.rectangles)
+      >= plan.minimum().frontage
+  }
+
   claim result.have_no_holes()
 
   pieces = Regions.of(cells.label(squares, plan.density, plan.seed))
+  prove pieces.grid.land() == squares.land()
   merge.merged(pieces, roads, plan.minimum())
 }
 
 fn traced(lots: Regions, roads: Coverage, plan: Plan) -> List<Parcel> {
   proved require lots.grid.is_whole() and lots.have_no_holes()
+  proved require is_known_around(roads, lots.grid.bounds) and roads.rectangles == plan.rectangles()
   claim result.size == lots.list.size
   claim every k, parcel in result { parcel.number == k + 1 and parcel.is_drawn_from(lots, plan) }
   claim result.sum(parcel => parcel.area) == lots.list.sum(lot => lot.area)
@@ -149,6 +168,8 @@ fn Parcel.new(
   plan: Plan,
 ) -> Parcel {
   proved require lots.grid.is_whole() and lots.have_no_holes() and number <= lots.list.size
+  proved require frontage
+    == frontage_of(lots.grid.squares_of(number), lots.grid.bounds, plan.rectangles())
   claim result.number == number and result.is_drawn_from(lots, plan)
 
   region = lots.list[number - 1]

@@ -43,9 +43,11 @@ spec fn Lots.describes(self, site: Site) -> Bool {
     and has_frontages(@by_label, site.pieces.bounds, lot_labels(site.pieces, @merges), site.roads)
 }
 
+spec fn squares_in(labels: [Label], lot: Int) -> [Bool] { labels.map(label => label == lot) }
+
 spec fn has_frontages(lots: [Lot], bounds: Bounds, labels: [Label], roads: [Bounds]) -> Bool {
   every k in 1..lots.size {
-    lots[k].frontage == frontage_of(labels.map(label => label == k), bounds, roads)
+    lots[k].frontage == frontage_of(squares_in(labels, k), bounds, roads)
   }
 }
 
@@ -139,6 +141,16 @@ spec fn is_queued(lots: [Lot], minimum: Minimum, queue: [(Size, Number)]) -> Boo
   }
 }
 
+// Whether a lot that was queued with some area is still short, unless its area has changed since.
+// A lot only grows, until it's gone.
+spec fn is_current_or_stale(lots: [Lot], minimum: Minimum, area: Size, label: Number) -> Bool {
+  area > 0
+    and label < lots.size
+    and (lots[label].area == 0
+      or lots[label].area > area
+      or (lots[label].area == area and lots[label].is_short(minimum)))
+}
+
 spec fn has_merged_sizes(before: [Lot], after: [Lot], from: Number, into: Number) -> Bool {
   after.size == before.size
     and from < before.size
@@ -200,7 +212,7 @@ proof fn short_lot_has_a_neighbour(lots: Lots, site: Site, minimum: Minimum, sho
   if any label: Number { borders(lots.by_label, short, label) } { return }
   pieces = site.pieces
   labels = lot_labels(pieces, lots.merges)
-  marks = labels.map(label => label == short)
+  marks = squares_in(labels, short)
   prove every a in 0..labels.size {
     every b in 0..labels.size {
       if marks[a] and shares_side(pieces.bounds, a, b) { marks[b] == pieces.land()[b] }
@@ -208,6 +220,13 @@ proof fn short_lot_has_a_neighbour(lots: Lots, site: Site, minimum: Minimum, sho
   }
 
   prove grid.is_island(marks, pieces.bounds, pieces.land()) and marks.has(true)
+}
+
+proof fn neighbour_is_not_gone(lots: Lots, pieces: Grid, lot: Number, neighbour: Number) {
+  require lots.is_sound(pieces) and borders(lots.by_label, lot, neighbour)
+  claim lot != neighbour and neighbour < lots.by_label.size and lots.by_label[neighbour].area > 0
+
+  prove borders(lots.by_label, neighbour, lot)
 }
 
 spec fn is_renamed(before: [Label], after: [Label], from: Number, into: Number) -> Bool {
@@ -255,6 +274,68 @@ proof fn merging_neighbours_is_sound(
   prove has_real_borders(after.by_label, pieces.bounds, labels)
   prove has_every_border(after.by_label, pieces.bounds, labels)
   joining_keeps_connected(pieces.bounds, old_labels, labels, from, into)
+}
+
+proof fn pieces_have_their_frontages(lots: Lots, pieces: Regions, site: Site) {
+  require site.pieces == pieces.grid
+    and lots.merges.is_empty()
+    and lots.by_label.size == pieces.list.size + 1
+  require every k in 0..pieces.list.size {
+    lots.by_label[k + 1].frontage
+      == frontage_of(pieces.grid.squares_of(k + 1), pieces.grid.bounds, site.roads)
+  }
+
+  claim has_frontages(
+    lots.by_label,
+    pieces.grid.bounds,
+    lot_labels(pieces.grid, lots.merges),
+    site.roads,
+  )
+
+  prove lot_labels(pieces.grid, lots.merges) == pieces.grid.labels
+  prove every k in 1..lots.by_label.size {
+    lots.by_label[k].frontage
+      == frontage_of(squares_in(pieces.grid.labels, k), pieces.grid.bounds, site.roads)
+  } by {
+    prove squares_in(pieces.grid.labels, k) == pieces.grid.squares_of(k - 1 + 1)
+  }
+}
+
+proof fn merging_adds_frontages(before: Lots, after: Lots, site: Site, from: Number, into: Number) {
+  require has_frontages(
+    before.by_label,
+    site.pieces.bounds,
+    lot_labels(site.pieces, before.merges),
+    site.roads,
+  )
+  require from != into and has_merged_sizes(before.by_label, after.by_label, from, into)
+  require after.merges == before.merges + [Merge { from, into }]
+  claim has_frontages(
+    after.by_label,
+    site.pieces.bounds,
+    lot_labels(site.pieces, after.merges),
+    site.roads,
+  )
+
+  (old_labels, labels) =
+    (lot_labels(site.pieces, before.merges), lot_labels(site.pieces, after.merges))
+  prove every i in 0..labels.size {
+    labels[i] == if old_labels[i] == from { into } else { old_labels[i] }
+  } by {
+    owner_joins(before.merges, [Merge { from, into }], site.pieces.labels[i])
+  }
+
+  frontage.adds_up(
+    squares_in(old_labels, from),
+    squares_in(old_labels, into),
+    squares_in(labels, into),
+    site.pieces.bounds,
+    site.roads,
+  )
+  prove not squares_in(labels, from).has(true)
+  prove every k in 1..after.by_label.size {
+    k == from or k == into or squares_in(labels, k) == squares_in(old_labels, k)
+  }
 }
 
 proof fn count_within(labels: [Label], numbers: [Label], lot: Int, parcel: Int) {
@@ -408,7 +489,13 @@ proof fn merging_is_right(merging: Merging, roads: [Bounds], minimum: Minimum) {
     not merging.lots.by_label[label].is_short(minimum)
   }
 
+  require has_frontages(merging.lots.by_label, merging.pieces.bounds, merging.labels(), roads)
   claim every parcel in merging.parcels.list { parcel.area >= minimum.area }
+  claim every k in 0..merging.parcels.list.size {
+    frontage_of(merging.parcels.grid.squares_of(k + 1), merging.pieces.bounds, roads)
+      >= minimum.frontage
+  }
+
   claim every k in 0..merging.parcels.list.size {
     has_no_hole(merging.pieces.bounds, merging.parcels.grid.squares_of(k + 1))
   }
@@ -417,6 +504,19 @@ proof fn merging_is_right(merging: Merging, roads: [Bounds], minimum: Minimum) {
   lots_stay_whole(merging)
   prove every k, parcel in parcels.list { parcel.area >= minimum.area } by {
     count_within(labels, parcels.grid.labels, labels[parcel.first], k + 1)
+  }
+
+  prove every k in 0..parcels.list.size {
+    frontage_of(parcels.grid.squares_of(k + 1), merging.pieces.bounds, roads) >= minimum.frontage
+  } by {
+    lot = labels[parcels.list[k].first]
+    prove merging.lots.by_label[lot].area > 0
+    frontage.grows_with_squares(
+      squares_in(labels, lot),
+      parcels.grid.squares_of(k + 1),
+      merging.pieces.bounds,
+      roads,
+    )
   }
 
   prove every k in 0..parcels.list.size {
