@@ -102,14 +102,6 @@ fn squares_where(tract: Grid, roads: Coverage, is_road: Bool) -> Grid {
     is_part(result, tract, roads.rectangles, is_road)
   }
 
-  prove every i in 0..tract.labels.size {
-    if tract.is_whole() {
-      tract.bounds.has_square(x_at(tract.bounds, i), y_at(tract.bounds, i))
-    }
-  } by {
-    grid.index_has_square(tract, i)
-  }
-
   labels = List.filled_by(tract.labels.size, index => {
     is_kept = tract.labels[index] != outside and roads.has(tract.square_at(index)) == is_road
     if is_kept { Label(1) } else { outside }

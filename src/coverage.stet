@@ -37,8 +37,6 @@ pub fn Coverage.new(rectangles: [Bounds], window: Bounds) -> Coverage {
   }
 
   for y in reverse window.south..window.north {
-    invariant depths.window == window and depths.is_added_up_to(rectangles, window.west, y - 1)
-
     for x in window.west..window.east {
       invariant depths.window == window and depths.is_added_up_to(rectangles, x, y)
 
@@ -88,16 +86,6 @@ fn Tally.add(edit self, x: Int, y: Int, amount: Int) {
     every b in @window.south..@window.north {
       @count(a, b) == (old self).count(a, b) + if a == x and b == y { amount } else { 0 }
     }
-  }
-
-  prove every a in @window.west..@window.east {
-    every b in @window.south..@window.north {
-      if @window.has_square(x, y) {
-        (index_at(@window, a, b) == index_at(@window, x, y)) == (a == x and b == y)
-      }
-    }
-  } by {
-    indexes_differ(@window, a, b, x, y)
   }
 
   if index_in(@window, x, y) is some(index) { @counts[index] = i32(amount + @counts[index]) }

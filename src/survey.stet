@@ -141,7 +141,6 @@ fn divide(squares: Grid, roads: Coverage, plan: Plan) -> Regions {
   claim result.have_no_holes()
 
   pieces = Regions.of(cells.label(squares, plan.density, plan.seed))
-  prove pieces.grid.land() == squares.land()
   merge.merged(pieces, roads, plan.minimum())
 }
 

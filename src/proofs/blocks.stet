@@ -30,14 +30,7 @@ proof fn island_holds_region(all: Regions, marks: [Bool], i: Int) {
   claim all.grid.labels[i] != outside
   claim every j, label in all.grid.labels { label != all.grid.labels[i] or marks[j] }
 
-  prove keeps_together(marks, all.grid.bounds, all.grid.labels)
-
   regions.is_same_all_over(all, marks, i)
-  prove every j, label in all.grid.labels {
-    if label == all.grid.labels[i] { marks[j] }
-  } by {
-    regions.is_same_all_over(all, marks, j)
-  }
 }
 
 proof fn stretches_reach_outline(
@@ -67,18 +60,13 @@ proof fn nothing_is_shut_in(tract: Grid, land: Grid, roads: [Bounds], marks: Lis
   require all_reach_outline(tract, roads) and grid.is_shut_in(marks, land.bounds, land.land())
   claim not marks.has(true)
 
-  road = road_marks(tract, roads)
-  prove every i in 0..marks.size {
-    tract.land()[i] == (land.land()[i] or road[i]) and not (land.land()[i] and road[i])
-  }
-
+  // Nothing outside the tract is marked, since the tract has no hole.
   beyond = range_list(0, marks.size).map(i => marks[i] and tract.labels[i] == outside)
   prove grid.is_shut_in(beyond, tract.bounds, tract.land())
-  prove every i, label in tract.labels { label != outside or not marks[i] } by {
-    prove not beyond[i]
-  }
+  prove every i, label in tract.labels { label != outside or not marks[i] }
 
-  prove is_island(marks, tract.bounds, road)
+  // So the marks are whole stretches of road, and none of them has an edge on the outline.
+  prove is_island(marks, tract.bounds, road_marks(tract, roads))
   prove every i in 0..marks.size { not marks[i] or not borders_outside(tract, i) }
 }
 
@@ -116,7 +104,6 @@ proof fn each_island_holds_a_block(all: Regions, land: Grid, roads: [Bounds], mi
 
   claim can_meet(land, roads, minimum)
 
-  prove all.grid.land() == land.land()
   prove every marks: List<Bool> {
     if is_island(marks, land.bounds, land.land()) and marks.has(true) {
       marks.count(mark => mark) >= minimum.area
@@ -127,6 +114,5 @@ proof fn each_island_holds_a_block(all: Regions, land: Grid, roads: [Bounds], mi
     island_holds_region(all, marks, first)
     k = all.grid.labels[first] - 1
     frontage.grows_with_squares(all.grid.squares_of(k + 1), marks, land.bounds, roads)
-    prove all.list[k].area == all.grid.squares_of(k + 1).count(mark => mark)
   }
 }

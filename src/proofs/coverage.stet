@@ -51,13 +51,3 @@ spec fn Tally.is_added_up_to(self, rectangles: [Bounds], next_x: Int, next_y: In
     }
   }
 }
-
-proof fn indexes_differ(window: Bounds, x: Int, y: Int, other_x: Int, other_y: Int) {
-  require window.has_square(x, y) and window.has_square(other_x, other_y)
-  claim (index_at(window, x, y) == index_at(window, other_x, other_y))
-    == (x == other_x and y == other_y)
-  claim 0 <= index_at(window, x, y) < (window.east - window.west) * (window.north - window.south)
-
-  index_splits(window.north - 1 - y, x - window.west, window.east - window.west)
-  index_splits(window.north - 1 - other_y, other_x - window.west, window.east - window.west)
-}

@@ -225,8 +225,6 @@ proof fn short_lot_has_a_neighbour(lots: Lots, site: Site, minimum: Minimum, sho
 proof fn neighbour_is_not_gone(lots: Lots, pieces: Grid, lot: Number, neighbour: Number) {
   require lots.is_sound(pieces) and borders(lots.by_label, lot, neighbour)
   claim lot != neighbour and neighbour < lots.by_label.size and lots.by_label[neighbour].area > 0
-
-  prove borders(lots.by_label, neighbour, lot)
 }
 
 spec fn is_renamed(before: [Label], after: [Label], from: Number, into: Number) -> Bool {
@@ -293,12 +291,6 @@ proof fn pieces_have_their_frontages(lots: Lots, pieces: Regions, site: Site) {
   )
 
   prove lot_labels(pieces.grid, lots.merges) == pieces.grid.labels
-  prove every k in 1..lots.by_label.size {
-    lots.by_label[k].frontage
-      == frontage_of(squares_in(pieces.grid.labels, k), pieces.grid.bounds, site.roads)
-  } by {
-    prove squares_in(pieces.grid.labels, k) == pieces.grid.squares_of(k - 1 + 1)
-  }
 }
 
 proof fn merging_adds_frontages(before: Lots, after: Lots, site: Site, from: Number, into: Number) {
@@ -333,9 +325,6 @@ proof fn merging_adds_frontages(before: Lots, after: Lots, site: Site, from: Num
     site.roads,
   )
   prove not squares_in(labels, from).has(true)
-  prove every k in 1..after.by_label.size {
-    k == from or k == into or squares_in(labels, k) == squares_in(old_labels, k)
-  }
 }
 
 proof fn count_within(labels: [Label], numbers: [Label], lot: Int, parcel: Int) {
