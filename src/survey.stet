@@ -29,6 +29,9 @@ pub data Plan {
 }
 
 fn Plan.rectangles(self) -> [Bounds] {
+  // The claims about a survey know the roads through this function.
+  claim if @roads is some(roads) { result == roads.rectangles } else { result.is_empty() }
+
   if @roads is some(roads) { roads.rectangles } else { [] }
 }
 
