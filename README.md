@@ -1,11 +1,12 @@
 # plat
 
-Splits a tract of land into irregular parcels by cellular noise, and draws an SVG survey plat with each parcel's number and each line's bearing and length. The areas are whole numbers, and add up exactly to the tract's.
+Splits a tract of land into irregular parcels by cellular noise, and draws an SVG survey plat with each parcel's number and each line's bearing and length. The areas are whole numbers, and add up exactly to the tract's. If you lay out roads, every parcel fronts on one.
 
 Build it with `stet build`, which writes tmp/main. Then:
 
     tmp/main examples/ranch.txt -o tmp/plat.svg
     tmp/main examples/ranch.txt -o tmp/plat.svg --density 12 --seed 7 --min-area 400
+    tmp/main examples/ranch.txt -o tmp/plat.svg --density 10 --roads examples/ranch-roads.txt --min-frontage 20
     printf '0 0\n12 0\n12 9\n0 9\n' | tmp/main - --density 400 --stepped --courses
 
 The area table is printed, and is on the plat too. An outline has one corner on each line, in order, as `x y` or `x, y`, and `#` begins a comment. x runs east and y runs north. Each side has to follow a grid line, and the outline can't touch itself.
@@ -16,31 +17,42 @@ The area table is printed, and is on the plat too. An outline has one corner on 
 | `--density N` | About how many parcels to make in 10,000 square units (5). |
 | `--seed N` | Each seed gives a different subdivision (1). |
 | `--min-area N` | Anything smaller is merged into a neighbour (a third of 10,000 / density). |
+| `--roads FILE` | The roads, as rectangles. See below. |
+| `--min-frontage N` | With `--roads`, a parcel with less frontage is merged into a neighbour (1). |
 | `--stepped` | Draw boundaries along the edges of the squares. |
 | `--courses` | Also print each parcel's corners, bearings and lengths. |
 
 Unless you ask for `--stepped`, the staircase between two parcels becomes a few straight lines. They end on grid points, stay within 2 units of the steps, and are bent so that neither parcel gains or loses any area. A line that has no room for its bearing and length is listed in the plat's line table, under a tag such as L7.
+
+## Roads
+A roads file has one rectangle on each line, as two opposite corners in any order: `x1 y1 x2 y2` or `x1, y1, x2, y2`. Comments are as in an outline, and rectangles may overlap. Road inside the tract belongs to no parcel. Road outside it takes no land, and may be any size.
+
+A parcel's frontage is the number of its unit edges that have either kind of road on the other side. The area table gains a column for it, and a row for the road inside the tract. In `--courses`, a line along a road adjoins `Road`. The plat shades and names the tract's roads, and has a paler band wherever a road runs along the outside of the outline.
+
+Roads are refused if a stretch inside the tract doesn't reach the outline, if they cover the whole tract, or if they leave a block of land that's under the minimum area or frontage.
 
 ## Limits
 A parcel's number is written inside it, so on a very thin one, such as 400 by 1, the boundary hides it.
 
 The sheet grows with the number of parcels, and not of lines. So with `--stepped` and large parcels, half or more of the tags can be left off the map, and those lines are only in the line table.
 
-A run that needs too much memory isn't refused at the start, and goes on until the memory is gone. A tract of 10,000 by 10,000 units, with 50,000 parcels, takes 20 to 30 seconds and 1.2 GB, with or without `-o`. That's 12 bytes for each square of the rectangle around the tract. The largest square tract takes about 3 minutes and 12 GB. A long strip one unit wide takes up to 65 bytes a square. A density of 10,000 takes about 400, or 2,800 with `-o`.
+A run that needs too much memory isn't refused at the start, and goes on until the memory is gone. A tract of 10,000 by 10,000 units, with 50,000 parcels, takes 20 to 30 seconds and 1.2 GB, with or without `-o`. That's 12 bytes for each square of the rectangle around the tract. The largest square tract takes about 3 minutes and 12 GB. A long strip one unit wide takes up to 65 bytes a square. A density of 10,000 takes about 450, or 2,800 with `-o`. A grid of roads adds a byte for each square of a square tract, and up to two thirds to the time.
 
 ## How sure it is
 **Proved,** of every survey that's made. The longer proofs are in src/proofs/.
-- The tract's squares are those with an odd number of the outline's sides due west of them. Each is in exactly one parcel, and no other square is.
-- A parcel's area is its count of squares, and the areas add up to the count for the tract.
+- The tract's squares are those with an odd number of the outline's sides due west of them. Each is in one of the roads' rectangles, or else in exactly one parcel. No square of road is in a parcel, and nor is any outside the tract.
+- A parcel's area is its count of squares, and the road's is the count of the tract's squares that it covers. Together they add up to the count for the tract.
 - A parcel's squares are connected, side to side, and have no hole.
-- Every parcel is at least the minimum area. A minimum is refused if it's above the tract's area, and only then.
+- Every parcel is at least the minimum area. Without roads, a minimum is refused if it's above the tract's area, and only then.
+- With roads, a parcel's frontage is the count of its squares' edges that have road beyond them, and is at least the minimum frontage.
 - Parcels are numbered in the reading order of their first squares.
 - A parcel's polygon closes, its shoelace area is the parcel's count of squares, and each of its corners is on the rim of those squares.
 - With `--stepped`, the polygon encloses each of the parcel's squares, and no other.
 
 **Where the proofs stop**
-- They start from the outline as it was read, and end at the polygons, before anything is printed or drawn.
-- They don't show that the parcels follow the cells, or that only slivers are merged. One parcel for the whole tract would meet them.
+- They start from the outline and the roads as they were read, and end at the polygons, before anything is printed or drawn.
+- They don't show that the parcels follow the cells, or that only parcels that are short of area or frontage are merged. One parcel for each block would meet them.
+- They don't show when roads are refused. Refusing all roads would meet them.
 - A straightened polygon has the right area, and its corners are on the rim. Where its lines go between those corners is only tested.
 - They don't show that a run ends, or that no index or sum is out of range. One that was would stop the run.
 
@@ -48,9 +60,10 @@ A run that needs too much memory isn't refused at the start, and goes on until t
 - The count of the tract's squares equals its outline's shoelace area. So that check is the last link from the parcels' total to the outline's area.
 
 **Only tested**
-- Reading the outline and the options, and which cell each square is in.
-- That only slivers are merged, which neighbour each joins, and that a parcel takes in no more than it surrounds.
-- That neighbours share their lines, that no two lines cross, and that straight lines stay within 2 units of the steps.
-- Bearings, lengths, the printed tables and which parcel a line adjoins, and that a rerun gives the same plat.
-- That the plat is saved whole, never over the outline, and apart from the printed tables.
-- The drawing. The tests read the finished SVG, and measure where the polygons, corners, numbers, bearings, tags, tables and scale bar are. They estimate the size of the text, and don't render it.
+- Reading the outline, the roads and the options, and which cell each square is in.
+- Which roads are refused, and with what message.
+- That only parcels that are short of area or frontage are merged, which neighbour each joins, and that a parcel takes in no more than it surrounds.
+- That neighbours share their lines, that no two lines cross, that lines along a road stay as they are and none cuts into one, and that straight lines stay within 2 units of the steps.
+- Bearings, lengths, the printed tables and what a line adjoins, and that a rerun gives the same plat.
+- That the plat is saved whole, never over the outline or the roads file, and apart from the printed tables.
+- The drawing. The tests read the finished SVG, and measure where the polygons, roads, corners, numbers, bearings, tags, tables and scale bar are. They estimate the size of the text, and don't render it.
