@@ -36,7 +36,7 @@ A parcel's number is written inside it, so on a very thin one, such as 400 by 1,
 
 The sheet grows with the number of parcels, and not of lines. So with `--stepped` and large parcels, half or more of the tags can be left off the map, and those lines are only in the line table.
 
-A run that needs too much memory isn't refused at the start, and goes on until the memory is gone. A tract of 10,000 by 10,000 units, with 50,000 parcels, takes 20 to 30 seconds and 1.2 GB, with or without `-o`. That's 12 bytes for each square of the rectangle around the tract. The largest square tract takes about 3 minutes and 12 GB. A long strip one unit wide takes up to 65 bytes a square. A density of 10,000 takes about 450, or 2,800 with `-o`. A grid of roads adds a byte for each square of a square tract, and up to two thirds to the time.
+A run that needs too much memory isn't refused at the start, and goes on until the memory is gone. A tract of 10,000 by 10,000 units, with 50,000 parcels, takes 20 to 30 seconds and 1.2 GB, with or without `-o`. That's 12 bytes for each square of the rectangle around the tract. The largest square tract takes about 3 minutes and 12 GB. A long strip one unit wide takes up to 65 bytes a square. A density of 10,000 takes about 450, or 2,900 with `-o`. A grid of roads adds a byte for each square of a square tract, and up to two thirds to the time.
 
 ## How sure it is
 **Proved,** of every survey that's made. The longer proofs are in src/proofs/.
