@@ -1,7 +1,7 @@
 # Notes
 
 ## Open questions
-None.
+- Should a split be let off the minimum area or frontage? The ticket doesn't say so, and rules 3 and 8 hold for every parcel, so such a split is refused. Lowering a minimum to get it through can change the rest of the plat.
 
 ## Rules that must always hold
 1. No land is lost or sold twice. Every square of the tract is in exactly one parcel or the road, and their areas add up to the tract's.
@@ -12,6 +12,7 @@ None.
 6. Every line's bearing and length is on the plat, including where a road crosses the outline.
 7. The plat is to scale with north up, and each number, bearing and tag is at the parcel or line that it describes.
 8. With roads, every parcel has at least the minimum frontage, and the table gives its true frontage.
+9. A split makes two parcels of one, along its grid line, and moves no land into or out of any other parcel or the road.
 
 ## Other rules
 - A square belongs to the cell that holds its centre. The noise is fixed to the coordinates, so moving a tract changes its parcels.
@@ -23,6 +24,9 @@ None.
 - A minimum area above the tract's is refused. The default is rounded up, and is never above the tract's. Roads don't change the default, so a small tract with a road in it may need `--min-area`.
 - On a line of the roads file, as of an outline, either commas or spaces part the numbers, and not a mix. So `0,4 12,6` is malformed.
 - Roads are refused for the first of these: a malformed line or a rectangle with no area; a stretch inside the tract with no edge on the outline; no land left; a block that's under the minimum area or frontage. The message gives the north-west corner of the first square of the first such stretch or block. With roads, a minimum area above the tract's is refused as a block's.
+- A split is refused if there's no such parcel, or if either part would be empty, in several pieces, or under the minimum area or frontage, even a default one. Nothing is merged to mend it. The message is about the first such split, and its west or south part is checked first.
+- A split's numbers may have a sign, and be of any size. Its `x` or `y` is in lower case, and it has no spaces.
+- Where a cut meets the boundary between two parcels, all of that boundary is straightened afresh. Every other line keeps its corners, however the parcels are renumbered.
 - The density is above 0, and at most 10,000, which is one cell for each square.
 - Coordinates are within 1,000,000,000 of 0, and the outline's width times its height is at most 1,000,000,000. Those keep the arithmetic and the labels in range.
 - Bearings are quadrant bearings to the second, and a line along the grid is just North, East, South or West. Lengths and shares are rounded to two places, with a half going up, so the shares may not add up to 100%.
@@ -33,4 +37,4 @@ None.
 - A tag that has no room on the map is left off it, as are any later ones for lines centred on the same pixel. Its row in the line table says where the line starts.
 - The plat's polygons are in whole units from the map's south-west corner. The tables use the outline's own coordinates.
 - The plat is never saved over a file that has the same bytes as the outline or the roads file, however that was given. So an exact copy is refused too.
-- The exit code is 1 for a bad outline, refused roads, a tract that's too small or a file error. It's 2 for a bad command line, which includes `--min-frontage` without `--roads`, and saving the plat over the outline or the roads file.
+- The exit code is 1 for a bad outline, refused roads, a refused split, a tract that's too small or a file error. It's 2 for a bad command line, which includes a malformed `--split`, `--min-frontage` without `--roads`, and saving the plat over the outline or the roads file.
