@@ -22,17 +22,18 @@ pub LayoutError is Shown {
     match self {
       :cut_off(corner) => "the road at {corner} doesn't reach the outline"
       :no_land => "the roads cover the whole tract"
-      :short_block(block, minimum) => "the block at {block.corner} is under {block.lacks(minimum)}"
+      :short_block(block, minimum) =>
+        "the block at {block.corner} is under {minimum.unmet_by(block.area, block.frontage)}"
     }
   }
 }
 
-fn Block.lacks(self, minimum: Minimum) -> LogLine {
-  area: LogLine = "the minimum area of {minimum.area}, with {@area}"
-  frontage: LogLine = "the minimum frontage of {minimum.frontage}, with {@frontage}"
-  if @frontage >= minimum.frontage { return area }
-  if @area >= minimum.area { return frontage }
-  "{area}, and {frontage}"
+pub fn Minimum.unmet_by(self, area: Int, frontage: Int) -> LogLine {
+  small: LogLine = "the minimum area of {@area}, with {area}"
+  narrow: LogLine = "the minimum frontage of {@frontage}, with {frontage}"
+  if frontage >= @frontage { return small }
+  if area >= @area { return narrow }
+  "{small}, and {narrow}"
 }
 
 // Whether each block, taken whole, would do as a parcel.

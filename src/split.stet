@@ -1,15 +1,27 @@
 // Cuts a finished parcel in two, along a grid line that the user chose.
+import system
+import ./blocks { Minimum }
+import ./coverage { Coverage }
+import ./frontage
+import ./geometry { Point }
+import ./grid { Grid, Label }
+import ./regions { Regions }
 
-type Axis = x | y
+type Side = west | east | south | north
+
+table Axis | low: Side | high: Side {
+  x        | :west     | :east
+  y        | :south    | :north
+}
 
 type Wanted = Int where it >= 1
 
-// Cuts `parcel` along the line where the coordinate on `axis` is `at`. `written` is how the user
-// put it.
-pub type Split { parcel: Wanted, axis: Axis, at: Int, written: Text }
+// Cuts `parcel` along the line where the coordinate on `axis` is `at`. `written` has the parcel and
+// the line as the user put them.
+pub type Split { parcel: Wanted, axis: Axis, at: Int, written: (Text, Text) }
 
 pub Split is Shown {
-  fn text(self) -> Text { @written }
+  fn text(self) -> Text { "{@written.0}:{@written.1}" }
 }
 
 pub Split is FromText {
@@ -22,7 +34,7 @@ pub Split is FromText {
       parcel: try Wanted.of(try whole_number(parcel)),
       axis: try Axis.from_name(axis),
       at: try whole_number(at),
-      written: text,
+      written: (parcel, line),
     }
   }
 }
@@ -33,4 +45,69 @@ fn whole_number(text: Str) -> Int? {
   digits = text.strip_prefix("-") else text.trim_prefix("+")
   if digits.is_empty() or not digits.bytes.all(byte => byte.is_digit()) { return none }
   text.to_int() else if text.starts_with("-") { Int.min_value() } else { Int.max_value() }
+}
+
+type Refusal =
+  | no_such_parcel(count: Int)
+  | all_on(Side)
+  | in_pieces(Side, count: Int)
+  | short(Side, area: Int, frontage: Int, Minimum)
+
+pub type SplitError { split: Split, reason: Refusal }
+
+pub SplitError is Shown {
+  fn text(self) -> LogLine {
+    (parcel, line) = @split.written
+    why: LogLine = match @reason {
+      :no_such_parcel(count) => "there's no such parcel, as the last is number {count}"
+      :all_on(side) => "all of it lies {side.name} of the line"
+      :in_pieces(side, count) => "its {side.name} part would be in {count} pieces"
+      :short(side, area, frontage, minimum) =>
+        "its {side.name} part would be under {minimum.unmet_by(area, frontage)}"
+    }
+
+    "can't split parcel {parcel} along {system.unquoted_line(line)}: {why}"
+  }
+}
+
+fn Split.refused(self, reason: Refusal) -> SplitError { SplitError { split: self, reason } }
+
+// Returns the parcels after the cut, numbered afresh. Each part has to do as a parcel as it is,
+// since merging it would move another parcel's boundary. It takes the lots so that their grid can
+// be freed.
+pub fn Split.cut(self, take lots: Regions, roads: Coverage, minimum: Minimum) -> Regions {
+  if @parcel > lots.list.size { fail @refused(:no_such_parcel(lots.list.size)) }
+  (low, high) = (Label(@parcel), Label(lots.list.size + 1))
+  halved = @relabel(lots, high)
+  parts = Regions.of(halved)
+  frontages = frontage.measure(parts, roads)
+  for (label, side, other_side) in [(low, @axis.low, @axis.high), (high, @axis.high, @axis.low)] {
+    is_piece = parts.list.map(part => halved.labels[part.first] == label)
+    k = is_piece.find(true) else fail @refused(:all_on(other_side))
+    pieces = is_piece.count(mark => mark)
+    if pieces > 1 { fail @refused(:in_pieces(side, pieces)) }
+    if parts.list[k].area < minimum.area or frontages[k] < minimum.frontage {
+      fail @refused(:short(side, parts.list[k].area, frontages[k], minimum))
+    }
+  }
+
+  parts
+}
+
+// Gives the parcel's squares that are east or north of the line a label of their own.
+fn Split.relabel(self, take lots: Regions, high: Label) -> Grid {
+  squares = lots.grid
+  labels = List.filled_by(squares.labels.size, index => {
+    label = squares.labels[index]
+    if label == @parcel and @is_beyond(squares.square_at(index)) { high } else { label }
+  })
+
+  Grid { bounds: squares.bounds, labels }
+}
+
+fn Split.is_beyond(self, square: Point) -> Bool {
+  match @axis {
+    :x => square.x >= @at
+    :y => square.y >= @at
+  }
 }
