@@ -7,6 +7,7 @@ import ./cells { Density }
 import ./drawing
 import ./report
 import ./roads { RoadsFileError }
+import ./split { Split, SplitError }
 import ./survey { MinArea, MinFrontage, Plan, RoadPlan, Survey, TractTooSmall }
 import ./tract { OutlineError }
 
@@ -19,11 +20,14 @@ data Options {
   min_area: MinArea?,  // merge any parcel that's smaller (a third of the average by default)
   roads: cli.File?,  // the roads as rectangles, with "x1 y1 x2 y2" on each line
   min_frontage: MinFrontage?,  // merge any parcel that has less frontage on a road (1 by default)
+  splits: List<Split>,  // cut a parcel along a grid line, as in 4:x=1150 or 4:y=900
   stepped: Bool,  // follow the edges of the squares, and don't straighten the lines
   courses: Bool,  // also print each parcel's corners, bearings and lengths
 } where min_frontage is none or roads is not none, "--min-frontage needs --roads"
 
-Options is cli.Cli { outline as "OUTLINE", out as "-o --out" }
+Options is cli.Cli {
+  outline as "OUTLINE", out as "-o --out", splits as "--split CUT"
+}
 
 type Overwrites = outline | roads
 
@@ -77,6 +81,7 @@ fn run(options: Options) {
     min_area,
     is_stepped: options.stepped,
     roads: read_roads(options),
+    splits: options.splits,
   }
 
   plat = Survey.new(land, plan)
@@ -97,6 +102,7 @@ fn main() -> u8 {
       OutlineError(problem) => io.report(1, "plat: {problem}")
       TractTooSmall(problem) => io.report(1, "plat: {problem}")
       LayoutError(problem) => io.report(1, "plat: {problem}")
+      SplitError(problem) => io.report(1, "plat: {problem}")
       BadRoadsFile(bad) => io.report(1, "plat: the roads file {bad.name}, {bad.problem}")
       Overwrites(:outline) => cli.report(cli.invalid("plat", "--out is the outline"))
       Overwrites(:roads) => cli.report(cli.invalid("plat", "--out is the roads file"))

@@ -9,6 +9,7 @@ import ./grid { Grid, Number }
 import ./merge
 import ./regions { Regions }
 import ./roadside
+import ./split { Split, SplitError }
 import ./straighten { straightened }
 import ./trace { Run }
 import ./tract { Tract }
@@ -19,13 +20,15 @@ pub type MinFrontage = Int where it >= 1, "has to be at least 1"
 
 pub data RoadPlan { rectangles: List<Bounds>, min_frontage: MinFrontage }
 
-// If `is_stepped` is set, the boundaries follow the edges of the squares.
+// If `is_stepped` is set, the boundaries follow the edges of the squares. The splits are made in
+// order, on the finished parcels.
 pub data Plan {
   density: Density,
   seed: u64,
   min_area: MinArea,
   is_stepped: Bool,
   roads: RoadPlan? = none,
+  splits: List<Split> = [],
 }
 
 fn Plan.rectangles(self) -> [Bounds] {
@@ -93,14 +96,19 @@ spec fn Parcel.is_drawn_from(self, lots: Regions, plan: Plan) -> Bool {
 }
 
 pub fn Survey.new(land: Tract, plan: Plan) -> Survey {
-  claim if plan.roads is none { fails == (plan.min_area > land.area) }
+  claim if plan.roads is none { (fails TractTooSmall) == (plan.min_area > land.area) }
+  claim if plan.roads is none and plan.min_area <= land.area {
+    succeeds or (plan.splits.size > 0 and fails SplitError)
+  }
+
   claim if succeeds {
     identical(result.tract, land) and identical(result.plan, plan)
   }
 
   roads = Coverage(plan.rectangles(), land.bounds.widened(1))
   (squares, road_area) = land_to_divide(land, roads, plan)
-  lots = divide(squares, roads, plan)
+  var lots = divide(squares, roads, plan)
+  for split in plan.splits { lots = split.cut(lots, roads, plan.minimum()) }
   parcels = traced(lots, roads, plan)
   Survey { tract: land, plan, parcels, roads, road_area, lots: proof_only(lots) }
 }
