@@ -57,7 +57,8 @@ pub type SplitError { split: Split, reason: Refusal }
 
 pub SplitError is Shown {
   fn text(self) -> LogLine {
-    (parcel, line) = @split.written
+    (parcel, line) =
+      (system.unquoted_line(@split.written.0), system.unquoted_line(@split.written.1))
     why: LogLine = match @reason {
       :no_such_parcel(count) => "there's no such parcel, as the last is number {count}"
       :all_on(side) => "all of it lies {side.name} of the line"
@@ -66,7 +67,7 @@ pub SplitError is Shown {
         "its {side.name} part would be under {minimum.unmet_by(area, frontage)}"
     }
 
-    "can't split parcel {parcel} along {system.unquoted_line(line)}: {why}"
+    "can't split parcel {parcel} along {line}: {why}"
   }
 }
 

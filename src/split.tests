@@ -46,7 +46,11 @@ test "the east part may come before the west one" {
 test "the parcel has to be there" {
   expect after_cutting("1122", "3:x=3")
     == "can't split parcel 3 along x=3: there's no such parcel, as the last is number 2"
-  expect after_cutting("1122", "{"9".repeat(30)}:x=3").contains("parcel {"9".repeat(30)} along")
+}
+
+test "a refusal names the parcel as it was written" {
+  parcel = each("+3", "03", "99999999999999999999")
+  expect after_cutting("1122", "{parcel}:x=3").starts_with("can't split parcel {parcel} along")
 }
 
 test "the line has to pass through it, and not just along its edge" {
