@@ -349,3 +349,85 @@ test "the generated roads are sometimes accepted, and sometimes refused" {
   cases = List.filled_by(20, seed => Case { strips, spacing: :four, seed: u64(seed), min_area: 0 })
   expect 40 <= cases.sum(case => case.accepted_plans().size) <= 100
 }
+
+// A split as a test sees it.
+data Cut { parcel: Int, is_north_south: Bool, at: Int }
+
+// A line through or beside one of the parcels, which is now and then one that isn't there.
+fn Cut.random(edit rng: random.Rng, parcels: [Parcel]) -> Cut {
+  k = rng.below(parcels.size)
+  bounds = Bounds.around(parcels[k].boundary)
+  parcel = if rng.below(20) == 0 { parcels.size + 1 } else { k + 1 }
+  if rng.below(2) == 0 {
+    Cut { parcel, is_north_south: true, at: bounds.west + rng.below(bounds.width() + 1) }
+  } else {
+    Cut { parcel, is_north_south: false, at: bounds.south + rng.below(bounds.height() + 1) }
+  }
+}
+
+fn Cut.split(self) -> Split {
+  axis = if @is_north_south { "x" } else { "y" }
+  Split.read("{@parcel}:{axis}={@at}") else panic("the split is well formed")
+}
+
+fn Cut.across(self, point: Point) -> Int {
+  if @is_north_south { point.x } else { point.y }
+}
+
+// The squares of each parcel after the cut, unless that would break a rule.
+fn Cut.plainly(self, before: [List<Point>], plan: Plan) -> List<List<Point>>? {
+  whole = try before.get(@parcel - 1)
+  var after = before.filter(squares => squares != whole)
+  for is_low in [true, false] {
+    half = whole.filter(square => (@across(square) < @at) == is_low)
+    if half.size < plan.min_area or not is_connected(half) { return none }
+    if edges_on_road(half, plan) < plan.minimum().frontage { return none }
+    after.push(half)
+  }
+
+  after.sorted_by(squares => (-squares[0].y, squares[0].x))
+}
+
+fn Case.squares_by_parcel(self, plat: Survey) -> List<List<Point>> {
+  squares = @squares()
+  plat.parcels.map(parcel => squares.filter(square => holds(parcel.boundary, square)))
+}
+
+// Adds random cuts one after another, as a user would, and returns how many could be made.
+fn Case.check_cuts(self, first_plan: Plan) -> Int {
+  var rng = random.new(@seed), plat = Survey.new(@land(), first_plan)
+  for _ in 0..6 {
+    cut = Cut.random(edit rng, plat.parcels)
+    plan = Plan { ..plat.plan, splits: plat.plan.splits + [cut.split()] }
+    wanted = cut.plainly(@squares_by_parcel(plat), plan) else {
+      expect Survey.new(@land(), plan) fails SplitError(_)
+      continue
+    }
+
+    after = Survey.new(@land(), plan)
+    expect @squares_by_parcel(after) == wanted and after.road_area == plat.road_area
+    for k, parcel in after.parcels {
+      expect parcel.area == wanted[k].size and parcel.frontage == edges_on_road(wanted[k], plan)
+    }
+
+    compare_with_steps(
+      Survey.new(@land(), Plan { ..plan, is_stepped: false }).parcels,
+      after.parcels,
+    )
+    plat = after
+  }
+
+  plat.plan.splits.size
+}
+
+test "splits are made or refused as the plain rules say, and no lines cross" (case: Case) {
+  _ = case.check_cuts(Plan { ..case.plan(is_stepped: true), min_area: 1 + case.min_area % 2 })
+  if case.accepted_plans().first() is some(plan) { _ = case.check_cuts(plan) }
+}
+
+test "the generated cuts are sometimes made, and sometimes refused" {
+  strips: Strips = [Strip { width: 9, north: 8, south: 3 }, Strip { width: 6, north: 4, south: 7 }]
+  cases = List.filled_by(10, seed => Case { strips, spacing: :seven, seed: u64(seed), min_area: 2 })
+  expect 15 <= cases.sum(case => case.check_cuts(case.plan(is_stepped: true))) <= 45
+  expect cases.sum(case => case.accepted_plans().sum(plan => case.check_cuts(plan))) >= 10
+}
