@@ -4,7 +4,7 @@ import ./blocks { Minimum }
 import ./coverage { Coverage }
 import ./frontage
 import ./geometry { Point }
-import ./grid { Grid, Label }
+import ./grid { Grid, Label, Number }
 import ./regions { Regions }
 
 type Side = west | east | south | north
@@ -73,26 +73,46 @@ pub SplitError is Shown {
 
 fn Split.refused(self, reason: Refusal) -> SplitError { SplitError { split: self, reason } }
 
-// Returns the parcels after the cut, numbered afresh. Each part has to do as a parcel as it is,
-// since merging it would move another parcel's boundary. It takes the lots so that their grid can
-// be freed.
-pub fn Split.cut(self, take lots: Regions, roads: Coverage, minimum: Minimum) -> Regions {
+// Parcels that are numbered afresh. `origins` has the number of the one that each was cut from, or
+// else the number that it had.
+pub data Renumbered { lots: Regions, origins: List<Number> }
+
+// Makes the cuts in order. It takes the lots so that their grid can be freed.
+pub fn cut_all(
+  take lots: Regions,
+  splits: [Split],
+  roads: Coverage,
+  minimum: Minimum,
+) -> Renumbered {
+  var origins = List.filled_by(lots.list.size, k => Number(k + 1)), parcels = lots
+  for split in splits {
+    Renumbered { lots: parts, origins: latest } = split.cut(parcels, roads, minimum)
+    origins = latest.map(number => origins[number - 1])
+    parcels = parts
+  }
+
+  Renumbered { lots: parcels, origins }
+}
+
+// Each part has to do as a parcel as it is, since merging it would change another parcel.
+fn Split.cut(self, take lots: Regions, roads: Coverage, minimum: Minimum) -> Renumbered {
   if @parcel > lots.list.size { fail @refused(:no_such_parcel(lots.list.size)) }
   (low, high) = (Label(@parcel), Label(lots.list.size + 1))
   halved = @relabel(lots, high)
   parts = Regions.of(halved)
   frontages = frontage.measure(parts, roads)
+  labels = parts.list.map(part => halved.labels[part.first])
   for (label, side, other_side) in [(low, @axis.low, @axis.high), (high, @axis.high, @axis.low)] {
-    is_piece = parts.list.map(part => halved.labels[part.first] == label)
-    k = is_piece.find(true) else fail @refused(:all_on(other_side))
-    pieces = is_piece.count(mark => mark)
+    k = labels.find(label) else fail @refused(:all_on(other_side))
+    pieces = labels.count(other => other == label)
     if pieces > 1 { fail @refused(:in_pieces(side, pieces)) }
     if parts.list[k].area < minimum.area or frontages[k] < minimum.frontage {
       fail @refused(:short(side, parts.list[k].area, frontages[k], minimum))
     }
   }
 
-  parts
+  origins = labels.map(label => Number(if label == high { low } else { label }))
+  Renumbered { lots: parts, origins }
 }
 
 // Gives the parcel's squares that are east or north of the line a label of their own.

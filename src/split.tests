@@ -30,7 +30,7 @@ fn after_cutting(picture: Str, text: Str, area: Int = 1, frontage: Int = 0) -> T
   split = Split.read(text) else panic("the split is well formed")
   lots = Regions.of(grid_of(picture))
   parts = split.cut(lots, roads_of(picture), Minimum { area, frontage }) catch e { return "{e}" }
-  picture_of(parts.grid)
+  picture_of(parts.lots.grid)
 }
 
 test "a cut parts west from east, or south from north, and the parcels are numbered afresh" {
@@ -82,4 +82,13 @@ test "and exactly the minimum frontage" {
     .ends_with("its west part would be under the minimum frontage of 2, with 1")
   expect after_cutting("1111 1111 ====", "1:y=2", frontage: 1)
     .ends_with("its north part would be under the minimum frontage of 1, with 0")
+}
+
+test "each parcel knows the number that it, or the one it was cut from, had before any cut" {
+  picture = "1122 1122 3333"
+  splits = ["1:y=2", "3:x=1", "2:x=3"].filter_map(text => Split.read(text))
+  minimum = Minimum { area: 1, frontage: 0 }
+  parts = cut_all(Regions.of(grid_of(picture)), splits, roads_of(picture), minimum)
+  expect picture_of(parts.lots.grid) == "1123 4523 6666"
+  expect parts.origins == [1, 2, 2, 1, 1, 3]
 }

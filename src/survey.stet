@@ -9,7 +9,7 @@ import ./grid { Grid, Number }
 import ./merge
 import ./regions { Regions }
 import ./roadside
-import ./split { Split, SplitError }
+import ./split { Renumbered, Split, SplitError }
 import ./straighten { straightened }
 import ./trace { Run }
 import ./tract { Tract }
@@ -107,9 +107,9 @@ pub fn Survey.new(land: Tract, plan: Plan) -> Survey {
 
   roads = Coverage(plan.rectangles(), land.bounds.widened(1))
   (squares, road_area) = land_to_divide(land, roads, plan)
-  var lots = divide(squares, roads, plan)
-  for split in plan.splits { lots = split.cut(lots, roads, plan.minimum()) }
-  parcels = traced(lots, roads, plan)
+  Renumbered { lots, origins } =
+    split.cut_all(divide(squares, roads, plan), plan.splits, roads, plan.minimum())
+  parcels = traced(lots, origins, roads, plan)
   Survey { tract: land, plan, parcels, roads, road_area, lots: proof_only(lots) }
 }
 
@@ -155,7 +155,7 @@ fn divide(squares: Grid, roads: Coverage, plan: Plan) -> Regions {
   merge.merged(pieces, roads, plan.minimum())
 }
 
-fn traced(lots: Regions, roads: Coverage, plan: Plan) -> List<Parcel> {
+fn traced(lots: Regions, origins: [Number], roads: Coverage, plan: Plan) -> List<Parcel> {
   proved require lots.grid.is_whole() and lots.have_no_holes()
   proved require is_known_around(roads, lots.grid.bounds) and roads.rectangles == plan.rectangles()
   claim result.size == lots.list.size
@@ -164,7 +164,7 @@ fn traced(lots: Regions, roads: Coverage, plan: Plan) -> List<Parcel> {
 
   var parcels = List<Parcel>()
   for k, edges in frontage.measure(lots, roads) {
-    parcels.push(Parcel.new(lots, roads, Number(k + 1), edges, plan))
+    parcels.push(Parcel.new(lots, origins, roads, Number(k + 1), edges, plan))
   }
 
   parcels
@@ -172,6 +172,7 @@ fn traced(lots: Regions, roads: Coverage, plan: Plan) -> List<Parcel> {
 
 fn Parcel.new(
   lots: Regions,
+  origins: [Number],
   roads: Coverage,
   number: Number,
   frontage: Size,
@@ -193,7 +194,7 @@ fn Parcel.new(
   for at, run in runs {
     invariant trace.stands_for(boundary, trace.joined_up_to(runs, at), plan.is_stepped)
 
-    path = if plan.is_stepped { run.path } else { surveyed_path(lots.grid, number, run) }
+    path = if plan.is_stepped { run.path } else { surveyed_path(lots.grid, origins, number, run) }
     corners = trace.corners(path)
     proof trace.run_is_part_of_walk(runs, at)
     proof trace.stand_ins_join(
@@ -213,13 +214,14 @@ fn Parcel.new(
 
 // The tract's outline and the roads stay as they were given. A run between two parcels is
 // straightened in the direction that the lower-numbered one walks it, so that both get the same
-// lines.
-fn surveyed_path(lots: Grid, number: Number, run: Run) -> List<Point> {
+// lines. That goes by their numbers before any split, or renumbering would change lines that no cut
+// meets. Two parts of one parcel only share a cut, which is straight from either end.
+fn surveyed_path(lots: Grid, origins: [Number], number: Number, run: Run) -> List<Point> {
   require run.path.size >= 2
   claim moves_no_land(result, run.path) and turns_on(result, run.path)
 
   :parcel(neighbour) = run.neighbour else return run.path
-  if number < neighbour { return straightened(lots, run.path) }
+  if origins[number - 1] < origins[neighbour - 1] { return straightened(lots, run.path) }
   backward = straightened(lots, run.path.reversed())
   proof geometry.swept_reverses(run.path)
   backward.reversed()

@@ -180,6 +180,14 @@ test "the same holds on a larger tract with a narrow inlet" {
   }
 }
 
+fn check_tracing(lots: Regions, roads: Coverage, plan: Plan) {
+  parts = split.cut_all(lots, plan.splits, roads, plan.minimum())
+  compare_with_steps(
+    traced(parts.lots, parts.origins, roads, plan),
+    traced(parts.lots, parts.origins, roads, Plan { ..plan, is_stepped: true }),
+  )
+}
+
 // Cells are too plump to bring two lines close together, but random squares make mazes and rings.
 test "the same holds for parcels of any shape" (seed: u64) {
   var rng = random.new(seed), labels = List<Label>()
@@ -190,10 +198,7 @@ test "the same holds for parcels of any shape" (seed: u64) {
   roads = Coverage([], pieces.grid.bounds.widened(1))
   lots = merge.merged(pieces, roads, Minimum { area: plan.min_area, frontage: 0 })
   expect lots.list.all(lot => lot.area >= plan.min_area)
-  compare_with_steps(
-    traced(lots, roads, plan),
-    traced(lots, roads, Plan { ..plan, is_stepped: true }),
-  )
+  check_tracing(lots, roads, plan)
 }
 
 // Roads that are drawn at random mostly miss the tract or are refused, so each case tries several.
@@ -338,10 +343,7 @@ test "so do the lines between parcels of any shape" (seed: u64) {
   }
 
   lots = merge.merged(Regions.of(Grid { bounds, labels }), roads, plan.minimum())
-  compare_with_steps(
-    traced(lots, roads, plan),
-    traced(lots, roads, Plan { ..plan, is_stepped: true }),
-  )
+  check_tracing(lots, roads, plan)
 }
 
 test "the generated roads are sometimes accepted, and sometimes refused" {
@@ -430,4 +432,95 @@ test "the generated cuts are sometimes made, and sometimes refused" {
   cases = List.filled_by(10, seed => Case { strips, spacing: :seven, seed: u64(seed), min_area: 2 })
   expect 15 <= cases.sum(case => case.check_cuts(case.plan(is_stepped: true))) <= 45
   expect cases.sum(case => case.accepted_plans().sum(plan => case.check_cuts(plan))) >= 10
+}
+
+fn meadow(seed: u64, min_area: Int) -> Survey {
+  land = tract.parse("0 0\n90 0\n90 70\n0 70")
+  Survey.new(land, Plan { density: 15.0, seed, min_area, is_stepped: false })
+}
+
+fn Survey.after(self, cut: Cut) -> Survey {
+  Survey.new(@tract, Plan { ..@plan, splits: @plan.splits + [cut.split()] })
+}
+
+fn Survey.stepped(self) -> Survey { Survey.new(@tract, Plan { ..@plan, is_stepped: true }) }
+
+fn Survey.lines_between(self, parcel: Int, other: Int) -> List<Course> {
+  @parcels[parcel - 1].courses().filter(line => line.neighbour is :parcel(next) and next == other)
+}
+
+fn Cut.misses(self, lines: [Course]) -> Bool {
+  ends = lines.flat_map(line => [@across(line.from), @across(line.to)])
+  ends.all(end => end < @at) or ends.all(end => end > @at)
+}
+
+fn Cut.check_other_lines(self, before: Survey, after: Survey) {
+  stepped = before.stepped()
+  drawn =
+    Set.of(after.parcels.flat_map(parcel => parcel.courses()).map(line => (line.from, line.to)))
+  for parcel in before.parcels {
+    for line in parcel.courses() {
+      :parcel(other) = line.neighbour else continue
+      is_clear = (parcel.number != @parcel and other != @parcel)
+        or @misses(
+          before.lines_between(parcel.number, other) + stepped.lines_between(parcel.number, other)
+        )
+      if is_clear { expect drawn.has((line.from, line.to)) }
+    }
+  }
+}
+
+// The two parts share one line, which is on the cut's grid line.
+fn Cut.check_is_straight(self, before: Survey, after: Survey) {
+  (whole, stepped) = (before.stepped().parcels[@parcel - 1], after.stepped().parcels)
+  parts = stepped.filter(part => {
+    (corner, heading) = (part.boundary[0], part.boundary[0].step_toward(part.boundary[1]))
+    holds(whole.boundary, trace.square_between(corner, heading, heading.turned_right()))
+  })
+
+  expect parts.size == 2
+  lines = after.lines_between(parts[0].number, parts[1].number)
+  expect lines.map(line => (@across(line.from), @across(line.to))) == [(@at, @at)]
+}
+
+test "a cut is drawn straight, and the boundaries that it doesn't meet stay as they were" {
+  seed = u64(each(0..20))
+  var rng = random.new(seed), plat = meadow(seed, min_area: 20)
+  for _ in 0..10 {
+    cut = Cut.random(edit rng, plat.parcels)
+    after = plat.after(cut) catch SplitError(_) { continue }
+    cut.check_is_straight(plat, after)
+    cut.check_other_lines(plat, after)
+    plat = after
+  }
+
+  expect plat.plan.splits.size > 0
+}
+
+// Each of these parcels has a boundary that straightens differently from its other end.
+test "they stay even if a part is now numbered after a neighbour that the whole came before" {
+  (seed, cut) = each(
+    (57, Cut { parcel: 7, is_north_south: false, at: 23 }),
+    (257, Cut { parcel: 9, is_north_south: true, at: 77 }),
+    (549, Cut { parcel: 6, is_north_south: true, at: 28 }),
+  )
+  plat = meadow(u64(seed), min_area: 200)
+  cut.check_other_lines(plat, plat.after(cut))
+}
+
+test "no lines cross after any cut of a parcel of any shape" (seed: u64) {
+  var rng = random.new(seed), labels = List<Label>()
+  for _ in 0..100 { labels.push(u32(1 + rng.below(3))) }
+  pieces = Regions.of(Grid { bounds: Bounds { west: 0, south: 0, east: 10, north: 10 }, labels })
+  roads = Coverage([], pieces.grid.bounds.widened(1))
+  lots = merge.merged(pieces, roads, Minimum { area: 1 + rng.below(12), frontage: 0 })
+
+  parcel = 1 + rng.below(lots.list.size)
+  for at in 1..10 {
+    for is_north_south in [true, false] {
+      splits: List<Split> = [Cut { parcel, is_north_south, at }.split()]
+      plan = Plan { density: 1.0, seed, min_area: 1, is_stepped: false, splits }
+      check_tracing(lots, roads, plan) catch SplitError(_) {}
+    }
+  }
 }
