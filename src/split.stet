@@ -1,10 +1,12 @@
 // Cuts a finished parcel in two, along a grid line that the user chose.
+part proofs/split
+
 import system
 import ./blocks { Minimum }
 import ./coverage { Coverage }
-import ./frontage
-import ./geometry { Point }
-import ./grid { Grid, Label, Number }
+import ./frontage { frontage_of, is_known_around }
+import ./geometry { Bounds, Point }
+import ./grid { Grid, Label, Number, has_no_hole, keeps_together, outside, x_at, y_at }
 import ./regions { Regions }
 
 type Side = west | east | south | north
@@ -77,6 +79,43 @@ fn Split.refused(self, reason: Refusal) -> SplitError { SplitError { split: self
 // else the number that it had.
 pub data Renumbered { lots: Regions, origins: List<Number> }
 
+// Whether each region would do as a parcel.
+pub spec fn are_parcels(lots: Regions, roads: [Bounds], minimum: Minimum) -> Bool {
+  lots.grid.is_whole() and lots.have_no_holes() and every k, lot in lots.list {
+    lot.area >= minimum.area
+      and frontage_of(lots.grid.squares_of(k + 1), lots.grid.bounds, roads) >= minimum.frontage
+  }
+}
+
+// Whether a square is east or north of the line.
+spec fn Split.is_high(self, bounds: Bounds, index: Int) -> Bool {
+  if @axis == :x { x_at(bounds, index) >= @at } else { y_at(bounds, index) >= @at }
+}
+
+// Whether two squares share a parcel afterward just if they did before, and weren't on opposite
+// sides of the line in the parcel that's cut.
+spec fn Split.parts_only_its_parcel(self, before: Grid, after: Grid) -> Bool {
+  grid.is_same_land(after, before) and every i, label in before.labels {
+    every j, other in before.labels {
+      is_parted = label == @parcel and @is_high(before.bounds, i) != @is_high(before.bounds, j)
+      (after.labels[i] == after.labels[j]) == (label == other and not is_parted)
+    }
+  }
+}
+
+spec fn Split.has_land_on(self, lots: Grid, is_high: Bool) -> Bool {
+  any i, label in lots.labels { label == @parcel and @is_high(lots.bounds, i) == is_high }
+}
+
+// Whether each parcel lies within the one that's given as its origin.
+spec fn Renumbered.comes_from(self, before: Grid) -> Bool {
+  grid.is_same_land(@lots.grid, before)
+    and @origins.size == @lots.list.size
+    and every i, label in @lots.grid.labels {
+      label == outside or @origins[label - 1] == before.labels[i]
+    }
+}
+
 // Makes the cuts in order. It takes the lots so that their grid can be freed.
 pub fn cut_all(
   take lots: Regions,
@@ -84,8 +123,18 @@ pub fn cut_all(
   roads: Coverage,
   minimum: Minimum,
 ) -> Renumbered {
+  proved require are_parcels(lots, roads.rectangles, minimum)
+  proved require is_known_around(roads, lots.grid.bounds)
+  claim if splits.is_empty() { succeeds and identical(result.lots, old lots) }
+  claim if succeeds { are_parcels(result.lots, roads.rectangles, minimum) }
+  claim if succeeds { result.comes_from((old lots).grid) }
+
   var origins = List.filled_by(lots.list.size, k => Number(k + 1)), parcels = lots
-  for split in splits {
+  for done, split in splits {
+    invariant are_parcels(parcels, roads.rectangles, minimum)
+    invariant Renumbered { lots: parcels, origins }.comes_from((old lots).grid)
+    invariant done > 0 or identical(parcels, old lots)
+
     Renumbered { lots: parts, origins: latest } = split.cut(parcels, roads, minimum)
     origins = latest.map(number => origins[number - 1])
     parcels = parts
@@ -96,13 +145,28 @@ pub fn cut_all(
 
 // Each part has to do as a parcel as it is, since merging it would change another parcel.
 fn Split.cut(self, take lots: Regions, roads: Coverage, minimum: Minimum) -> Renumbered {
+  proved require are_parcels(lots, roads.rectangles, minimum)
+  proved require is_known_around(roads, lots.grid.bounds)
+  claim if succeeds { @parts_only_its_parcel((old lots).grid, result.lots.grid) }
+  claim if succeeds {
+    @has_land_on((old lots).grid, false) and @has_land_on((old lots).grid, true)
+  }
+
+  claim if succeeds { are_parcels(result.lots, roads.rectangles, minimum) }
+  claim if succeeds { result.comes_from((old lots).grid) }
+
   if @parcel > lots.list.size { fail @refused(:no_such_parcel(lots.list.size)) }
   (low, high) = (Label(@parcel), Label(lots.list.size + 1))
   halved = @relabel(lots, high)
   parts = Regions.of(halved)
   frontages = frontage.measure(parts, roads)
   labels = parts.list.map(part => halved.labels[part.first])
-  for (label, side, other_side) in [(low, @axis.low, @axis.high), (high, @axis.high, @axis.low)] {
+  halves = [(low, @axis.low, @axis.high), (high, @axis.high, @axis.low)]
+  spec cutting = Cutting { split: self, lots: old lots, halved, parts, labels }
+  for done, (label, side, other_side) in halves {
+    invariant done < 1 or cutting.is_one_parcel(low, roads.rectangles, minimum)
+    invariant done < 2 or cutting.is_one_parcel(high, roads.rectangles, minimum)
+
     k = labels.find(label) else fail @refused(:all_on(other_side))
     pieces = labels.count(other => other == label)
     if pieces > 1 { fail @refused(:in_pieces(side, pieces)) }
@@ -111,12 +175,15 @@ fn Split.cut(self, take lots: Regions, roads: Coverage, minimum: Minimum) -> Ren
     }
   }
 
+  proof cutting_is_right(cutting, roads.rectangles, minimum)
   origins = labels.map(label => Number(if label == high { low } else { label }))
   Renumbered { lots: parts, origins }
 }
 
 // Gives the parcel's squares that are east or north of the line a label of their own.
 fn Split.relabel(self, take lots: Regions, high: Label) -> Grid {
+  claim @has_halved((old lots).grid, result, high)
+
   squares = lots.grid
   labels = List.filled_by(squares.labels.size, index => {
     label = squares.labels[index]
