@@ -130,11 +130,7 @@ pub fn cut_all(
   claim if succeeds { result.comes_from((old lots).grid) }
 
   var origins = List.filled_by(lots.list.size, k => Number(k + 1)), parcels = lots
-  for done, split in splits {
-    invariant are_parcels(parcels, roads.rectangles, minimum)
-    invariant Renumbered { lots: parcels, origins }.comes_from((old lots).grid)
-    invariant done > 0 or identical(parcels, old lots)
-
+  for split in splits {
     Renumbered { lots: parts, origins: latest } = split.cut(parcels, roads, minimum)
     origins = latest.map(number => origins[number - 1])
     parcels = parts

@@ -48,6 +48,7 @@ proof fn each_label_is_one_part(cutting: Cutting, i: Int, j: Int) {
   (halved, parts) = (cutting.halved.labels, cutting.parts.grid.labels)
   if halved[i] != halved[j] or halved[i] == outside { return }
   if cutting.is_half(halved[i]) {
+    // The cut was refused unless each half is one part.
     only_one(cutting.labels, halved[i], parts[i] - 1, parts[j] - 1)
   } else {
     others = range_list(0, parts.size).map(at => {
@@ -86,7 +87,6 @@ proof fn has_a_way_out(
   grid.square_has_index(lots, x, y)
   if lots.bounds.has_square(next_x, next_y) {
     has_a_way_out(split, lots, walls, marks, is_high, next_x, next_y)
-    grid.square_has_index(lots, next_x, next_y)
     grid.shares_side_if_beside(
       lots,
       grid.index_at(lots.bounds, x, y),
@@ -110,10 +110,10 @@ proof fn half_has_no_hole(split: Split, lots: Grid, whole: [Bool], half: [Bool],
     prove every i in 0..marks.size {
       if split.is_high(lots.bounds, i) != is_high { not marks[i] }
     } by {
-      grid.index_has_square(lots, i)
       has_a_way_out(split, lots, half, marks, is_high, x_at(lots.bounds, i), y_at(lots.bounds, i))
     }
 
+    // So no mark is in the other half, and the whole parcel would shut them in.
     prove grid.is_shut_in(marks, lots.bounds, whole)
   }
 }
