@@ -3,6 +3,7 @@ import ./blocks
 import ./course { Course }
 import ./grid { outside }
 import ./roads
+import ./split { Split }
 import ./survey { Plan, RoadPlan }
 import ./tract
 import ./viewer { Element }
@@ -79,7 +80,16 @@ fn road_sample(at: Int, is_stepped: Bool = false) -> Drawn {
   Drawn(Survey(tract.parse(outline), plan))
 }
 
+fn split_sample(is_stepped: Bool) -> Drawn {
+  whole = road_sample(0, is_stepped).plat
+  splits = ["1:x=40", "3:y=137"].filter_map(text => Split.read(text))
+  plat = Survey(whole.tract, Plan { ..whole.plan, splits })
+  expect plat.parcels.size == whole.parcels.size + 2
+  Drawn(plat)
+}
+
 fn each_sample() -> Drawn {
+  if each(false, true) { return split_sample(each(false, true)) }
   if each(false, true) {
     return road_sample(each(0..road_samples.size), each(false, true))
   }
