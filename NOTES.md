@@ -26,7 +26,7 @@
 - Roads are refused for the first of these: a malformed line or a rectangle with no area; a stretch inside the tract with no edge on the outline; no land left; a block that's under the minimum area or frontage. The message gives the north-west corner of the first square of the first such stretch or block. With roads, a minimum area above the tract's is refused as a block's.
 - A split is refused if there's no such parcel, or if either part would be empty, in several pieces, or under the minimum area or frontage, even a default one. Nothing is merged to mend it. The message is about the first such split, and its west or south part is checked first.
 - A split's numbers may have a sign, and be of any size. Its `x` or `y` is in lower case, and it has no spaces.
-- Where a cut meets the boundary between two parcels, all of that boundary is straightened afresh. Every other line keeps its corners, however the parcels are renumbered.
+- Where a cut meets the boundary between two parcels, all of that boundary is straightened afresh. A boundary that no cut meets keeps its corners, however the parcels are renumbered.
 - The density is above 0, and at most 10,000, which is one cell for each square.
 - Coordinates are within 1,000,000,000 of 0, and the outline's width times its height is at most 1,000,000,000. Those keep the arithmetic and the labels in range.
 - Bearings are quadrant bearings to the second, and a line along the grid is just North, East, South or West. Lengths and shares are rounded to two places, with a half going up, so the shares may not add up to 100%.

@@ -7,6 +7,7 @@ Build it with `stet build`, which writes tmp/main. Then:
     tmp/main examples/ranch.txt -o tmp/plat.svg
     tmp/main examples/ranch.txt -o tmp/plat.svg --density 12 --seed 7 --min-area 400
     tmp/main examples/ranch.txt -o tmp/plat.svg --density 10 --roads examples/ranch-roads.txt --min-frontage 20
+    tmp/main examples/ranch.txt -o tmp/plat.svg --density 10 --roads examples/ranch-roads.txt --min-frontage 20 --split 3:x=178
     printf '0 0\n12 0\n12 9\n0 9\n' | tmp/main - --density 400 --stepped --courses
 
 The area table is printed, and is on the plat too. An outline has one corner on each line, in order, as `x y` or `x, y`, and `#` begins a comment. x runs east and y runs north. Each side has to follow a grid line, and the outline can't touch itself.
@@ -19,6 +20,7 @@ The area table is printed, and is on the plat too. An outline has one corner on 
 | `--min-area N` | Anything smaller is merged into a neighbour (a third of 10,000 / density). |
 | `--roads FILE` | The roads, as rectangles. See below. |
 | `--min-frontage N` | With `--roads`, a parcel with less frontage is merged into a neighbour (1). |
+| `--split 4:x=1150` | Cut parcel 4 along a grid line, which may also be like `y=900`. See below. |
 | `--stepped` | Draw boundaries along the edges of the squares. |
 | `--courses` | Also print each parcel's corners, bearings and lengths. |
 
@@ -31,12 +33,17 @@ A parcel's frontage is the number of its unit edges that have either kind of roa
 
 Roads are refused if a stretch inside the tract doesn't reach the outline, if they cover the whole tract, or if they leave a block of land that's under the minimum area or frontage.
 
+## Splits
+`--split 4:x=1150` cuts parcel 4 of the finished subdivision into the squares west of x = 1150 and those east of it. `--split 4:y=900` does the same, south and north. The coordinate is the outline's own, and may be negative. No other parcel gains or loses any land, and the parcels are numbered afresh. You can give the option several times, and each number is the one that the parcel has after the cuts before it. The cut is drawn straight, and a straightened boundary that it meets may be drawn a little differently.
+
+Both parts have to be proper parcels: in one piece, and with at least the minimum area and frontage. If they wouldn't be, or there's no such parcel, or the line misses it, the run says why and saves nothing. With roads, that means cutting so that each part keeps some of the frontage.
+
 ## Limits
 A parcel's number is written inside it, so on a very thin one, such as 400 by 1, the boundary hides it.
 
 The sheet grows with the number of parcels, and not of lines. So with `--stepped` and large parcels, half or more of the tags can be left off the map, and those lines are only in the line table.
 
-A run that needs too much memory isn't refused at the start, and goes on until the memory is gone. A tract of 10,000 by 10,000 units, with 50,000 parcels, takes 20 to 30 seconds and 1.2 GB, with or without `-o`. That's 12 bytes for each square of the rectangle around the tract. The largest square tract takes about 3 minutes and 12 GB. A long strip one unit wide takes up to 65 bytes a square. A density of 10,000 takes about 450, or 2,900 with `-o`. A grid of roads adds a byte for each square of a square tract, and up to two thirds to the time.
+A run that needs too much memory isn't refused at the start, and goes on until the memory is gone. A tract of 10,000 by 10,000 units, with 50,000 parcels, takes 20 to 30 seconds and 1.2 GB, with or without `-o`. That's 12 bytes for each square of the rectangle around the tract. The largest square tract takes about 3 minutes and 12 GB. A long strip one unit wide takes up to 65 bytes a square. A density of 10,000 takes about 450, or 2,900 with `-o`. A grid of roads adds a byte for each square of a square tract, and up to two thirds to the time. Each split goes over the whole tract again, which takes about 2 seconds at 10,000 by 10,000, and no more memory.
 
 ## How sure it is
 **Proved,** of every survey that's made. The longer proofs are in src/proofs/.
@@ -46,13 +53,15 @@ A run that needs too much memory isn't refused at the start, and goes on until t
 - Every parcel is at least the minimum area. Without roads, a minimum is refused if it's above the tract's area, and only then.
 - With roads, a parcel's frontage is the count of its squares' edges that have road beyond them, and is at least the minimum frontage.
 - Parcels are numbered in the reading order of their first squares.
+- A cut that's made turns the parcel it names into just two: its squares on one side of the line, and those on the other. Every other parcel keeps exactly its squares, and the road is untouched. The rest of this list holds after any splits.
 - A parcel's polygon closes, its shoelace area is the parcel's count of squares, and each of its corners is on the rim of those squares.
 - With `--stepped`, the polygon encloses each of the parcel's squares, and no other.
 
 **Where the proofs stop**
 - They start from the outline and the roads as they were read, and end at the polygons, before anything is printed or drawn.
 - They don't show that the parcels follow the cells, or that only parcels that are short of area or frontage are merged. One parcel for each block would meet them.
-- They don't show when roads are refused. Refusing all roads would meet them.
+- They don't show when roads or splits are refused. Refusing them all would meet them.
+- They show what one cut does, and not that each `--split` is carried out in its turn.
 - A straightened polygon has the right area, and its corners are on the rim. Where its lines go between those corners is only tested.
 - They don't show that a run ends, or that no index or sum is out of range. One that was would stop the run.
 
@@ -61,7 +70,8 @@ A run that needs too much memory isn't refused at the start, and goes on until t
 
 **Only tested**
 - Reading the outline, the roads and the options, and which cell each square is in.
-- Which roads are refused, and with what message.
+- Which roads and splits are refused, and with what message.
+- That the splits are made in the order given, that a cut is drawn straight, and that the boundaries it doesn't meet are drawn as before.
 - That only parcels that are short of area or frontage are merged, which neighbour each joins, and that a parcel takes in no more than it surrounds.
 - That neighbours share their lines, that no two lines cross, that lines along a road stay as they are and none cuts into one, and that straight lines stay within 2 units of the steps.
 - Bearings, lengths, the printed tables and what a line adjoins, and that a rerun gives the same plat.
