@@ -25,8 +25,12 @@ test "nothing else is a split" {
   expect fields_of(each("0:x=5", "-1:x=5")) is none
 }
 
+fn is_rectangle(picture: Str) -> Bool { Set.of(picture.words().map(row => row.size)).size == 1 }
+
 // The parcels after a cut, or else why it's refused.
 fn after_cutting(picture: Str, text: Str, area: Int = 1, frontage: Int = 0) -> Text {
+  require is_rectangle(picture)
+
   split = Split.read(text) else panic("the split is well formed")
   lots = Regions.of(grid_of(picture))
   parts = split.cut(lots, roads_of(picture), Minimum { area, frontage }) catch e { return "{e}" }
