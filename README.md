@@ -46,32 +46,32 @@ The sheet grows with the number of parcels, and not of lines. So with `--stepped
 A run that needs too much memory isn't refused at the start, and goes on until the memory is gone. A tract of 10,000 by 10,000 units, with 50,000 parcels, takes 20 to 30 seconds and 1.2 GB, with or without `-o`. That's 12 bytes for each square of the rectangle around the tract. The largest square tract takes about 3 minutes and 12 GB. A long strip one unit wide takes up to 65 bytes a square. A density of 10,000 takes about 450, or 2,900 with `-o`. A grid of roads adds a byte for each square of a square tract, and up to two thirds to the time. Each split goes over the whole tract again, which takes about 2 seconds at 10,000 by 10,000, and no more memory.
 
 ## How sure it is
-**Proved,** of every survey that's made. The longer proofs are in src/proofs/.
-- The tract's squares are those with an odd number of the outline's sides due west of them. Each is in one of the roads' rectangles, or else in exactly one parcel. No square of road is in a parcel, and nor is any outside the tract.
-- A parcel's area is its count of squares, and the road's is the count of the tract's squares that it covers. Together they add up to the count for the tract.
+**Proved,** of every survey that's made, with or without splits. The longer proofs are in src/proofs/.
+- Every square inside the outline is road if the roads cover it, and otherwise is in exactly one parcel. No parcel has a square of road, or one outside the outline.
+- A parcel's area is its count of squares, and so is the area of the road inside the tract. Together they add up to the tract's count of squares.
 - A parcel's squares are connected, side to side, and have no hole.
-- Every parcel is at least the minimum area. Without roads, a minimum is refused if it's above the tract's area, and only then.
+- Every parcel is at least the minimum area. Without roads, a tract is refused as too small if it's under that minimum, and only then.
 - With roads, a parcel's frontage is the count of its squares' edges that have road beyond them, and is at least the minimum frontage.
 - Parcels are numbered in the reading order of their first squares.
-- A cut that's made turns the parcel it names into just two: its squares on one side of the line, and those on the other. Every other parcel keeps exactly its squares, and the road is untouched. The rest of this list holds after any splits.
-- A parcel's polygon closes, its shoelace area is the parcel's count of squares, and each of its corners is on the rim of those squares.
+- A single cut turns the parcel it names into just two: its squares on one side of the line, and those on the other. That cut moves no square into or out of any other parcel or the road.
+- A parcel's polygon closes, its shoelace area is the parcel's count of squares, and each of its corners is on the edge of the land that those squares make.
 - With `--stepped`, the polygon encloses each of the parcel's squares, and no other.
 
 **Where the proofs stop**
-- They start from the outline and the roads as they were read, and end at the polygons, before anything is printed or drawn.
-- They don't show that the parcels follow the cells, or that only parcels that are short of area or frontage are merged. One parcel for each block would meet them.
+- They start from the outline, the roads and the options as they were read, and end at the polygons, before anything is printed or drawn.
+- They're mostly about squares. Without `--stepped`, they give a polygon's area and put its corners on the parcel's edge, but don't say where its lines go. So it's only tested that the parcels as drawn don't overlap, leave gaps or cut into a road.
+- They don't show that the parcels follow the cells of the noise, or that only parcels that are short of area or frontage are merged. One parcel for each block of land would meet them.
 - They don't show when roads or splits are refused. Refusing them all would meet them.
-- They show what one cut does, and not that each `--split` is carried out in its turn.
-- A straightened polygon has the right area, and its corners are on the rim. Where its lines go between those corners is only tested.
+- They show what one cut does, and don't compare one run with another. So it's only tested that adding a `--split` keeps the rest of the plat that you had, and that the cuts made are just the ones you gave, in your order.
 - They don't show that a run ends, or that no index or sum is out of range. One that was would stop the run.
 
 **Checked on every run,** which stops before it writes anything if this fails
 - The count of the tract's squares equals its outline's shoelace area. So that check is the last link from the parcels' total to the outline's area.
 
 **Only tested**
-- Reading the outline, the roads and the options, and which cell each square is in.
+- Reading the outline, the roads and the options, working out the default minimum area, and which cell each square is in.
 - Which roads and splits are refused, and with what message.
-- That the splits are made in the order given, that a cut is drawn straight, and that the boundaries it doesn't meet are drawn as before.
+- That a cut is drawn straight, and that the boundaries it doesn't meet are drawn as before.
 - That only parcels that are short of area or frontage are merged, which neighbour each joins, and that a parcel takes in no more than it surrounds.
 - That neighbours share their lines, that no two lines cross, that lines along a road stay as they are and none cuts into one, and that straight lines stay within 2 units of the steps.
 - Bearings, lengths, the printed tables and what a line adjoins, and that a rerun gives the same plat.
