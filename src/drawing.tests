@@ -2,9 +2,10 @@ import vectors { vec2 }
 import ./blocks
 import ./course { Course }
 import ./grid { outside }
+import ./report
 import ./roads
 import ./split { Split }
-import ./survey { Plan, RoadPlan }
+import ./survey { Plan, RoadPlan, default_min_area }
 import ./tract
 import ./viewer { Element }
 
@@ -490,4 +491,125 @@ test "an alley's name leaves room for the tags of its sides" {
   drawn = Drawn(Survey(tract.parse("0 0\n200 0\n200 100\n0 100"), plan))
   expect drawn.sheet.all("road-name").size == 1
   expect drawn.sheet.all("tag").size == 4 and drawn.tabled(drawn.lines()).size == 4
+}
+
+// The least and greatest y of the part of a segment that's within `reach` of x = 0, if any is.
+fn heights_within(reach: F64, a: Spot, b: Spot) -> (F64, F64)? {
+  if min(a.x, b.x) >= reach or max(a.x, b.x) <= -reach { return none }
+  ys = [a, b].map(end => {
+    x = end.x.clamp(-reach, reach)
+    if x == end.x { end.y } else { a.y + (b.y - a.y) * (x - a.x) / (b.x - a.x) }
+  })
+
+  (min(ys[0], ys[1]), max(ys[0], ys[1]))
+}
+
+// The bearings and lengths that have another line between them and their own. Two lines may be far
+// less than a pixel apart, so heights above a line are worked out from the whole units.
+fn Drawn.cut_off_words(self) -> List<Text> {
+  lines = @lines()
+  var found = List<Text>()
+  for label in @sheet.all("course") {
+    own = @line_under(label, lines)
+    along = (@spot(own.to) - @spot(own.from)).normalize_or_zero()
+    for word in label.children {
+      letters = characters(word)
+      middle = letters[0].mix(letters[letters.size - 1], 0.5)
+      height = (middle - @spot(own.from)).cross(along)
+      is_cut_off = lines.any(other => {
+        ends = [other.from, other.to].map(end => {
+          units = F64(own.to.minus(own.from).cross(end.minus(own.from))) / own.length()
+          vec2((@spot(end) - middle).dot(along), units * @scale / height)
+        })
+
+        heights_within(2.5 * F64(letters.size), ends[0], ends[1]) is some((low, high))
+          and high > 0.0
+          and low < 1.0
+      })
+
+      if is_cut_off { found.push(word.text) }
+    }
+  }
+
+  found
+}
+
+const forty_acres = "0 0\n1320 0\n1320 1320\n0 1320"
+
+fn large_lots(
+  outline: Str,
+  lane: Str? = none,
+  min_area: Int? = none,
+  splits: [Split] = [],
+) -> Drawn {
+  land = tract.parse(outline)
+  Drawn(Survey(land, Plan {
+    density: 0.03,
+    seed: 1,
+    min_area: min_area else default_min_area(land, 0.03),
+    is_stepped: false,
+    roads: lane.map(text => RoadPlan { rectangles: roads.parse(text), min_frontage: 1 }),
+    splits: copy splits,
+  }))
+}
+
+test "no length is written across a narrow lane" {
+  drawn = large_lots(forty_acres, lane: "0 660 1320 662")
+  expect report.area_table(drawn.plat) == """
+    Parcel     Area    Share  Frontage
+         1   384368   22.06%       737
+         2   484192   27.79%       583
+         3   231078   13.26%       271
+         4   405533   23.27%       469
+         5   234589   13.46%       580
+      Road     2640    0.15%         -
+     Total  1742400  100.00%         -
+
+    """
+  expect drawn.cut_off_words() == []
+  tabled = drawn.tabled(drawn.lines()).values()
+  for line in drawn.plat.lines().filter(line => line.neighbour == :road) {
+    expect tabled.any(row => row.from == line.from and row.to == line.to)
+  }
+}
+
+test "nor across a narrow notch in the outline" {
+  drawn = large_lots("{forty_acres}\n0 662\n900 662\n900 660\n0 660")
+  expect report.area_table(drawn.plat) == """
+    Parcel     Area    Share
+         1   213421   12.26%
+         2   513886   29.52%
+         3   170947    9.82%
+         4   205735   11.82%
+         5   231078   13.28%
+         6   158262    9.09%
+         7   247271   14.21%
+     Total  1740600  100.00%
+
+    """
+  expect drawn.cut_off_words() == []
+}
+
+test "nor across a thin parcel" {
+  splits = ["1:y=1319"].filter_map(text => Split.read(text))
+  drawn = large_lots(forty_acres, min_area: 1, splits: splits)
+  expect report.area_table(drawn.plat) == """
+    Parcel     Area    Share
+         1      704    0.04%
+         2   393196   22.57%
+         3    66106    3.79%
+         4   194862   11.18%
+         5    17855    1.02%
+         6    54907    3.15%
+         7   187571   10.77%
+         8   265092   15.21%
+         9   205735   11.81%
+        10   247271   14.19%
+        11    33518    1.92%
+        12    75582    4.34%
+        13        1    0.00%
+     Total  1742400  100.00%
+
+    """
+  expect drawn.cut_off_words() == []
 }
