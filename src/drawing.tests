@@ -4,7 +4,7 @@ import ./course { Course }
 import ./grid { outside }
 import ./report
 import ./roads
-import ./split { Split }
+import ./split { Split, SplitError }
 import ./survey { Plan, RoadPlan, default_min_area }
 import ./tract
 import ./viewer { Element }
@@ -255,12 +255,11 @@ fn Drawn.tabled(self, lines: [Course]) -> Map<Text, Course> {
   by_tag
 }
 
-test "every line has its bearing and length once, along the line or in the line table" {
-  drawn = each_sample()
-  lines = drawn.lines()
-  var described = drawn.tabled(lines).values()
-  for label in drawn.sheet.all("course") {
-    line = drawn.line_under(label, lines)
+fn Drawn.expect_each_line_described(self) {
+  lines = @lines()
+  var described = @tabled(lines).values()
+  for label in @sheet.all("course") {
+    line = @line_under(label, lines)
     expect label.children.map(word => word.text) == [line.bearing(), line.length_text()]
     described.push(line)
 
@@ -271,6 +270,11 @@ test "every line has its bearing and length once, along the line or in the line 
   }
 
   expect described.size == lines.size and Set.of(described) == Set.of(lines)
+  expect @cut_off_words() == []
+}
+
+test "every line has its bearing and length once, along the line or in the line table" {
+  each_sample().expect_each_line_described()
 }
 
 test "the lines that are described include those where a road meets the outline" {
@@ -612,4 +616,69 @@ test "nor across a thin parcel" {
 
     """
   expect drawn.cut_off_words() == []
+}
+
+// A long tract is drawn at anything from two pixels for each unit to a quarter of one. Its narrow
+// part starts at the west end, and `reach` says how many eighths of the way along it goes.
+type Narrows = lane | notch | thin_parcel | step
+type Hundreds = Int where 4 <= it <= 30
+type Eighths = Int where 1 <= it <= 8
+type Gap = Int where 1 <= it <= 6
+
+data LongTract {
+  narrows: Narrows,
+  length: Hundreds,
+  reach: Eighths,
+  gap: Gap,
+  is_upright: Bool,
+  is_divided: Bool,
+  seed: u64,
+}
+
+fn LongTract.survey(self) -> Survey {
+  (length, height) = (100 * @length, 2 * @length + 20)
+  (reach, middle) = (length * @reach / 8, height / 2)
+  inlet = min(reach, length - 1)
+  west_end: List<(Int, Int)> = match @narrows {
+    :notch => [
+      (0, height),
+      (0, middle + @gap),
+      (inlet, middle + @gap),
+      (inlet, middle),
+      (0, middle),
+    ]
+    :step => [(inlet, height), (inlet, @gap), (0, @gap)]
+    else => [(0, height)]
+  }
+
+  corners = [(0, 0), (length, 0), (length, height)] + west_end
+  land = tract.parse(corners.map(((x, y)) => @place(x, y)).join("\n"))
+  density = if @is_divided { 40_000.0 / F64(land.area) } else { 0.000001 }
+  var plan = Plan { density, seed: @seed, min_area: 1, is_stepped: false }
+  if @narrows == :lane {
+    rectangles = roads.parse("{@place(0, middle)} {@place(reach, middle + @gap)}")
+    plan.roads = RoadPlan { rectangles, min_frontage: 1 }
+  }
+
+  whole = Survey(land, plan)
+  if @narrows != :thin_parcel { return whole }
+
+  // The first parcel that can lose a strip along the side does.
+  for parcel in whole.parcels {
+    cut = "{parcel.number}:{if @is_upright { "x" } else { "y" }}={@gap}"
+    plan.splits = [Split.read(cut) else panic("it's well formed")]
+    return Survey(land, plan) catch SplitError(_) { continue }
+  }
+
+  whole
+}
+
+fn LongTract.place(self, x: Int, y: Int) -> Text {
+  if @is_upright { "{y} {x}" } else { "{x} {y}" }
+}
+
+test "no line lies between a bearing or length and its own, however close they are" (
+  long: LongTract,
+) {
+  Drawn(long.survey()).expect_each_line_described()
 }
