@@ -10,7 +10,7 @@
 4. Parcels are numbered in the reading order of their first squares, and a rerun gives the same plat.
 5. Neighbours agree on the line between them, no two lines cross, and no line cuts into a road.
 6. Every line's bearing and length is on the plat, including where a road crosses the outline.
-7. The plat is to scale with north up, and each number, bearing and tag is at the parcel or line that it describes.
+7. The plat is to scale with north up, and each number, bearing and tag is at the parcel or line that it describes. No other line lies between a bearing or length and its own, however close the two are.
 8. With roads, every parcel has at least the minimum frontage, and the table gives its true frontage.
 9. A split makes two parcels of one, along its grid line, and moves no land into or out of any other parcel or the road.
 

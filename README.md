@@ -24,7 +24,7 @@ The area table is printed, and is on the plat too. An outline has one corner on 
 | `--stepped` | Draw boundaries along the edges of the squares. |
 | `--courses` | Also print each parcel's corners, bearings and lengths. |
 
-Unless you ask for `--stepped`, the staircase between two parcels becomes a few straight lines. They end on grid points, stay within 2 units of the steps, and are bent so that neither parcel gains or loses any area. A line that has no room for its bearing and length is listed in the plat's line table, under a tag such as L7.
+Unless you ask for `--stepped`, the staircase between two parcels becomes a few straight lines. They end on grid points, stay within 2 units of the steps, and are bent so that neither parcel gains or loses any area. A bearing and length go on either side of their line, with no other line between. A line that has no such place for them is listed in the plat's line table, under a tag such as L7.
 
 ## Roads
 A roads file has one rectangle on each line, as two opposite corners in any order: `x1 y1 x2 y2` or `x1, y1, x2, y2`. Comments are as in an outline, and rectangles may overlap. Road inside the tract belongs to no parcel. Road outside it takes no land, and may be any size.
@@ -76,4 +76,4 @@ A run that needs too much memory isn't refused at the start, and goes on until t
 - That neighbours share their lines, that no two lines cross, that lines along a road stay as they are and none cuts into one, and that straight lines stay within 2 units of the steps.
 - Bearings, lengths, the printed tables and what a line adjoins, and that a rerun gives the same plat.
 - That the plat is saved whole, never over the outline or the roads file, and apart from the printed tables.
-- The drawing. The tests read the finished SVG, and measure where the polygons, roads, corners, numbers, bearings, tags, tables and scale bar are. They estimate the size of the text, and don't render it.
+- The drawing. The tests read the finished SVG, and measure where the polygons, roads, corners, numbers, bearings, tags, tables and scale bar are, and that no other line lies between a bearing or length and its own. They estimate the size of the text, and don't render it.

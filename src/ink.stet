@@ -1,8 +1,12 @@
 // Keeps track of what's on the sheet, so that a label can find a clear place.
+import vectors { vec2 }
 import ./sheet { Spot, distance_to_segment }
 
 // All that's within `radius` of a segment. This is close enough to the shape of a line or a word.
 pub data Stroke { from: Spot, to: Spot, radius: F64 }
+
+// The rectangle between a line and the middle of a word that's written along it.
+pub data Gap { from: Spot, to: Spot, word: Spot, word_width: F64 }
 
 // Each stroke is listed under every tile of the sheet that it may reach.
 pub type Ink { by_tile: Map<(Int, Int), List<Stroke>> = Map() }
@@ -16,9 +20,18 @@ pub fn Ink.add(edit self, stroke: Stroke) {
 }
 
 pub fn Ink.is_clear(self, stroke: Stroke) -> Bool {
-  not stroke.tiles().any(tile => {
-    @by_tile.get(tile) is some(others) and others.any(other => other.overlaps(stroke))
-  })
+  not @any_near(stroke, other => other.overlaps(stroke))
+}
+
+// Whether any stroke runs through a gap. Its radius doesn't count, and nor does touching an edge,
+// as the gap's own line does.
+pub fn Ink.enters(self, gap: Gap) -> Bool {
+  radius = gap.word_width / 2.0 + distance_to_segment(gap.word, gap.from, gap.to)
+  @any_near(Stroke { from: gap.word, to: gap.word, radius }, other => other.enters(gap))
+}
+
+fn Ink.any_near(self, stroke: Stroke, is_wanted: fn(Stroke) -> Bool) -> Bool {
+  stroke.tiles().any(tile => @by_tile.get(tile) is some(others) and others.any(is_wanted))
 }
 
 // Adds all of the strokes if there's room for each, and returns whether it did.
@@ -61,4 +74,25 @@ fn Stroke.separates(self, other: Stroke) -> Bool {
 
 fn Stroke.distance_to_ends(self, other: Stroke) -> F64 {
   min(distance_to_segment(other.from, @from, @to), distance_to_segment(other.to, @from, @to))
+}
+
+fn Stroke.enters(self, gap: Gap) -> Bool {
+  (from, to) = (gap.measure(@from), gap.measure(@to))
+  (middle, half) = (gap.measure(gap.word).x, gap.word_width / 2.0 / (gap.to - gap.from).length())
+
+  // A word may end just where its line does, and rounding mustn't carry it past the corner.
+  (low, high) = (vec2(max(middle - half, 0.0), 0.0), vec2(min(middle + half, 1.0), 1.0))
+  overlap = (from.max(to) - low).min(high - from.min(to))
+  if overlap.x <= 0.0 or overlap.y <= 0.0 { return false }
+
+  corners = [low, vec2(low.x, high.y), high, vec2(high.x, low.y)]
+  sides = corners.map(corner => (to - from).cross(corner - from))
+  sides.any(side => side < 0.0) and sides.any(side => side > 0.0)
+}
+
+// x goes from 0 to 1 along the line, and y from 0 on the line to 1 at the word. The line's own ends
+// come out exactly, so no tolerance is needed, which a close enough line would slip under.
+fn Gap.measure(self, spot: Spot) -> Spot {
+  (step, offset) = (@to - @from, spot - @from)
+  vec2(step.dot(offset) / step.dot(step), step.cross(offset) / step.cross(@word - @from))
 }

@@ -5,7 +5,7 @@ import vectors { vec2 }
 import ./course { Course }
 import ./geometry { Point }
 import ./grid { Label }
-import ./ink { Ink, Stroke }
+import ./ink { Gap, Ink, Stroke }
 import ./paving { Strip }
 import ./sheet { Frame, Spot, px }
 import ./survey { Parcel, Survey }
@@ -127,7 +127,8 @@ fn road_name(spot: Spot, angle: Int) -> Html {
     """
 }
 
-// Writes the bearing on one side of the line and the length on the other, if there's room.
+// Writes the bearing on one side of the line and the length on the other, if there's room. Text
+// can clear a line that's very close to its own, so the gap between them has to be empty too.
 fn description(edit page: Ink, line: Course, frame: Frame) -> Html? {
   (from, to) = (frame.spot(line.from), frame.spot(line.to))
   (bearing, length) = (line.bearing(), line.length_text())
@@ -142,10 +143,10 @@ fn description(edit page: Ink, line: Course, frame: Frame) -> Html? {
   for shift in [0.0, -0.25, 0.25, -0.5, 0.5] {
     middle = from.mix(to, 0.5) + along.scale(shift * spare)
     for offset in [-text_offset, text_offset] {
-      strokes = [
-        text_stroke(bearing, middle + down.scale(offset), along),
-        text_stroke(length, middle - down.scale(offset), along),
-      ]
+      words = [(bearing, middle + down.scale(offset)), (length, middle - down.scale(offset))]
+      gaps = words.map(((text, word)) => Gap { from, to, word, word_width: text_width(text) })
+      if gaps.any(gap => page.enters(gap)) { continue }
+      strokes = words.map(((text, word)) => text_stroke(text, word, along))
       if not page.add_if_clear(strokes) { continue }
 
       angle = along.y.atan2(along.x).to_degrees()

@@ -33,6 +33,14 @@ test "every line has its bearing and length once, on the map or in the line tabl
   expect (on_map + in_table).sorted() == wanted.sorted()
 }
 
+test "a line that's close to another for part of its length is described along the rest" {
+  land = tract.parse("0 0\n2000 0\n2000 100\n1200 100\n1200 1\n0 1")
+  plat = Survey(land, Plan { density: 0.000001, seed: 1, min_area: 1, is_stepped: false })
+  lettering = letter(plat, Frame(plat))
+  expect lettering.parts.map(words_in).has(["West", "2000.00"])
+  expect lettering.line_rows().any(row => row[1..] == ["(0, 1)", "East", "1200.00"])
+}
+
 test "a short line is tagged on the map, and the table says where it starts" {
   land = tract.parse("0 0\n200 0\n200 100\n100 100\n100 99\n0 99")
   plat = Survey(land, Plan { density: 1.0, seed: 1, min_area: land.area, is_stepped: false })
