@@ -1,5 +1,6 @@
 // These tests run the real main on a simulated machine.
 import server/scenarios { CommandResult, check_all_or_nothing, read_file, run_command, write_file }
+import ./viewer
 
 const field = "0 0\n40 0\n40 30\n0 30\n"
 
@@ -675,5 +676,83 @@ test "a malformed split is a bad command line" with scenarios {
   with_tool(() => {
     ran = run_command("- --min-area 20 --split {value}", input: yard)
     expect ran.exit_code == 2 and ran.stdout == "" and ran.stderr.contains("--split")
+  })
+}
+
+// The lines of the saved plat's heading that come between the minimums and the map's corner.
+fn lines_of_splits() -> List<Text> {
+  plat = viewer.open(read_file("a.svg") else panic("the plat was saved"))
+  lines = plat.only("heading").named("text").map(line => line.text)
+  copy lines[4..lines.size - 3]
+}
+
+fn with_forty_acres(options: Str) -> CommandResult {
+  outline = "0 0\n1320 0\n1320 1320\n0 1320\n"
+  rectangles = "-100 -60 1500 0\n630 0 690 1320\n0 630 1320 690\n"
+  with_roads(outline, rectangles, "--density 0.23 --min-frontage 100 {options}")
+}
+
+test "the plat's heading gives its split" with scenarios {
+  stdout = """
+    Parcel     Area    Share  Frontage
+         1    75555    4.34%       120
+         2   150768    8.65%       260
+         3   168158    9.65%       420
+         4    81868    4.70%       208
+         5    91795    5.27%       129
+         6    96118    5.52%       286
+         7    71319    4.09%       512
+         8    16479    0.95%       271
+         9    41740    2.40%       314
+        10    68439    3.93%       303
+        11    91884    5.27%       136
+        12    21734    1.25%       250
+        13    16757    0.96%       284
+        14    36887    2.12%       308
+        15    63624    3.65%       300
+        16    17687    1.02%       205
+        17    80893    4.64%       189
+        18    99700    5.72%       251
+        19    47558    2.73%       303
+        20    38698    2.22%       155
+        21    66820    3.83%       241
+        22    56420    3.24%       121
+        23    44080    2.53%       297
+        24    42619    2.45%       437
+      Road   154800    8.88%         -
+     Total  1742400  100.00%         -
+
+    """
+  with_tool(() => {
+    expect with_forty_acres("--split 1:y=1200 -o a.svg") == CommandResult { stdout }
+    expect lines_of_splits() == ["Splits: 1:y=1200"]
+  })
+}
+
+test "it gives them in order, with their numbers written plainly" with scenarios {
+  stdout = """
+    Parcel  Area    Share
+         1    45   41.67%
+         2    35   32.41%
+         3    28   25.93%
+     Total   108  100.00%
+
+    """
+  with_tool(() => {
+    expect run_command("- -o a.svg --min-area 20 --split 1:x=+5 --split 2:y=04", input: yard)
+      == CommandResult { stdout }
+    expect lines_of_splits() == ["Splits: 1:x=5, 2:y=4"]
+  })
+}
+
+test "a long list of splits goes on over more lines" with scenarios {
+  splits = List.filled_by(30, k => "{k + 1}:x={2 * k + 2}")
+  options = "--density 0.000001 --min-area 1 --split {splits.join(" --split ")}"
+  rows = List.filled_by(31, k => "{k + 1}".pad_start(6) + "    20    3.23%\n")
+  with_tool(() => {
+    expect run_command("- -o a.svg {options}", input: "0 0\n62 0\n62 10\n0 10\n").stdout
+      == "Parcel  Area    Share\n{rows.join("")} Total   620  100.00%\n"
+    expect lines_of_splits().size > 1
+    expect lines_of_splits().join(" ") == "Splits: {splits.join(", ")}"
   })
 }
