@@ -327,15 +327,17 @@ fn box_around(spots: [Spot]) -> (Spot, Spot) {
   (low, high)
 }
 
-test "everything is on the sheet, and the map, the heading and the tables are apart" {
-  picture = each_sample().sheet
+fn expect_blocks_apart(picture: Element) {
   (width, height) = (picture.number("width"), picture.number("height"))
   expect picture.tag.get("viewbox") == "0 0 {width.to_fixed(1)} {height.to_fixed(1)}"
   expect box_around(extremes(picture)) == (vec2(0.0, 0.0), vec2(width, height))
 
   map = ["tract", "course", "tag"].flat_map(class => picture.all(class)).flat_map(extremes)
   blocks = [picture.only("heading")] + picture.all("table")
-  boxes = [box_around(map)] + blocks.map(block => box_around(extremes(block)))
+  expect_apart([box_around(map)] + blocks.map(block => box_around(extremes(block))))
+}
+
+fn expect_apart(boxes: [(Spot, Spot)]) {
   for at, (low, high) in boxes {
     for (other_low, other_high) in boxes[..at] {
       expect low.x > other_high.x
@@ -344,6 +346,57 @@ test "everything is on the sheet, and the map, the heading and the tables are ap
         or high.y < other_low.y
     }
   }
+}
+
+test "everything is on the sheet, and the map, the heading and the tables are apart" {
+  expect_blocks_apart(each_sample().sheet)
+}
+
+// The box around a line of the heading, in a wide serif type that's 14 pixels high.
+fn heading_box(line: Element) -> (Spot, Spot) {
+  var width = 0.0
+  for letter in line.text.chars {
+    width += match letter {
+      '=' => 11.8
+      ' ' | ',' | ':' | '-' => 4.8
+      else => 9.0
+    }
+  }
+
+  (line.spot() - vec2(0.0, 13.0), line.spot() + vec2(width, 4.0))
+}
+
+type Cuts = Int where 1 <= it <= 150
+
+test "the heading lists any number of splits, on the sheet and clear of all else" (
+  count: Cuts,
+  is_far: Bool,
+  has_road: Bool,
+) {
+  west = if is_far { -1_000_000_000 } else { -20 }
+  east = west + count + 1
+  cuts = List.filled_by(count, k => "{k + 1}:x={west + k + 1}")
+  var plan = Plan { density: 0.000001, seed: 1, min_area: 1, is_stepped: false }
+  plan.splits = cuts.filter_map(text => Split.read(text))
+  if has_road {
+    plan.roads = RoadPlan { rectangles: roads.parse("{west} -1 {east} 0"), min_frontage: 1 }
+  }
+
+  picture = viewer.open(svg(Survey(tract.parse("{west} 0\n{east} 0\n{east} 2\n{west} 2"), plan)))
+  heading = picture.only("heading")
+  listed = heading.named("text").filter(line => line.text.has('='))
+  expect listed.map(line => line.text).join(" ") == "Splits: {cuts.join(", ")}"
+
+  expect_blocks_apart(picture)
+  others = heading.named("text").filter(line => not line.text.has('=')).map(heading_box)
+    + (picture.all("key") + picture.all("table")).map(block => box_around(extremes(block)))
+    + [box_around(heading.named("rect").flat_map(extremes))]
+  for (low, high) in listed.map(heading_box) {
+    expect high.x < picture.number("width") and high.y < picture.number("height")
+    for other in others { expect_apart([(low, high), other]) }
+  }
+
+  expect_apart(listed.map(heading_box))
 }
 
 test "a table's cells are in rows and columns, and none is written over another" {
@@ -396,7 +449,7 @@ test "no bearing, length or tag is written over another" {
 const path_commands = ascii_set("Mlvz ")
 
 test "the north arrow points up, at its N" {
-  heading = viewer.open(svg(sample(30.0, 100))).only("heading")
+  heading = each(viewer.open(svg(sample(30.0, 100))), split_sample(false).sheet).only("heading")
   north = heading.named("text").first_where(word => word.text == "N") else panic("it has an N")
   expect heading.named("path").size == 2
   for half in heading.named("path") {

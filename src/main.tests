@@ -756,3 +756,57 @@ test "a long list of splits goes on over more lines" with scenarios {
     expect lines_of_splits().join(" ") == "Splits: {splits.join(", ")}"
   })
 }
+
+// The options that someone would type, who had only the saved plat's heading to go by.
+fn options_in_heading() -> Text {
+  plat = viewer.open(read_file("a.svg") else panic("the plat was saved"))
+  words = plat.only("heading").named("text").flat_map(line => line.text.words().list())
+  var options = ""
+  for at in 1..words.size {
+    (name, value) = (words[at - 1].lower_ascii(), words[at].replace(",", ""))
+    match name {
+      "density" | "seed" => options.add(" --{name} {value}")
+      "area" | "frontage" => options.add(" --min-{name} {value}")
+      else => if value.has('=') { options.add(" --split {value}") }
+    }
+  }
+
+  options
+}
+
+type Few = Int where 1 <= it <= 4
+type Offset = Int where -19 <= it <= 19
+
+data Cut { parcel: Few, is_north_south: Bool, at: Offset, is_padded: Bool }
+
+type Cuts = List<Cut> where it.size <= 10
+
+data Choices { sevenths: u8, seed: u64, min_area: Few?, min_frontage: Few?, cuts: Cuts }
+
+fn Cut.option(self) -> Text {
+  (axis, sign) = (if @is_north_south { "x" } else { "y" }, if @at < 0 { "-" } else { "+" })
+  if not @is_padded { return " --split {@parcel}:{axis}={@at}" }
+  " --split +0{@parcel}:{axis}={sign}0{@at.abs()}"
+}
+
+test "the heading's settings give the same parcels and numbers again" (choices: Choices)
+    with scenarios {
+  with_tool(() => {
+    write_file("tract.txt", "-20 -20\n20 -20\n20 20\n-20 20\n")
+    write_file("roads.txt", "-20 20 20 21\n-20 -21 20 -20\n")
+    roads = if choices.min_frontage is none { "" } else { " --roads roads.txt" }
+    land = "tract.txt --courses{roads}"
+
+    var options = " --density {(F64(choices.sevenths) + 0.001) / 7.0} --seed {choices.seed}"
+    if choices.min_area is some(area) { options.add(" --min-area {area}") }
+    if choices.min_frontage is some(edges) { options.add(" --min-frontage {edges}") }
+    for cut in choices.cuts {
+      if run_command(land + options + cut.option()).exit_code == 0 { options.add(cut.option()) }
+    }
+
+    first = run_command("{land}{options} -o a.svg")
+    expect first.exit_code == 0
+    expect run_command("{land}{options_in_heading()} -o b.svg") == first
+    expect read_file("b.svg") == read_file("a.svg")
+  })
+}
