@@ -7,7 +7,7 @@
 1. No land is lost or sold twice. Every square of the tract is in exactly one parcel or the road, and their areas add up to the tract's.
 2. A parcel's boundary closes around its own land, and its shoelace area is the area in the table.
 3. Every parcel is in one piece, and is at least the minimum area.
-4. Parcels are numbered in the reading order of their first squares, and a rerun gives the same plat.
+4. Parcels are numbered in the reading order of their first squares, and a rerun gives the same plat. The heading's settings, with the same outline and roads, give the same parcels and numbers again.
 5. Neighbours agree on the line between them, no two lines cross, and no line cuts into a road.
 6. Every line's bearing and length is on the plat, including where a road crosses the outline.
 7. The plat is to scale with north up, and each number, bearing and tag is at the parcel or line that it describes. No other line lies between a bearing or length and its own, however close the two are.
@@ -26,6 +26,7 @@
 - Roads are refused for the first of these: a malformed line or a rectangle with no area; a stretch inside the tract with no edge on the outline; no land left; a block that's under the minimum area or frontage. The message gives the north-west corner of the first square of the first such stretch or block. With roads, a minimum area above the tract's is refused as a block's.
 - A split is refused if there's no such parcel, or if either part would be empty, in several pieces, or under the minimum area or frontage, even a default one. Nothing is merged to mend it. The message is about the first such split, and its west or south part is checked first.
 - A split's numbers may have a sign, and be of any size. Its `x` or `y` is in lower case, and it has no spaces.
+- The heading writes a split's numbers with no plus sign or leading zeros. A long list goes on over more lines, which break only between splits, and the sheet grows to hold them.
 - Where a cut meets the boundary between two parcels, all of that boundary is straightened afresh. A boundary that no cut meets keeps its corners, however the parcels are renumbered.
 - The density is above 0, and at most 10,000, which is one cell for each square.
 - Coordinates are within 1,000,000,000 of 0, and the outline's width times its height is at most 1,000,000,000. Those keep the arithmetic and the labels in range.

@@ -34,7 +34,7 @@ A parcel's frontage is the number of its unit edges that have either kind of roa
 Roads are refused if a stretch inside the tract doesn't reach the outline, if they cover the whole tract, or if they leave a block of land that's under the minimum area or frontage.
 
 ## Splits
-`--split 4:x=1150` cuts parcel 4 of the finished subdivision into the squares west of x = 1150 and those east of it. `--split 4:y=900` does the same, south and north. The coordinate is the outline's own, and may be negative. No other parcel gains or loses any land, and the parcels are numbered afresh. You can give the option several times, and each number is the one that the parcel has after the cuts before it. The cut is drawn straight, and a straightened boundary that it meets may be drawn a little differently.
+`--split 4:x=1150` cuts parcel 4 of the finished subdivision into the squares west of x = 1150 and those east of it. `--split 4:y=900` does the same, south and north. The coordinate is the outline's own, and may be negative. No other parcel gains or loses any land, and the parcels are numbered afresh. You can give the option several times, and each number is the one that the parcel has after the cuts before it. The cut is drawn straight, and a straightened boundary that it meets may be drawn a little differently. The plat's heading lists the splits in your order, as in `Splits: 1:x=5, 2:y=4`, so a rerun with its settings gives the same parcels and numbers.
 
 Both parts have to be proper parcels: in one piece, and with at least the minimum area and frontage. If they wouldn't be, or there's no such parcel, or the line misses it, the run says why and saves nothing. With roads, that means cutting so that each part keeps some of the frontage.
 
@@ -74,6 +74,6 @@ A run that needs too much memory isn't refused at the start, and goes on until t
 - That a cut is drawn straight, and that the boundaries it doesn't meet are drawn as before.
 - That only parcels that are short of area or frontage are merged, which neighbour each joins, and that a parcel takes in no more than it surrounds.
 - That neighbours share their lines, that no two lines cross, that lines along a road stay as they are and none cuts into one, and that straight lines stay within 2 units of the steps.
-- Bearings, lengths, the printed tables and what a line adjoins, and that a rerun gives the same plat.
+- Bearings, lengths, the printed tables and what a line adjoins, that a rerun gives the same plat, and that the heading's settings give the same parcels.
 - That the plat is saved whole, never over the outline or the roads file, and apart from the printed tables.
 - The drawing. The tests read the finished SVG, and measure where the polygons, roads, corners, numbers, bearings, tags, tables and scale bar are, and that no other line lies between a bearing or length and its own. They estimate the size of the text, and don't render it.

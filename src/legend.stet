@@ -1,8 +1,10 @@
 // The title, north arrow, scale bar and tables, which go to the right of the map.
 import markup
 import vectors { vec2 }
+import unicode/wrapping
 import ./geometry { Point }
 import ./sheet { Frame, Spot, px }
+import ./split { Split }
 import ./survey { Survey }
 
 // The first row has the columns' headings.
@@ -11,24 +13,31 @@ pub data Table { title: Text, rows: List<List<Text>> }
 const top = 50.0
 const heading_width = 380.0
 const heading_height = 230.0
+const heading_line_height = 20.0
+const heading_char_width = 9.0
 const bar_left = 60.0
 const row_height = 17.0
 const char_width = 7.0
 const cell_gap = 16.0
 const column_gap = 36.0
 
-// Returns the legend, and the width of the sheet with it. The tables run down the sheet, and carry
+// Returns the legend, and the size of the sheet with it. The tables run down the sheet, and carry
 // on in as many columns as they need.
 pub fn draw(
   plat: Survey,
   frame: Frame,
   tables: [Table],
   has_bands: Bool = false,
-) -> (List<Html>, F64) {
+) -> (List<Html>, Spot) {
   map = frame.size()
-  var parts: List<Html> = [heading(plat, frame)]
-  if has_bands { parts.push(key_to_bands(frame)) }
-  var pen = vec2(map.x, top + heading_height)
+
+  // The splits push the rest of the legend down, and the sheet grows by as much.
+  splits = split_lines(plat.plan.splits)
+  drop = F64(splits.size) * heading_line_height
+  bottom = map.y + drop
+  var parts: List<Html> = [heading(plat, frame, splits, drop)]
+  if has_bands { parts.push(key_to_bands(frame, drop)) }
+  var pen = vec2(map.x, top + heading_height + drop)
 
   // On a tiny tract, a bar of one unit is wider than the rest of the heading.
   var right = map.x + max(heading_width, bar_left + F64(bar_units(frame)) * frame.scale)
@@ -37,7 +46,7 @@ pub fn draw(
     var rest = listing.rows[1..]
     while not rest.is_empty() {
       // The title and the headings take two rows.
-      room = ((map.y - top - pen.y) / row_height).floor() - 2.0
+      room = ((bottom - top - pen.y) / row_height).floor() - 2.0
       if room < 1.0 {
         pen = vec2(right + column_gap, top + row_height)
         continue
@@ -51,7 +60,7 @@ pub fn draw(
     }
   }
 
-  (parts, right + top)
+  (parts, vec2(right + top, bottom))
 }
 
 // Where each column of cells ends, measured from the table's left.
@@ -88,7 +97,16 @@ fn cells(row: [Text], edges: [F64], y: F64) -> Html {
 
 fn cell(text: Str, right: F64) -> Html { "<tspan x=\"{px(right)}\">{text}</tspan>" }
 
-fn heading(plat: Survey, frame: Frame) -> Html {
+// The heading's list of splits, which only breaks between them.
+fn split_lines(splits: [Split]) -> List<Text> {
+  if splits.is_empty() { return [] }
+  text = "Splits: " + splits.map(split => split.plain_text()).join(", ")
+  wrapping.at_spaces(text, heading_width, words => F64(words.size) * heading_char_width)
+}
+
+fn heading_line(text: Str, y: F64) -> Html { "<text y=\"{y}\">{text}</text>\n" }
+
+fn heading(plat: Survey, frame: Frame, splits: [Text], drop: F64) -> Html {
   parcels = plat.parcels.size.with_noun("parcel", "parcels")
   origin = Point { x: frame.bounds.west, y: frame.bounds.south }
   frontage = if plat.plan.roads is some(roads) {
@@ -97,6 +115,10 @@ fn heading(plat: Survey, frame: Frame) -> Html {
     ""
   }
 
+  listed = List.filled_by(
+    splits.size,
+    at => heading_line(splits[at], 118.0 + F64(at) * heading_line_height),
+  )
   units = bar_units(frame)
   (bar, half) = (px(F64(units) * frame.scale), px(F64(units) * frame.scale / 2.0))
   """
@@ -105,21 +127,21 @@ fn heading(plat: Survey, frame: Frame) -> Html {
     <text y="58">{parcels} on {plat.tract.area.with_commas()} square units</text>
     <text y="78">Density {plat.plan.density}, seed {plat.plan.seed}</text>
     <text y="98">Minimum area {plat.plan.min_area.with_commas()}{frontage}</text>
-    <text y="118">The map's south-west corner is at {origin}</text>
-    <path class="rule" d="M12 152l10 38l-10 -9l-10 9z"/><path d="M12 152v29l-10 9z"/>
-    <text x="7" y="147">N</text>
-    <rect class="rule" x="{bar_left}" y="180" width="{bar}" height="7"/>
-    <rect x="{bar_left}" y="180" width="{half}" height="7"/>
-    <text x="{bar_left}" y="173">{units.with_noun("unit", "units")}</text>
+    {listed}<text y="{118.0 + drop}">The map's south-west corner is at {origin}</text>
+    <path class="rule" d="M12 {152.0 + drop}l10 38l-10 -9l-10 9z"/><path d="M12 {152.0 + drop}v29l-10 9z"/>
+    <text x="7" y="{147.0 + drop}">N</text>
+    <rect class="rule" x="{bar_left}" y="{180.0 + drop}" width="{bar}" height="7"/>
+    <rect x="{bar_left}" y="{180.0 + drop}" width="{half}" height="7"/>
+    <text x="{bar_left}" y="{173.0 + drop}">{units.with_noun("unit", "units")}</text>
     </g>
 
     """
 }
 
 // This goes between the heading's text and the scale bar.
-fn key_to_bands(frame: Frame) -> Html {
+fn key_to_bands(frame: Frame, drop: F64) -> Html {
   """
-    <g class="key" transform="translate({px(frame.size().x + bar_left)} {px(top + 132.0)})">
+    <g class="key" transform="translate({px(frame.size().x + bar_left)} {px(top + 132.0 + drop)})">
     <rect width="30" height="15"/><text x="38" y="12">Road outside the tract, not to scale</text></g>
 
     """

@@ -26,6 +26,9 @@ pub Split is Shown {
   fn text(self) -> Text { "{@written.0}:{@written.1}" }
 }
 
+// The split with no plus sign or leading zeros.
+pub fn Split.plain_text(self) -> Text { "{@parcel}:{@axis.name}={@at}" }
+
 pub Split is FromText {
   misfit = "must be like 4:x=1150 or 4:y=900, with a parcel number of at least 1"
 

@@ -35,3 +35,7 @@ printf '%s\n' '-1000000000 0' '-999997000 0' '-999997000 10' '-1000000000 10' > 
 cuts=$(awk 'BEGIN { for (k = 1; k < 1000; k++) printf "--split %d:x=%d\n", k, 3 * k - 1000000000 }')
 areas --density 0.00001 --min-area 30 $cuts > found
 awk 'BEGIN { for (k = 0; k < 1000; k++) print 30 }' | cmp - found
+
+# The heading lists them all, in order.
+grep -o '[0-9]*:x=-[0-9]*' plat.svg | sed 's/^/--split /' > listed
+echo "$cuts" | cmp - listed
