@@ -81,6 +81,10 @@ pub fn Tract.new(corners: [Point]) -> Tract {
 fn first_revisit(outline: [Point], bounds: Bounds, edit steps: ProofOnly<List<Point>>) -> Point? {
   proved require outline.size > 0 and steps == [outline[0]] and follows_grid(outline)
   proved require every corner in outline { bounds.has_corner(corner) }
+
+  // The limit on squares has to limit this walk too, which keeps a mark for each corner of one.
+  proved require (bounds.width() + 1) * (bounds.height() + 1)
+    <= 4 * bounds.width() * bounds.height()
   claim if result is none {
     is_simple_walk(steps, bounds)
       and steps.first() == outline.first()

@@ -41,6 +41,51 @@ test "an outline that isn't a simple ring of grid lines is refused" {
   expect parse("0 0\n1 0\n2 0\n3 0") fails OutlineError.touches_itself(Point { x: 2, y: 0 })
 }
 
+type Place = Int where -4 <= it <= 4
+
+type Places = List<Place> where 1 <= it.size <= 8
+
+// How many times a closed path along a line leaves a place, whether it turns there or not.
+fn times_leaving(places: [Int], place: Int) -> Int {
+  var count = 0
+  for at, from in places {
+    to = places[(at + 1) % places.size]
+    if from <= place < to or to < place <= from { count += 1 }
+  }
+
+  count
+}
+
+test "an outline along one grid line is refused, at a point that it passes twice" (
+  places: Places,
+  across: Place,
+  is_upright: Bool,
+  is_long: Bool,
+) {
+  along = places.map(place => if is_long { place * 250_000_000 } else { place })
+  corners = along.map(at => if is_upright {
+    Point { x: across, y: at }
+  } else {
+    Point { x: at, y: across }
+  })
+
+  var ring = along + [along[0]]
+  ring.dedup()
+  _ = Tract.new(corners) catch e {
+    if ring.size < 5 {
+      expect e is :too_few_corners
+      return
+    }
+
+    :touches_itself(Point { x, y }) = e else panic("it's refused as {e}")
+    (at, beside) = if is_upright { (y, x) } else { (x, y) }
+    expect beside == across and times_leaving(along, at) >= 2
+    return
+  }
+
+  panic("it's accepted")
+}
+
 test "an outline with too many squares to label is refused" {
   far = each(31_623, 1_000_000_000)
   expect parse("0 0\n{far} 0\n{far} {far}\n0 {far}") fails OutlineError.too_large
