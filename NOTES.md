@@ -30,6 +30,7 @@
 - Where a cut meets the boundary between two parcels, all of that boundary is straightened afresh. A boundary that no cut meets keeps its corners, however the parcels are renumbered.
 - The density is above 0, and at most 10,000, which is one cell for each square.
 - Coordinates are within 1,000,000,000 of 0, and the outline's width times its height is at most 1,000,000,000. Those keep the arithmetic and the labels in range.
+- An outline of four or more corners that all lie on one grid line is refused at once, as touching itself. The point named is one unit before it first turns back.
 - Bearings are quadrant bearings to the second, and a line along the grid is just North, East, South or West. Lengths and shares are rounded to two places, with a half going up, so the shares may not add up to 100%.
 - `--courses` goes clockwise around each parcel. On the plat, a shared line runs clockwise around the lower-numbered parcel, and a line where a road meets the outline runs clockwise around the tract.
 - A line along a road is never straightened, and ends wherever frontage begins or ends. It doesn't end where a road inside the tract gives way to one outside.

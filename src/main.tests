@@ -56,6 +56,8 @@ test "says what's wrong with an outline" with scenarios {
     expect run_command("-", input: "0 0\n4 0") == refusal("an outline needs at least four corners")
     expect run_command("-", input: "0 1\n2 1\n2 0\n1 0\n1 2\n0 2")
       == refusal("the outline touches itself at (1, 1)")
+    expect run_command("-", input: "-1000000000 0\n1000000000 0\n5 0\n0 0\n")
+      == refusal("the outline touches itself at (999999999, 0)")
     expect run_command("-", input: "0 0\n40000 0\n40000 40000\n0 40000")
       == refusal("the outline's width times its height is more than 1,000,000,000")
   })

@@ -68,6 +68,10 @@ pub fn Tract.new(corners: [Point]) -> Tract {
   }
 
   bounds = Bounds.around(outline)
+  if bounds.width() == 0 or bounds.height() == 0 {
+    fail OutlineError.touches_itself(first_retraced(outline))
+  }
+
   if bounds.width() * bounds.height() > max_squares { fail OutlineError.too_large }
   var steps: ProofOnly<List<Point>> = proof_only([outline[0]])
   if first_revisit(outline, bounds, edit steps) is some(point) {
@@ -75,6 +79,17 @@ pub fn Tract.new(corners: [Point]) -> Tract {
   }
 
   Tract { outline, bounds, area: shoelace(outline).abs() / 2, steps }
+}
+
+// An outline along one grid line has to turn back, and then goes over its last unit again.
+fn first_retraced(outline: [Point]) -> Point {
+  for at in 1..outline.size - 1 {
+    corner = outline[at]
+    back = corner.step_toward(outline[at - 1])
+    if back == corner.step_toward(outline[at + 1]) { return corner.plus(back) }
+  }
+
+  panic("a flat outline turns back before it closes")
 }
 
 // Walks the outline a unit at a time, and returns the first point that it reaches twice.
