@@ -15,7 +15,7 @@ The area table is printed, and is on the plat too. An outline has one corner on 
 | Option | |
 |-|-|
 | `-o FILE` | Where to save the plat. Without it, only the table is printed. With `-o /dev/stdout`, the tables go to standard error. |
-| `--density N` | About how many parcels to make in 10,000 square units (5). |
+| `--density N` | About how many parcels to make in 10,000 square units (5). With few roads, you get far fewer. See below. |
 | `--seed N` | Each seed gives a different subdivision (1). |
 | `--min-area N` | Anything smaller is merged into a neighbour (a third of 10,000 / density). |
 | `--roads FILE` | The roads, as rectangles. See below. |
@@ -30,6 +30,8 @@ Unless you ask for `--stepped`, the staircase between two parcels becomes a few 
 A roads file has one rectangle on each line, as two opposite corners in any order: `x1 y1 x2 y2` or `x1, y1, x2, y2`. Comments are as in an outline, and rectangles may overlap. Road inside the tract belongs to no parcel. Road outside it takes no land, and may be any size.
 
 A parcel's frontage is the number of its unit edges that have either kind of road on the other side. The area table gains a column for it, and a row for the road inside the tract. In `--courses`, a line along a road adjoins `Road`. The plat shades and names the tract's roads, and has a paler band wherever a road runs along the outside of the outline.
+
+Land that's far from a road is merged into the parcels that reach one. So few roads give fewer parcels than the density asks for, and very uneven ones, and the run doesn't warn of it. A tract of 1,320 by 1,320 has 881 parcels by default. With just one road along its south side it has 26, and the largest is over a quarter of the tract.
 
 Roads are refused if a stretch inside the tract doesn't reach the outline, if they cover the whole tract, or if they leave a block of land that's under the minimum area or frontage.
 
