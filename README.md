@@ -43,7 +43,7 @@ Both parts have to be proper parcels: in one piece, and with at least the minimu
 ## Limits
 A parcel's number is written inside it, so on a very thin one, such as 400 by 1, the boundary hides it.
 
-The sheet grows with the number of parcels, and not of lines. So with `--stepped` and large parcels, half or more of the tags can be left off the map, and those lines are only in the line table.
+The sheet grows with the number of parcels, and not of lines. So where parcels have many short lines, any number of the tags can be left off the map, up to nearly all of them, with or without `--stepped`. Those lines are only in the line table, which says where each starts. It's likeliest with `--stepped`, a ragged outline, or few roads. On a tract of 5,280 by 5,280, with one road along its south side and `--min-frontage 200`, the line table has 3,865 lines, and only 718 are tagged on the map.
 
 A run that needs too much memory isn't refused at the start, and goes on until the memory is gone. A tract of 10,000 by 10,000 units, with 50,000 parcels, takes 20 to 30 seconds and 1.2 GB, with or without `-o`. That's 12 bytes for each square of the rectangle around the tract. The largest square tract takes about 3 minutes and 12 GB. A long strip one unit wide takes up to 65 bytes a square. A density of 10,000 takes about 450, or 2,900 with `-o`. A grid of roads adds a byte for each square of a square tract, and up to two thirds to the time. Each split goes over the whole tract again, which takes about 2 seconds at 10,000 by 10,000, and no more memory.
 
