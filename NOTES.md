@@ -1,8 +1,5 @@
 # Notes
 
-## Open questions
-- Should a split be let off the minimum area or frontage? The ticket doesn't say so, and rules 3 and 8 hold for every parcel, so such a split is refused. Lowering a minimum to get it through can change the rest of the plat.
-
 ## Rules that must always hold
 1. No land is lost or sold twice. Every square of the tract is in exactly one parcel or the road, and their areas add up to the tract's.
 2. A parcel's boundary closes around its own land, and its shoelace area is the area in the table.
@@ -24,7 +21,7 @@
 - A minimum area above the tract's is refused. The default is rounded up, and is never above the tract's. Roads don't change the default, so a small tract with a road in it may need `--min-area`.
 - On a line of the roads file, as of an outline, either commas or spaces part the numbers, and not a mix. So `0,4 12,6` is malformed.
 - Roads are refused for the first of these: a malformed line or a rectangle with no area; a stretch inside the tract with no edge on the outline; no land left; a block that's under the minimum area or frontage. The message gives the north-west corner of the first square of the first such stretch or block. With roads, a minimum area above the tract's is refused as a block's.
-- A split is refused if there's no such parcel, or if either part would be empty, in several pieces, or under the minimum area or frontage, even a default one. Nothing is merged to mend it. The message is about the first such split, and its west or south part is checked first.
+- A split is refused if there's no such parcel, or if either part would be empty, in several pieces, or under the minimum area or frontage, even a default one. A split is never let off those minimums, and nothing is merged to mend it. The message is about the first such split, and its west or south part is checked first.
 - A split's numbers may have a sign, and be of any size. Its `x` or `y` is in lower case, and it has no spaces.
 - The heading writes a split's numbers with no plus sign or leading zeros. A long list goes on over more lines, which break only between splits, and the sheet grows to hold them.
 - Where a cut meets the boundary between two parcels, all of that boundary is straightened afresh. A boundary that no cut meets keeps its corners, however the parcels are renumbered.

@@ -673,6 +673,14 @@ test "a split may not leave a part with no frontage" with scenarios {
   })
 }
 
+test "a split is never let off the minimum frontage, however large the parcel" with scenarios {
+  why = "its south part would be under the minimum frontage of 100, with 69"
+  with_tool(() => {
+    expect with_forty_acres("--split 4:y=1000")
+      == refusal("can't split parcel 4 along y=1000: {why}")
+  })
+}
+
 test "a malformed split is a bad command line" with scenarios {
   value = each("1:x=5.5", "1:z=5", "x=5", "0:x=5", "-1:x=5")
   with_tool(() => {
