@@ -39,6 +39,37 @@ test "reads the outline from a file or from standard input" with scenarios {
   })
 }
 
+test "an outline may run clockwise, be closed, and have commas and comments" with scenarios {
+  outline = """
+    # An L, clockwise
+    -40, -30
+    -40, 90  # north-west
+
+    20, 90
+    20, 20
+    110, 20
+    110, -30
+    -40, -30
+
+    """
+  stdout = """
+    Parcel   Area    Share
+         1   1835   15.68%
+         2   1119    9.56%
+         3   1948   16.65%
+         4   1859   15.89%
+         5    816    6.97%
+         6   2486   21.25%
+         7    668    5.71%
+         8    969    8.28%
+     Total  11700  100.00%
+
+    """
+  with_tool(() => {
+    expect run_command("-", input: outline) == CommandResult { stdout }
+  })
+}
+
 test "a density that's out of range is refused" with scenarios {
   density = each("0", "-1", "10001", "nan", "inf")
   with_tool(() => {
@@ -51,6 +82,8 @@ test "says what's wrong with an outline" with scenarios {
     expect run_command("lost") == refusal("\"lost\": no such file or folder")
     expect run_command("-", input: "0 0\n4 0\n4 3\n1 3")
       == refusal("the side from (1, 3) to (0, 0) slants, but each side has to follow a grid line")
+    expect run_command("-", input: "0 0\n12 0\n12 9\n3 9\n")
+      == refusal("the side from (3, 9) to (0, 0) slants, but each side has to follow a grid line")
     expect run_command("-", input: "0 0\n4 x")
       == refusal("line 2: expected x and y, as whole numbers from -1,000,000,000 to 1,000,000,000")
     expect run_command("-", input: "0 0\n4 0") == refusal("an outline needs at least four corners")
@@ -76,7 +109,24 @@ test "the minimum area may be the whole tract, but no more" with scenarios {
     expect run_command("field --min-area 1200").stdout.contains(" 1  1200  100.00%")
     expect run_command("field --min-area 1201")
       == refusal("the minimum area is 1201, but the whole tract is only 1200")
+    expect run_command("- --min-area 109", input: yard)
+      == refusal("the minimum area is 109, but the whole tract is only 108")
     expect run_command("field --min-area 0").exit_code == 2
+  })
+}
+
+test "in a tie, pieces that have been merged count as the one that took the others in"
+    with scenarios {
+  stdout = """
+    Parcel  Area    Share
+         1     4   33.33%
+         2     8   66.67%
+     Total    12  100.00%
+
+    """
+  with_tool(() => {
+    expect run_command("- --density 5000 --min-area 3 --seed 2", input: "0 0\n4 0\n4 3\n0 3\n")
+      == CommandResult { stdout }
   })
 }
 
@@ -96,6 +146,43 @@ test "--courses describes each parcel after the area table" with scenarios {
     """
   with_tool(() => {
     expect run_command("field --min-area 1200 --courses") == CommandResult { stdout: described }
+  })
+}
+
+test "--courses gives a slanting line opposite bearings in its two parcels" with scenarios {
+  stdout = """
+    Parcel  Area    Share
+         1   496   41.33%
+         2   704   58.67%
+     Total  1200  100.00%
+
+    Parcel 1, area 496
+    From      To        Bearing        Length  Adjoins
+    (12, 0)   (0, 0)    West            12.00        -
+    (0, 0)    (0, 30)   North           30.00        -
+    (0, 30)   (20, 30)  East            20.00        -
+    (20, 30)  (23, 26)  S 36°52'12" E    5.00        2
+    (23, 26)  (23, 25)  South            1.00        2
+    (23, 25)  (18, 17)  S 32°00'19" W    9.43        2
+    (18, 17)  (11, 7)   S 34°59'31" W   12.21        2
+    (11, 7)   (11, 2)   South            5.00        2
+    (11, 2)   (12, 0)   S 26°33'54" E    2.24        2
+
+    Parcel 2, area 704
+    From      To        Bearing        Length  Adjoins
+    (20, 30)  (40, 30)  East            20.00        -
+    (40, 30)  (40, 0)   South           30.00        -
+    (40, 0)   (12, 0)   West            28.00        -
+    (12, 0)   (11, 2)   N 26°33'54" W    2.24        1
+    (11, 2)   (11, 7)   North            5.00        1
+    (11, 7)   (18, 17)  N 34°59'31" E   12.21        1
+    (18, 17)  (23, 25)  N 32°00'19" E    9.43        1
+    (23, 25)  (23, 26)  North            1.00        1
+    (23, 26)  (20, 30)  N 36°52'12" W    5.00        1
+
+    """
+  with_tool(() => {
+    expect run_command("field --density 20 --seed 4 --courses") == CommandResult { stdout }
   })
 }
 
@@ -161,8 +248,9 @@ test "a plat that's sent to standard output has nothing after it" with scenarios
 }
 
 test "the plat never replaces the outline" with scenarios {
+  out = each("field", "./field")
   with_tool(() => {
-    expect run_command("field -o ./field")
+    expect run_command("field -o {out}")
       == CommandResult { exit_code: 2, stderr: "plat: --out is the outline (see --help)\n" }
     expect read_file("field") == field
   })
@@ -415,6 +503,11 @@ test "says what's wrong with the roads, and saves nothing" with scenarios {
       "--min-area 1 --min-frontage 13",
       "the block at (0, 9) is under the minimum frontage of 13, with 12",
     ),
+    (
+      "0 4 12 6\n",
+      "--min-area 37 --min-frontage 13",
+      "the block at (0, 9) is under the minimum area of 37, with 36, and the minimum frontage of 13, with 12",
+    ),
     ("", "--density 400", "the block at (0, 9) is under the minimum frontage of 1, with 0"),
   )
   with_tool(() => {
@@ -662,6 +755,14 @@ test "says why a split can't be made, and saves nothing" with scenarios {
     expect run_command("- {options} --courses -o a.svg", input: yard)
       == refusal("can't split {message}")
     expect read_file("a.svg") is none
+  })
+}
+
+test "a split may not leave a part in pieces, and the refusal quotes it as typed" with scenarios {
+  horseshoe = "0 0\n12 0\n12 3\n4 3\n4 6\n12 6\n12 9\n0 9\n"
+  with_tool(() => {
+    expect run_command("- --min-area 1 --split 01:x=+6", input: horseshoe)
+      == refusal("can't split parcel 01 along x=+6: its east part would be in 2 pieces")
   })
 }
 
