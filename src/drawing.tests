@@ -3,19 +3,17 @@ import ./blocks
 import ./course { Course }
 import ./grid { outside }
 import ./report
-import ./roads
-import ./split { Split, SplitError }
-import ./survey { Plan, RoadPlan, default_min_area }
+import ./samples { forty_acres, one_cell, rectangle, survey_of }
+import ./split { SplitError }
 import ./tract
 import ./viewer { Element }
 
-fn sample(density: F64, min_area: Int, is_stepped: Bool = false) -> Survey {
-  land = tract.parse("-20 100\n40 100\n40 140\n0 140\n0 125\n-20 125")
-  Survey(land, Plan { density, seed: 3, min_area, is_stepped })
-}
+const small_ell = "-20 100\n40 100\n40 140\n0 140\n0 125\n-20 125"
+
+fn small_plat() -> Survey { survey_of(small_ell, density: 30.0, seed: 3, min_area: 100) }
 
 test "each parcel is drawn by its corners, and has its number and area" {
-  plat = sample(30.0, 100)
+  plat = small_plat()
   picture = svg(plat)
   expect picture.count(`class="parcel"`) == plat.parcels.size
   for parcel in plat.parcels {
@@ -26,7 +24,7 @@ test "each parcel is drawn by its corners, and has its number and area" {
 }
 
 test "neighbours have different tints" {
-  parcels = sample(200.0, 15).parcels
+  parcels = survey_of(small_ell, density: 200.0, seed: 3, min_area: 15).parcels
   chosen = tint_choices(parcels)
   for k, parcel in parcels {
     for line in parcel.courses() {
@@ -36,7 +34,7 @@ test "neighbours have different tints" {
 }
 
 test "the plat has the area table" {
-  picture = svg(sample(30.0, 100))
+  picture = svg(small_plat())
   expect picture.contains(">Total</tspan>") and picture.contains(">2100</tspan>")
 }
 
@@ -44,7 +42,7 @@ test "the plat has the area table" {
 // use nothing that the drawing code worked out.
 
 // An outline, a density and a minimum area.
-const samples: List<(Text, F64, Int)> = [
+const open_samples: List<(Text, F64, Int)> = [
   ("-20 100\n70 100\n70 160\n0 160\n0 135\n-20 135", 15.0, 60),
   ("5 -30\n45 -30\n45 -20\n25 -20\n25 -5\n5 -5", 300.0, 1),
   ("0 0\n6 0\n6 90\n2 90\n2 70\n0 70", 40.0, 20),
@@ -58,7 +56,7 @@ const samples: List<(Text, F64, Int)> = [
 // outside.
 const road_samples: List<(Text, Text)> = [
   (
-    samples[0].0,
+    open_samples[0].0,
     "60 90 80 160\n20 110 60 114\n20 114 24 140\n24 136 60 140\n-20 120 5 121\n-99 90 99 100",
   ),
   ("0 0\n30 0\n30 30\n0 30", "0 10 15 15\n15 15 30 20"),
@@ -74,30 +72,38 @@ fn Drawn.new(plat: Survey) -> Drawn {
   Drawn { plat, sheet, north_west: low, scale: (high.x - low.x) / F64(plat.tract.bounds.width()) }
 }
 
-fn road_sample(at: Int, is_stepped: Bool = false) -> Drawn {
-  (outline, rectangles) = road_samples[at]
-  road_plan = RoadPlan { rectangles: roads.parse(rectangles), min_frontage: 3 }
-  plan = Plan { density: 20.0, seed: 3, min_area: 60, is_stepped, roads: road_plan }
-  Drawn(Survey(tract.parse(outline), plan))
+fn open_sample(at: Int, is_stepped: Bool) -> Drawn {
+  (outline, density, min_area) = open_samples[at]
+  Drawn(survey_of(outline, density, seed: 3, min_area: min_area, is_stepped: is_stepped))
+}
+
+fn road_sample(at: Int, is_stepped: Bool = false, splits: [Text] = []) -> Drawn {
+  (outline, streets) = road_samples[at]
+  Drawn(
+    survey_of(
+      outline,
+      density: 20.0,
+      seed: 3,
+      min_area: 60,
+      is_stepped: is_stepped,
+      streets: streets,
+      min_frontage: 3,
+      splits: splits,
+    )
+  )
 }
 
 fn split_sample(is_stepped: Bool) -> Drawn {
-  whole = road_sample(0, is_stepped).plat
-  splits = ["1:x=40", "3:y=137"].filter_map(text => Split.read(text))
-  plat = Survey(whole.tract, Plan { ..whole.plan, splits })
-  expect plat.parcels.size == whole.parcels.size + 2
-  Drawn(plat)
+  drawn = road_sample(0, is_stepped, splits: ["1:x=40", "3:y=137"])
+  expect drawn.plat.parcels.size == road_sample(0, is_stepped).plat.parcels.size + 2
+  drawn
 }
 
 fn each_sample() -> Drawn {
-  if each(false, true) { return split_sample(each(false, true)) }
-  if each(false, true) {
-    return road_sample(each(0..road_samples.size), each(false, true))
-  }
-
-  (outline, density, min_area) = each(samples)
-  plan = Plan { density, seed: 3, min_area, is_stepped: each(false, true) }
-  Drawn(Survey(tract.parse(outline), plan))
+  is_stepped = each(false, true)
+  if each(false, true) { return split_sample(is_stepped) }
+  if each(false, true) { return road_sample(each(0..road_samples.size), is_stepped) }
+  open_sample(each(0..open_samples.size), is_stepped)
 }
 
 // Where a point belongs, on a map that has north at the top.
@@ -145,7 +151,7 @@ test "the scale bar is as long as it says, and half of it is filled" {
 }
 
 test "the heading says how the plat was made, and where the map's corner is" {
-  picture = viewer.open(svg(sample(30.0, 100)))
+  picture = viewer.open(svg(small_plat()))
   expect picture.only("heading").named("text")[1..5].map(line => line.text) == [
     "{picture.all("parcel").size} parcels on 2,100 square units",
     "Density 30, seed 3",
@@ -297,9 +303,7 @@ test "a tag points to the middle of the line that its row describes" {
 }
 
 test "the first sample has every kind of lettering, so that the tests above try each" {
-  (outline, density, min_area) = samples[0]
-  plan = Plan { density, seed: 3, min_area, is_stepped: each(false, true) }
-  picture = viewer.open(svg(Survey(tract.parse(outline), plan)))
+  picture = open_sample(0, each(false, true)).sheet
   expect not picture.all("course").is_empty() and not picture.all("tag").is_empty()
 }
 
@@ -376,13 +380,11 @@ test "the heading lists any number of splits, on the sheet and clear of all else
   west = if is_far { -1_000_000_000 } else { -20 }
   east = west + count + 1
   cuts = List.filled_by(count, k => "{k + 1}:x={west + k + 1}")
-  var plan = Plan { density: 0.000001, seed: 1, min_area: 1, is_stepped: false }
-  plan.splits = cuts.filter_map(text => Split.read(text))
-  if has_road {
-    plan.roads = RoadPlan { rectangles: roads.parse("{west} -1 {east} 0"), min_frontage: 1 }
-  }
-
-  picture = viewer.open(svg(Survey(tract.parse("{west} 0\n{east} 0\n{east} 2\n{west} 2"), plan)))
+  outline = "{west} 0\n{east} 0\n{east} 2\n{west} 2"
+  street = "{west} -1 {east} 0"
+  picture = viewer.open(
+    svg(survey_of(outline, streets: if has_road { street } else { none }, splits: cuts))
+  )
   heading = picture.only("heading")
   listed = heading.named("text").filter(line => line.text.has('='))
   expect listed.map(line => line.text).join(" ") == "Splits: {cuts.join(", ")}"
@@ -412,15 +414,12 @@ test "a table's cells are in rows and columns, and none is written over another"
 }
 
 test "the number of a very thin parcel doesn't shrink to nothing" {
-  land = tract.parse("0 0\n20000 0\n20000 1\n0 1")
-  plat = Survey(land, Plan { density: 5.0, seed: 1, min_area: land.area, is_stepped: false })
+  plat = survey_of(rectangle(20_000, 1))
   expect viewer.open(svg(plat)).only("number").axes.x.length() >= 0.1
 }
 
 test "the number of a flag lot is in the flag, and not in the pole" {
-  land = tract.parse("0 0\n2 0\n2 950\n50 950\n50 1000\n0 1000")
-  drawn =
-    Drawn(Survey(land, Plan { density: 5.0, seed: 1, min_area: land.area, is_stepped: false }))
+  drawn = Drawn(survey_of("0 0\n2 0\n2 950\n50 950\n50 1000\n0 1000"))
   number = drawn.sheet.only("number")
   expect (number.spot() - drawn.spot(Point { x: 25, y: 975 })).length() < 10.0 * drawn.scale
   expect number.axes.x.length() > 0.3
@@ -449,7 +448,7 @@ test "no bearing, length or tag is written over another" {
 const path_commands = ascii_set("Mlvz ")
 
 test "the north arrow points up, at its N" {
-  heading = each(viewer.open(svg(sample(30.0, 100))), split_sample(false).sheet).only("heading")
+  heading = each(viewer.open(svg(small_plat())), split_sample(false).sheet).only("heading")
   north = heading.named("text").first_where(word => word.text == "N") else panic("it has an N")
   expect heading.named("path").size == 2
   for half in heading.named("path") {
@@ -527,10 +526,20 @@ test "a band shows each part of the outline that has a road outside it, and no o
 }
 
 test "the size of a road outside makes no difference to the plat" {
-  (outline, plan) = (road_samples[2].0, road_sample(2).plat.plan)
-  narrow = RoadPlan { rectangles: roads.parse("0 30 20 31"), min_frontage: 3 }
-  expect svg(Survey(tract.parse(outline), Plan { ..plan, roads: narrow }))
-    == svg(road_sample(2).plat)
+  pictures = ["-1000000000 30 20 1000000000", "0 30 20 31"].map(road => {
+    svg(
+      survey_of(
+        rectangle(30, 30),
+        density: 20.0,
+        seed: 3,
+        min_area: 60,
+        streets: road,
+        min_frontage: 3,
+      )
+    )
+  })
+
+  expect pictures[0] == pictures[1]
 }
 
 test "the heading gives the minimum frontage" {
@@ -539,13 +548,11 @@ test "the heading gives the minimum frontage" {
 }
 
 test "a plat with no roads says nothing of them" {
-  expect not svg(sample(30.0, 100)).lower_ascii().contains("road")
+  expect not svg(small_plat()).lower_ascii().contains("road")
 }
 
 test "an alley's name leaves room for the tags of its sides" {
-  alley = RoadPlan { rectangles: roads.parse("0 50 200 51"), min_frontage: 1 }
-  plan = Plan { density: 0.001, seed: 1, min_area: 9000, is_stepped: false, roads: alley }
-  drawn = Drawn(Survey(tract.parse("0 0\n200 0\n200 100\n0 100"), plan))
+  drawn = Drawn(survey_of(rectangle(200, 100), streets: "0 50 200 51"))
   expect drawn.sheet.all("road-name").size == 1
   expect drawn.sheet.all("tag").size == 4 and drawn.tabled(drawn.lines()).size == 4
 }
@@ -591,27 +598,8 @@ fn Drawn.cut_off_words(self) -> List<Text> {
   found
 }
 
-const forty_acres = "0 0\n1320 0\n1320 1320\n0 1320"
-
-fn large_lots(
-  outline: Str,
-  lane: Str? = none,
-  min_area: Int? = none,
-  splits: [Split] = [],
-) -> Drawn {
-  land = tract.parse(outline)
-  Drawn(Survey(land, Plan {
-    density: 0.03,
-    seed: 1,
-    min_area: min_area else default_min_area(land, 0.03),
-    is_stepped: false,
-    roads: lane.map(text => RoadPlan { rectangles: roads.parse(text), min_frontage: 1 }),
-    splits: copy splits,
-  }))
-}
-
 test "no length is written across a narrow lane" {
-  drawn = large_lots(forty_acres, lane: "0 660 1320 662")
+  drawn = Drawn(survey_of(forty_acres, density: 0.03, min_area: 111_112, streets: "0 660 1320 662"))
   expect report.area_table(drawn.plat) == """
     Parcel     Area    Share  Frontage
          1   384368   22.06%       737
@@ -631,7 +619,8 @@ test "no length is written across a narrow lane" {
 }
 
 test "nor across a narrow notch in the outline" {
-  drawn = large_lots("{forty_acres}\n0 662\n900 662\n900 660\n0 660")
+  notched = "{forty_acres}\n0 662\n900 662\n900 660\n0 660"
+  drawn = Drawn(survey_of(notched, density: 0.03, min_area: 111_112))
   expect report.area_table(drawn.plat) == """
     Parcel     Area    Share
          1   213421   12.26%
@@ -648,8 +637,7 @@ test "nor across a narrow notch in the outline" {
 }
 
 test "nor across a thin parcel" {
-  splits = ["1:y=1319"].filter_map(text => Split.read(text))
-  drawn = large_lots(forty_acres, min_area: 1, splits: splits)
+  drawn = Drawn(survey_of(forty_acres, density: 0.03, splits: ["1:y=1319"]))
   expect report.area_table(drawn.plat) == """
     Parcel     Area    Share
          1      704    0.04%
@@ -688,7 +676,7 @@ data LongTract {
   seed: u64,
 }
 
-fn LongTract.survey(self) -> Survey {
+fn LongTract.survey_with(self, splits: [Text]) -> Survey {
   (length, height) = (100 * @length, 2 * @length + 20)
   (reach, middle) = (length * @reach / 8, height / 2)
   inlet = min(reach, length - 1)
@@ -705,22 +693,25 @@ fn LongTract.survey(self) -> Survey {
   }
 
   corners = [(0, 0), (length, 0), (length, height)] + west_end
-  land = tract.parse(corners.map(((x, y)) => @place(x, y)).join("\n"))
-  density = if @is_divided { 40_000.0 / F64(land.area) } else { 0.000001 }
-  var plan = Plan { density, seed: @seed, min_area: 1, is_stepped: false }
-  if @narrows == :lane {
-    rectangles = roads.parse("{@place(0, middle)} {@place(reach, middle + @gap)}")
-    plan.roads = RoadPlan { rectangles, min_frontage: 1 }
-  }
+  outline = corners.map(((x, y)) => @place(x, y)).join("\n")
+  lane = "{@place(0, middle)} {@place(reach, middle + @gap)}"
+  survey_of(
+    outline,
+    density: if @is_divided { 40_000.0 / F64(tract.parse(outline).area) } else { one_cell },
+    seed: @seed,
+    streets: if @narrows == :lane { lane } else { none },
+    splits: splits,
+  )
+}
 
-  whole = Survey(land, plan)
+fn LongTract.survey(self) -> Survey {
+  whole = @survey_with([])
   if @narrows != :thin_parcel { return whole }
 
   // The first parcel that can lose a strip along the side does.
   for parcel in whole.parcels {
     cut = "{parcel.number}:{if @is_upright { "x" } else { "y" }}={@gap}"
-    plan.splits = [Split.read(cut) else panic("it's well formed")]
-    return Survey(land, plan) catch SplitError(_) { continue }
+    return @survey_with([cut]) catch SplitError(_) { continue }
   }
 
   whole

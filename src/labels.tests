@@ -1,5 +1,4 @@
-import ./survey { Plan }
-import ./tract
+import ./samples { survey_of }
 
 // The text of each element, in order.
 fn words_in(part: Html) -> List<Text> {
@@ -10,15 +9,13 @@ fn words_in(part: Html) -> List<Text> {
 }
 
 test "every line has its bearing and length once, on the map or in the line table" {
-  land = tract.parse("0 0\n90 0\n90 60\n20 60\n20 35\n0 35")
-  plan = Plan {
+  plat = survey_of(
+    "0 0\n90 0\n90 60\n20 60\n20 35\n0 35",
     density: each(15.0, 150.0),
     seed: 5,
     min_area: each(1, 60),
     is_stepped: each(false, true),
-  }
-
-  plat = Survey(land, plan)
+  )
   lettering = letter(plat, Frame(plat))
 
   on_map = lettering.parts.filter(part => part.text().contains(`class="course"`)).map(words_in)
@@ -34,16 +31,14 @@ test "every line has its bearing and length once, on the map or in the line tabl
 }
 
 test "a line that's close to another for part of its length is described along the rest" {
-  land = tract.parse("0 0\n2000 0\n2000 100\n1200 100\n1200 1\n0 1")
-  plat = Survey(land, Plan { density: 0.000001, seed: 1, min_area: 1, is_stepped: false })
+  plat = survey_of("0 0\n2000 0\n2000 100\n1200 100\n1200 1\n0 1")
   lettering = letter(plat, Frame(plat))
   expect lettering.parts.map(words_in).has(["West", "2000.00"])
   expect lettering.line_rows().any(row => row[1..] == ["(0, 1)", "East", "1200.00"])
 }
 
 test "a short line is tagged on the map, and the table says where it starts" {
-  land = tract.parse("0 0\n200 0\n200 100\n100 100\n100 99\n0 99")
-  plat = Survey(land, Plan { density: 1.0, seed: 1, min_area: land.area, is_stepped: false })
+  plat = survey_of("0 0\n200 0\n200 100\n100 100\n100 99\n0 99")
   lettering = letter(plat, Frame(plat))
   expect lettering.line_rows()[1..] == [["L1", "(100, 99)", "North", "1.00"]]
   expect words_in(lettering.parts[lettering.parts.size - 1]) == ["L1"]

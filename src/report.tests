@@ -1,5 +1,4 @@
-import ./survey { Plan }
-import ./tract
+import ./samples { rectangle, survey_of }
 
 data Row { parcel: Text, from: Text, to: Text, adjoins: Text }
 
@@ -18,8 +17,8 @@ fn rows_in(printed: Str) -> List<Row> {
 }
 
 test "a line adjoins the parcel that lists it the other way round, or else nothing" (seed: u64) {
-  land = tract.parse("0 0\n30 0\n30 20\n10 20\n10 12\n0 12")
-  plat = Survey(land, Plan { density: 200.0, seed, min_area: 8, is_stepped: each(false, true) })
+  outline = "0 0\n30 0\n30 20\n10 20\n10 12\n0 12"
+  plat = survey_of(outline, density: 200.0, seed: seed, min_area: 8, is_stepped: each(false, true))
   rows = rows_in(courses(plat))
   expect rows.size == plat.parcels.sum(parcel => parcel.boundary.size - 1)
   for row in rows {
@@ -29,8 +28,7 @@ test "a line adjoins the parcel that lists it the other way round, or else nothi
 }
 
 test "a share that's halfway between two hundredths always rounds up" {
-  land = tract.parse("0 0\n200 0\n200 100\n0 100")
-  plat = Survey(land, Plan { density: 10.0, seed: 1, min_area: 334, is_stepped: false })
+  plat = survey_of(rectangle(200, 100), density: 10.0, min_area: 334)
   expect area_rows(plat)[1..=5] == [
     ["1", "1360", "6.80%"],
     ["2", "431", "2.16%"],

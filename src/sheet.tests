@@ -1,9 +1,7 @@
-import ./survey { Plan }
-import ./tract
+import ./samples { survey_of }
 
 test "north is at the top, and west is on the left" {
-  land = tract.parse("-10 5\n60 5\n60 75\n-10 75")
-  frame = Frame(Survey(land, Plan { density: 1.0, seed: 1, min_area: 4900, is_stepped: false }))
+  frame = Frame(survey_of("-10 5\n60 5\n60 75\n-10 75"))
   expect frame.spot(Point { x: -10, y: 75 }) == vec2(90.0, 90.0)
   expect frame.spot(Point { x: 0, y: 5 }) == vec2(190.0, 790.0)
   expect frame.size() == vec2(880.0, 880.0)

@@ -1,4 +1,5 @@
 import ./pictures { grid_of, picture_of, roads_of }
+import ./samples { splits_of }
 
 fn fields_of(text: Str) -> (Int, Axis, Int)? {
   split = try Split.read(text)
@@ -31,7 +32,7 @@ fn is_rectangle(picture: Str) -> Bool { Set.of(picture.words().map(row => row.si
 fn after_cutting(picture: Str, text: Str, area: Int = 1, frontage: Int = 0) -> Text {
   require is_rectangle(picture)
 
-  split = Split.read(text) else panic("the split is well formed")
+  split = splits_of([text])[0]
   lots = Regions.of(grid_of(picture))
   parts = split.cut(lots, roads_of(picture), Minimum { area, frontage }) catch e { return "{e}" }
   picture_of(parts.lots.grid)
@@ -90,7 +91,7 @@ test "and exactly the minimum frontage" {
 
 test "each parcel knows the number that it, or the one it was cut from, had before any cut" {
   picture = "1122 1122 3333"
-  splits = ["1:y=2", "3:x=1", "2:x=3"].filter_map(text => Split.read(text))
+  splits = splits_of(["1:y=2", "3:x=1", "2:x=3"])
   minimum = Minimum { area: 1, frontage: 0 }
   parts = cut_all(Regions.of(grid_of(picture)), splits, roads_of(picture), minimum)
   expect picture_of(parts.lots.grid) == "1123 4523 6666"

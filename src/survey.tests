@@ -1,6 +1,7 @@
 // Checks whole surveys of generated tracts against the rules, in slow and obvious ways.
 import random
 import ./grid { Label }
+import ./samples { rectangle, splits_of, survey_of }
 import ./tract
 
 type Side = Int where 1 <= it <= 12
@@ -369,7 +370,7 @@ fn Cut.random(edit rng: random.Rng, parcels: [Parcel]) -> Cut {
 
 fn Cut.split(self) -> Split {
   axis = if @is_north_south { "x" } else { "y" }
-  Split.read("{@parcel}:{axis}={@at}") else panic("the split is well formed")
+  splits_of(["{@parcel}:{axis}={@at}"])[0]
 }
 
 fn Cut.across(self, point: Point) -> Int {
@@ -435,8 +436,7 @@ test "the generated cuts are sometimes made, and sometimes refused" {
 }
 
 fn meadow(seed: u64, min_area: Int) -> Survey {
-  land = tract.parse("0 0\n90 0\n90 70\n0 70")
-  Survey.new(land, Plan { density: 15.0, seed, min_area, is_stepped: false })
+  survey_of(rectangle(90, 70), density: 15.0, seed: seed, min_area: min_area)
 }
 
 fn Survey.after(self, cut: Cut) -> Survey {
