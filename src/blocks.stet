@@ -7,33 +7,20 @@ import ./geometry { Bounds, Point, north }
 import ./grid {
   Grid, Label, has_no_hole, is_island, is_on_edge, keeps_together, outside, shares_side, x_at, y_at,
 }
+import ./minimum { Minimum, Shortfall }
 import ./regions { Region, Regions }
 
-// What a parcel needs. With no roads, the frontage is 0.
-pub data Minimum { area: Int, frontage: Int }
-
 // A stretch of road or a block is known by the north-west corner of its first square.
-pub data Block { corner: Point, area: Int, frontage: Int }
-
-pub type LayoutError = cut_off(Point) | no_land | short_block(Block, Minimum)
+pub type LayoutError = cut_off(Point) | no_land | short_block(Point, Shortfall)
 
 pub LayoutError is Shown {
   fn text(self) -> LogLine {
     match self {
       :cut_off(corner) => "the road at {corner} doesn't reach the outline"
       :no_land => "the roads cover the whole tract"
-      :short_block(block, minimum) =>
-        "the block at {block.corner} is under {minimum.unmet_by(block.area, block.frontage)}"
+      :short_block(corner, shortfall) => "the block at {corner} is under {shortfall}"
     }
   }
-}
-
-pub fn Minimum.unmet_by(self, area: Int, frontage: Int) -> LogLine {
-  small: LogLine = "the minimum area of {@area}, with {area}"
-  narrow: LogLine = "the minimum frontage of {@frontage}, with {frontage}"
-  if frontage >= @frontage { return small }
-  if area >= @area { return narrow }
-  "{small}, and {narrow}"
 }
 
 // Whether each block, taken whole, would do as a parcel.
@@ -152,9 +139,8 @@ fn check_blocks(land: Grid, roads: Coverage, minimum: Minimum) {
   blocks = Regions.of(land)
   frontages = frontage.measure(blocks, roads)
   for k, region in blocks.list {
-    if region.area < minimum.area or frontages[k] < minimum.frontage {
-      block = Block { corner: corner_of(region, land), area: region.area, frontage: frontages[k] }
-      fail LayoutError.short_block(block, minimum)
+    if minimum.shortfall(region.area, frontages[k]) is some(shortfall) {
+      fail LayoutError.short_block(corner_of(region, land), shortfall)
     }
   }
 

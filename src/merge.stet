@@ -1,12 +1,13 @@
 // Merges the pieces that have too little area or frontage to be parcels into their neighbours.
 part proofs/merge
 
-import ./blocks { Minimum, can_meet }
+import ./blocks { can_meet }
 import ./coverage { Coverage }
 import ./enclaves
 import ./frontage { frontage_of, is_known_around }
 import ./geometry { Bounds }
 import ./grid { Grid, Label, Number, has_no_hole, is_on_edge, keeps_together, outside, shares_side }
+import ./minimum { Minimum, are_parcels }
 import ./regions { Regions }
 
 // One or more pieces that have been merged, known by the label of the piece that took in the rest.
@@ -25,13 +26,7 @@ pub fn merged(take pieces: Regions, roads: Coverage, minimum: Minimum) -> Region
   proved require is_known_around(roads, pieces.grid.bounds)
   proved require can_meet(pieces.grid, roads.rectangles, minimum)
   claim grid.is_same_land(result.grid, (old pieces).grid)
-  claim every parcel in result.list { parcel.area >= minimum.area }
-  claim every k in 0..result.list.size {
-    frontage_of(result.grid.squares_of(k + 1), result.grid.bounds, roads.rectangles)
-      >= minimum.frontage
-  }
-
-  claim result.have_no_holes()
+  claim are_parcels(result, roads.rectangles, minimum)
 
   // The slivers go first, whatever their frontage.
   var lots = Lots.of(pieces, frontage.measure(pieces, roads))
@@ -98,7 +93,7 @@ fn Lots.of(pieces: Regions, frontages: [Size]) -> Lots {
 }
 
 fn Lot.is_short(self, minimum: Minimum) -> Bool {
-  @area > 0 and (@area < minimum.area or @frontage < minimum.frontage)
+  @area > 0 and minimum.shortfall(@area, @frontage) is not none
 }
 
 // Merges the smallest lot that's short of the minimum until there are none. A tie goes to the lower

@@ -2,11 +2,11 @@
 part proofs/split
 
 import system
-import ./blocks { Minimum }
 import ./coverage { Coverage }
 import ./frontage { frontage_of, is_known_around }
 import ./geometry { Bounds, Point }
 import ./grid { Grid, Label, Number, has_no_hole, keeps_together, outside, x_at, y_at }
+import ./minimum { Minimum, Shortfall, are_parcels }
 import ./regions { Regions }
 
 type Side = west | east | south | north
@@ -56,7 +56,7 @@ type Refusal =
   | no_such_parcel(count: Int)
   | all_on(Side)
   | in_pieces(Side, count: Int)
-  | short(Side, area: Int, frontage: Int, Minimum)
+  | short(Side, Shortfall)
 
 pub type SplitError { split: Split, reason: Refusal }
 
@@ -68,8 +68,7 @@ pub SplitError is Shown {
       :no_such_parcel(count) => "there's no such parcel, as the last is number {count}"
       :all_on(side) => "all of it lies {side.name} of the line"
       :in_pieces(side, count) => "its {side.name} part would be in {count} pieces"
-      :short(side, area, frontage, minimum) =>
-        "its {side.name} part would be under {minimum.unmet_by(area, frontage)}"
+      :short(side, shortfall) => "its {side.name} part would be under {shortfall}"
     }
 
     "can't split parcel {parcel} along {line}: {why}"
@@ -81,14 +80,6 @@ fn Split.refused(self, reason: Refusal) -> SplitError { SplitError { split: self
 // Parcels that are numbered afresh. `origins` has the number of the one that each was cut from, or
 // else the number that it had.
 pub data Renumbered { lots: Regions, origins: List<Number> }
-
-// Whether each region would do as a parcel.
-pub spec fn are_parcels(lots: Regions, roads: [Bounds], minimum: Minimum) -> Bool {
-  lots.grid.is_whole() and lots.have_no_holes() and every k, lot in lots.list {
-    lot.area >= minimum.area
-      and frontage_of(lots.grid.squares_of(k + 1), lots.grid.bounds, roads) >= minimum.frontage
-  }
-}
 
 // Whether a square is east or north of the line.
 spec fn Split.is_high(self, bounds: Bounds, index: Int) -> Bool {
@@ -169,8 +160,8 @@ fn Split.cut(self, take lots: Regions, roads: Coverage, minimum: Minimum) -> Ren
     k = labels.find(label) else fail @refused(:all_on(other_side))
     pieces = labels.count(other => other == label)
     if pieces > 1 { fail @refused(:in_pieces(side, pieces)) }
-    if parts.list[k].area < minimum.area or frontages[k] < minimum.frontage {
-      fail @refused(:short(side, parts.list[k].area, frontages[k], minimum))
+    if minimum.shortfall(parts.list[k].area, frontages[k]) is some(shortfall) {
+      fail @refused(:short(side, shortfall))
     }
   }
 

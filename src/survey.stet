@@ -1,5 +1,5 @@
 // Divides a tract into parcels.
-import ./blocks { Minimum, can_meet }
+import ./blocks { can_meet }
 import ./cells { Density }
 import ./course { Course, Neighbour }
 import ./coverage { Coverage }
@@ -7,6 +7,7 @@ import ./frontage { frontage_of, is_known_around }
 import ./geometry { Bounds, Point, moves_no_land, swept, turns_on }
 import ./grid { Grid, Number }
 import ./merge
+import ./minimum { Minimum, are_parcels }
 import ./regions { Regions }
 import ./roadside
 import ./split { Renumbered, Split, SplitError }
@@ -143,13 +144,7 @@ fn divide(squares: Grid, roads: Coverage, plan: Plan) -> Regions {
   // Every square of the land is in a parcel, and no other square is.
   claim grid.is_same_land(result.grid, squares)
   claim result.list.sum(lot => lot.area) == squares.land_area()
-  claim every lot in result.list { lot.area >= plan.min_area }
-  claim every k in 0..result.list.size {
-    frontage_of(result.grid.squares_of(k + 1), squares.bounds, roads.rectangles)
-      >= plan.minimum().frontage
-  }
-
-  claim result.have_no_holes()
+  claim are_parcels(result, roads.rectangles, plan.minimum())
 
   pieces = Regions.of(cells.label(squares, plan.density, plan.seed))
   merge.merged(pieces, roads, plan.minimum())

@@ -1,6 +1,7 @@
 // Checks whole surveys of generated tracts against the rules, in slow and obvious ways.
 import random
 import ./grid { Label }
+import ./minimum { Shortfall }
 import ./samples { rectangle, splits_of, survey_of }
 import ./tract
 
@@ -269,10 +270,8 @@ fn plain_refusal(squares: [Point], plan: Plan) -> blocks.LayoutError? {
     edges = edges_on_road(block, plan)
     if block.size < plan.min_area or edges < plan.minimum().frontage {
       corner = Point { x: block[0].x, y: block[0].y + 1 }
-      return :short_block(
-        blocks.Block { corner, area: block.size, frontage: edges },
-        plan.minimum(),
-      )
+      shortfall = Shortfall { area: block.size, frontage: edges, minimum: plan.minimum() }
+      return :short_block(corner, shortfall)
     }
   }
 
