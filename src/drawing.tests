@@ -1,10 +1,10 @@
 import vectors { vec2 }
 import ./blocks
 import ./course { Course }
+import ./cut { RefusedCut }
 import ./grid { outside }
 import ./report
 import ./samples { forty_acres, one_cell, rectangle, survey_of }
-import ./split { SplitError }
 import ./tract
 import ./viewer { Element }
 
@@ -711,7 +711,7 @@ fn LongTract.survey(self) -> Survey {
   // The first parcel that can lose a strip along the side does.
   for parcel in whole.parcels {
     cut = "{parcel.number}:{if @is_upright { "x" } else { "y" }}={@gap}"
-    return @survey_with([cut]) catch SplitError(_) { continue }
+    return @survey_with([cut]) catch RefusedCut(_) { continue }
   }
 
   whole

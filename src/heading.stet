@@ -10,9 +10,9 @@
 import markup
 import vectors { vec2 }
 import unicode/wrapping
+import ./cut { Cut }
 import ./geometry { Point }
 import ./sheet { Frame, Spot, px }
-import ./split { Split }
 import ./survey { Survey }
 
 pub data Heading { parts: List<Html>, size: Spot }
@@ -72,15 +72,15 @@ fn text_lines(plat: Survey) -> List<Html> {
   lines.push("{parcels} on {plat.tract.area.with_commas()} square units")
   lines.push("Density {plan.density}, seed {plan.seed}")
   lines.push("Minimum area {plan.min_area.with_commas()}{frontage}")
-  for line in split_lines(plan.splits) { lines.push("{line}") }
+  for line in split_lines(plan.cuts) { lines.push("{line}") }
   lines.push("The map's south-west corner is at {origin}")
   lines
 }
 
 // The list of splits, which only breaks between them.
-fn split_lines(splits: [Split]) -> List<Text> {
-  if splits.is_empty() { return [] }
-  text = "Splits: " + splits.map(split => split.plain_text()).join(", ")
+fn split_lines(cuts: [Cut]) -> List<Text> {
+  if cuts.is_empty() { return [] }
+  text = "Splits: " + cuts.map(cut => "{cut}").join(", ")
   wrapping.at_spaces(text, text_width, words => F64(words.size) * char_width)
 }
 

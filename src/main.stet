@@ -4,10 +4,12 @@ import io
 import unix { Stderr }
 import ./blocks { LayoutError }
 import ./cells { Density }
+import ./cut { RefusedCut }
 import ./drawing
 import ./report
 import ./roads { RoadsFileError }
-import ./split { Split, SplitError }
+import ./split { Split }
+import ./split_refusal
 import ./survey { MinArea, MinFrontage, Plan, RoadPlan, Survey, TractTooSmall }
 import ./tract { OutlineError }
 
@@ -81,7 +83,7 @@ fn run(options: Options) {
     min_area,
     is_stepped: options.stepped,
     roads: read_roads(options),
-    splits: options.splits,
+    cuts: options.splits.map(split => split.cut),
   }
 
   plat = Survey.new(land, plan)
@@ -102,7 +104,8 @@ fn main() -> u8 {
       OutlineError(problem) => io.report(1, "plat: {problem}")
       TractTooSmall(problem) => io.report(1, "plat: {problem}")
       LayoutError(problem) => io.report(1, "plat: {problem}")
-      SplitError(problem) => io.report(1, "plat: {problem}")
+      RefusedCut { position, reason } =>
+        io.report(1, "plat: {split_refusal.message(options.splits[position], reason)}")
       BadRoadsFile(bad) => io.report(1, "plat: the roads file {bad.name}, {bad.problem}")
       Overwrites(:outline) => cli.report(cli.invalid("plat", "--out is the outline"))
       Overwrites(:roads) => cli.report(cli.invalid("plat", "--out is the roads file"))

@@ -888,13 +888,13 @@ fn options_in_heading() -> Text {
 type Few = Int where 1 <= it <= 4
 type Offset = Int where -19 <= it <= 19
 
-data Cut { parcel: Few, is_north_south: Bool, at: Offset, is_padded: Bool }
+data TypedCut { parcel: Few, is_north_south: Bool, at: Offset, is_padded: Bool }
 
-type Cuts = List<Cut> where it.size <= 10
+type Cuts = List<TypedCut> where it.size <= 10
 
 data Choices { sevenths: u8, seed: u64, min_area: Few?, min_frontage: Few?, cuts: Cuts }
 
-fn Cut.option(self) -> Text {
+fn TypedCut.option(self) -> Text {
   (axis, sign) = (if @is_north_south { "x" } else { "y" }, if @at < 0 { "-" } else { "+" })
   if not @is_padded { return " --split {@parcel}:{axis}={@at}" }
   " --split +0{@parcel}:{axis}={sign}0{@at.abs()}"

@@ -3,6 +3,7 @@ import ./blocks { can_meet }
 import ./cells { Density }
 import ./course { Course, Neighbour }
 import ./coverage { Coverage }
+import ./cut { Cut, RefusedCut, Renumbered }
 import ./frontage { frontage_of, is_known_around }
 import ./geometry { Bounds, Point, moves_no_land, swept, turns_on }
 import ./grid { Grid, Number }
@@ -10,7 +11,6 @@ import ./merge
 import ./minimum { Minimum, are_parcels }
 import ./regions { Regions }
 import ./roadside
-import ./split { Renumbered, Split, SplitError }
 import ./straighten { straightened }
 import ./trace { Run }
 import ./tract { Tract }
@@ -21,7 +21,7 @@ pub type MinFrontage = Int where it >= 1, "has to be at least 1"
 
 pub data RoadPlan { rectangles: List<Bounds>, min_frontage: MinFrontage }
 
-// If `is_stepped` is set, the boundaries follow the edges of the squares. The splits are made in
+// If `is_stepped` is set, the boundaries follow the edges of the squares. The cuts are made in
 // order, on the finished parcels.
 pub data Plan {
   density: Density,
@@ -29,7 +29,7 @@ pub data Plan {
   min_area: MinArea,
   is_stepped: Bool,
   roads: RoadPlan? = none,
-  splits: List<Split> = [],
+  cuts: List<Cut> = [],
 }
 
 fn Plan.rectangles(self) -> [Bounds] {
@@ -99,7 +99,7 @@ spec fn Parcel.is_drawn_from(self, lots: Regions, plan: Plan) -> Bool {
 pub fn Survey.new(land: Tract, plan: Plan) -> Survey {
   claim if plan.roads is none { (fails TractTooSmall) == (plan.min_area > land.area) }
   claim if plan.roads is none and plan.min_area <= land.area {
-    succeeds or (plan.splits.size > 0 and fails SplitError)
+    succeeds or (plan.cuts.size > 0 and fails RefusedCut)
   }
 
   claim if succeeds {
@@ -109,7 +109,7 @@ pub fn Survey.new(land: Tract, plan: Plan) -> Survey {
   roads = Coverage(plan.rectangles(), land.bounds.widened(1))
   (squares, road_area) = land_to_divide(land, roads, plan)
   Renumbered { lots, origins } =
-    split.cut_all(divide(squares, roads, plan), plan.splits, roads, plan.minimum())
+    cut.cut_all(divide(squares, roads, plan), plan.cuts, roads, plan.minimum())
   parcels = traced(lots, origins, roads, plan)
   Survey { tract: land, plan, parcels, roads, road_area, lots: proof_only(lots) }
 }
@@ -209,7 +209,7 @@ fn Parcel.new(
 
 // The tract's outline and the roads stay as they were given. A run between two parcels is
 // straightened in the direction that the lower-numbered one walks it, so that both get the same
-// lines. That goes by their numbers before any split, or renumbering would change lines that no cut
+// lines. That goes by their numbers before any cut, or renumbering would change lines that no cut
 // meets. Two parts of one parcel only share a cut, which is straight from either end.
 fn surveyed_path(lots: Grid, origins: [Number], number: Number, run: Run) -> List<Point> {
   require run.path.size >= 2

@@ -1,8 +1,9 @@
 // Checks whole surveys of generated tracts against the rules, in slow and obvious ways.
 import random
+import ./cut { Axis }
 import ./grid { Label }
 import ./minimum { Shortfall }
-import ./samples { rectangle, splits_of, survey_of }
+import ./samples { rectangle, survey_of }
 import ./tract
 
 type Side = Int where 1 <= it <= 12
@@ -183,7 +184,7 @@ test "the same holds on a larger tract with a narrow inlet" {
 }
 
 fn check_tracing(lots: Regions, roads: Coverage, plan: Plan) {
-  parts = split.cut_all(lots, plan.splits, roads, plan.minimum())
+  parts = cut.cut_all(lots, plan.cuts, roads, plan.minimum())
   compare_with_steps(
     traced(parts.lots, parts.origins, roads, plan),
     traced(parts.lots, parts.origins, roads, Plan { ..plan, is_stepped: true }),
@@ -352,28 +353,20 @@ test "the generated roads are sometimes accepted, and sometimes refused" {
   expect 40 <= cases.sum(case => case.accepted_plans().size) <= 100
 }
 
-// A split as a test sees it.
-data Cut { parcel: Int, is_north_south: Bool, at: Int }
-
 // A line through or beside one of the parcels, which is now and then one that isn't there.
 fn Cut.random(edit rng: random.Rng, parcels: [Parcel]) -> Cut {
   k = rng.below(parcels.size)
   bounds = Bounds.around(parcels[k].boundary)
   parcel = if rng.below(20) == 0 { parcels.size + 1 } else { k + 1 }
   if rng.below(2) == 0 {
-    Cut { parcel, is_north_south: true, at: bounds.west + rng.below(bounds.width() + 1) }
+    Cut { parcel, axis: :x, at: bounds.west + rng.below(bounds.width() + 1) }
   } else {
-    Cut { parcel, is_north_south: false, at: bounds.south + rng.below(bounds.height() + 1) }
+    Cut { parcel, axis: :y, at: bounds.south + rng.below(bounds.height() + 1) }
   }
 }
 
-fn Cut.split(self) -> Split {
-  axis = if @is_north_south { "x" } else { "y" }
-  splits_of(["{@parcel}:{axis}={@at}"])[0]
-}
-
 fn Cut.across(self, point: Point) -> Int {
-  if @is_north_south { point.x } else { point.y }
+  if @axis == :x { point.x } else { point.y }
 }
 
 // The squares of each parcel after the cut, unless that would break a rule.
@@ -400,9 +393,9 @@ fn Case.check_cuts(self, first_plan: Plan) -> Int {
   var rng = random.new(@seed), plat = Survey.new(@land(), first_plan)
   for _ in 0..6 {
     cut = Cut.random(edit rng, plat.parcels)
-    plan = Plan { ..plat.plan, splits: plat.plan.splits + [cut.split()] }
+    plan = Plan { ..plat.plan, cuts: plat.plan.cuts + [cut] }
     wanted = cut.plainly(@squares_by_parcel(plat), plan) else {
-      expect Survey.new(@land(), plan) fails SplitError(_)
+      expect Survey.new(@land(), plan) fails RefusedCut(_)
       continue
     }
 
@@ -419,7 +412,7 @@ fn Case.check_cuts(self, first_plan: Plan) -> Int {
     plat = after
   }
 
-  plat.plan.splits.size
+  plat.plan.cuts.size
 }
 
 test "splits are made or refused as the plain rules say, and no lines cross" (case: Case) {
@@ -439,7 +432,7 @@ fn meadow(seed: u64, min_area: Int) -> Survey {
 }
 
 fn Survey.after(self, cut: Cut) -> Survey {
-  Survey.new(@tract, Plan { ..@plan, splits: @plan.splits + [cut.split()] })
+  Survey.new(@tract, Plan { ..@plan, cuts: @plan.cuts + [cut] })
 }
 
 fn Survey.stepped(self) -> Survey { Survey.new(@tract, Plan { ..@plan, is_stepped: true }) }
@@ -487,21 +480,21 @@ test "a cut is drawn straight, and the boundaries that it doesn't meet stay as t
   var rng = random.new(seed), plat = meadow(seed, min_area: 20)
   for _ in 0..10 {
     cut = Cut.random(edit rng, plat.parcels)
-    after = plat.after(cut) catch SplitError(_) { continue }
+    after = plat.after(cut) catch RefusedCut(_) { continue }
     cut.check_is_straight(plat, after)
     cut.check_other_lines(plat, after)
     plat = after
   }
 
-  expect plat.plan.splits.size > 0
+  expect plat.plan.cuts.size > 0
 }
 
 // Each of these parcels has a boundary that straightens differently from its other end.
 test "they stay even if a part is now numbered after a neighbour that the whole came before" {
   (seed, cut) = each(
-    (57, Cut { parcel: 7, is_north_south: false, at: 23 }),
-    (257, Cut { parcel: 9, is_north_south: true, at: 77 }),
-    (549, Cut { parcel: 6, is_north_south: true, at: 28 }),
+    (57, Cut { parcel: 7, axis: :y, at: 23 }),
+    (257, Cut { parcel: 9, axis: :x, at: 77 }),
+    (549, Cut { parcel: 6, axis: :x, at: 28 }),
   )
   plat = meadow(u64(seed), min_area: 200)
   cut.check_other_lines(plat, plat.after(cut))
@@ -516,10 +509,10 @@ test "no lines cross after any cut of a parcel of any shape" (seed: u64) {
 
   parcel = 1 + rng.below(lots.list.size)
   for at in 1..10 {
-    for is_north_south in [true, false] {
-      splits: List<Split> = [Cut { parcel, is_north_south, at }.split()]
-      plan = Plan { density: 1.0, seed, min_area: 1, is_stepped: false, splits }
-      check_tracing(lots, roads, plan) catch SplitError(_) {}
+    for axis in Axis.all {
+      cuts: List<Cut> = [Cut { parcel, axis, at }]
+      plan = Plan { density: 1.0, seed, min_area: 1, is_stepped: false, cuts }
+      check_tracing(lots, roads, plan) catch RefusedCut(_) {}
     }
   }
 }

@@ -1,33 +1,36 @@
 // Why a cut leaves parcels. Every other parcel is connected and keeps one label, so it's one region
 // again. A part has no hole, since its parcel had none, and from beyond the line there's a straight
 // way out.
-part of split
+part of cut
 
-spec fn Split.has_halved(self, before: Grid, halved: Grid, high: Int) -> Bool {
+spec fn Cut.has_halved(self, before: Grid, halved: Grid, new_label: Int) -> Bool {
   halved.bounds == before.bounds
     and halved.labels.size == before.labels.size
     and every i, label in before.labels {
-      halved.labels[i] == if label == @parcel and @is_high(before.bounds, i) { high } else { label }
+      halved.labels[i]
+        == if label == @parcel and @is_high(before.bounds, i) { new_label } else { label }
     }
 }
 
 // The stages that the squares go through. `labels` has what each of the parts has in `halved`.
-spec data Cutting { split: Split, lots: Regions, halved: Grid, parts: Regions, labels: List<Label> }
+spec data Cutting { cut: Cut, lots: Regions, halved: Grid, parts: Regions, labels: List<Label> }
 
-spec fn Cutting.high(self) -> Int { @lots.list.size + 1 }
+spec fn Cutting.new_label(self) -> Int { @lots.list.size + 1 }
 
-spec fn Cutting.is_half(self, label: Label) -> Bool { label == @split.parcel or label == @high() }
+spec fn Cutting.is_half(self, label: Label) -> Bool {
+  label == @cut.parcel or label == @new_label()
+}
 
 spec fn Cutting.is_sound(self) -> Bool {
-  @split.parcel <= @lots.list.size
-    and @split.has_halved(@lots.grid, @halved, @high())
+  @cut.parcel <= @lots.list.size
+    and @cut.has_halved(@lots.grid, @halved, @new_label())
     and grid.is_same_land(@parts.grid, @halved)
     and keeps_together(@parts.grid.labels, @halved.bounds, @halved.labels)
     and @parts.mixes_no_labels(@halved)
     and @labels.size == @parts.list.size
     and (every k, part in @parts.list { @labels[k] == @halved.labels[part.first] })
-    and @labels.count(label => label == @split.parcel) == 1
-    and @labels.count(label => label == @high()) == 1
+    and @labels.count(label => label == @cut.parcel) == 1
+    and @labels.count(label => label == @new_label()) == 1
 }
 
 proof fn only_one(labels: [Label], wanted: Int, a: Int, b: Int) {
@@ -52,7 +55,7 @@ proof fn each_label_is_one_part(cutting: Cutting, i: Int, j: Int) {
     only_one(cutting.labels, halved[i], parts[i] - 1, parts[j] - 1)
   } else {
     others = range_list(0, parts.size).map(at => {
-      if cutting.lots.grid.labels[at] == cutting.split.parcel { outside } else { parts[at] }
+      if cutting.lots.grid.labels[at] == cutting.cut.parcel { outside } else { parts[at] }
     })
 
     regions.is_same_all_over(cutting.lots, others, i)
@@ -62,7 +65,7 @@ proof fn each_label_is_one_part(cutting: Cutting, i: Int, j: Int) {
 
 // If the walls are all on one side of the line, nothing on the other side is shut in.
 proof fn has_a_way_out(
-  split: Split,
+  cut: Cut,
   lots: Grid,
   walls: [Bool],
   marks: [Bool],
@@ -71,10 +74,10 @@ proof fn has_a_way_out(
   y: Int,
 ) {
   require lots.is_whole() and walls.size == lots.labels.size and lots.bounds.has_square(x, y)
-  require every i, is_wall in walls { not is_wall or split.is_high(lots.bounds, i) == is_high }
+  require every i, is_wall in walls { not is_wall or cut.is_high(lots.bounds, i) == is_high }
   require grid.is_shut_in(marks, lots.bounds, walls)
-  require ((if split.axis == :x { x } else { y }) >= split.at) != is_high
-  decreases if split.axis == :x {
+  require ((if cut.axis == :x { x } else { y }) >= cut.at) != is_high
+  decreases if cut.axis == :x {
     if is_high { x - lots.bounds.west } else { lots.bounds.east - x }
   } else {
     if is_high { y - lots.bounds.south } else { lots.bounds.north - y }
@@ -83,10 +86,10 @@ proof fn has_a_way_out(
   claim not grid.is_marked(marks, lots.bounds, x, y)
 
   step = if is_high { -1 } else { 1 }
-  (next_x, next_y) = if split.axis == :x { (x + step, y) } else { (x, y + step) }
+  (next_x, next_y) = if cut.axis == :x { (x + step, y) } else { (x, y + step) }
   grid.square_has_index(lots, x, y)
   if lots.bounds.has_square(next_x, next_y) {
-    has_a_way_out(split, lots, walls, marks, is_high, next_x, next_y)
+    has_a_way_out(cut, lots, walls, marks, is_high, next_x, next_y)
     grid.shares_side_if_beside(
       lots,
       grid.index_at(lots.bounds, x, y),
@@ -95,10 +98,10 @@ proof fn has_a_way_out(
   }
 }
 
-proof fn half_has_no_hole(split: Split, lots: Grid, whole: [Bool], half: [Bool], is_high: Bool) {
+proof fn half_has_no_hole(cut: Cut, lots: Grid, whole: [Bool], half: [Bool], is_high: Bool) {
   require lots.is_whole() and whole.size == lots.labels.size and half.size == whole.size
   require every i, is_in in half {
-    is_in == (whole[i] and split.is_high(lots.bounds, i) == is_high)
+    is_in == (whole[i] and cut.is_high(lots.bounds, i) == is_high)
   }
 
   require has_no_hole(lots.bounds, whole)
@@ -108,9 +111,9 @@ proof fn half_has_no_hole(split: Split, lots: Grid, whole: [Bool], half: [Bool],
     if grid.is_shut_in(marks, lots.bounds, half) { not marks.has(true) }
   } by {
     prove every i in 0..marks.size {
-      if split.is_high(lots.bounds, i) != is_high { not marks[i] }
+      if cut.is_high(lots.bounds, i) != is_high { not marks[i] }
     } by {
-      has_a_way_out(split, lots, half, marks, is_high, x_at(lots.bounds, i), y_at(lots.bounds, i))
+      has_a_way_out(cut, lots, half, marks, is_high, x_at(lots.bounds, i), y_at(lots.bounds, i))
     }
 
     // So no mark is in the other half, and the whole parcel would shut them in.
@@ -154,11 +157,11 @@ proof fn part_is_a_parcel(cutting: Cutting, roads: [Bounds], minimum: Minimum, k
 
   if cutting.is_half(label) {
     half_has_no_hole(
-      cutting.split,
+      cutting.cut,
       lots,
-      lots.squares_of(cutting.split.parcel),
+      lots.squares_of(cutting.cut.parcel),
       parts.squares_of(k + 1),
-      label == cutting.high(),
+      label == cutting.new_label(),
     )
   } else {
     prove parts.squares_of(k + 1) == lots.squares_of(label)
@@ -168,11 +171,11 @@ proof fn part_is_a_parcel(cutting: Cutting, roads: [Bounds], minimum: Minimum, k
 
 proof fn cutting_is_right(cutting: Cutting, roads: [Bounds], minimum: Minimum) {
   require cutting.is_sound() and are_parcels(cutting.lots, roads, minimum)
-  require cutting.is_one_parcel(cutting.split.parcel, roads, minimum)
-  require cutting.is_one_parcel(cutting.high(), roads, minimum)
-  claim cutting.split.has_land_on(cutting.lots.grid, false)
-  claim cutting.split.has_land_on(cutting.lots.grid, true)
-  claim cutting.split.parts_only_its_parcel(cutting.lots.grid, cutting.parts.grid)
+  require cutting.is_one_parcel(cutting.cut.parcel, roads, minimum)
+  require cutting.is_one_parcel(cutting.new_label(), roads, minimum)
+  claim cutting.cut.has_land_on(cutting.lots.grid, false)
+  claim cutting.cut.has_land_on(cutting.lots.grid, true)
+  claim cutting.cut.parts_only_its_parcel(cutting.lots.grid, cutting.parts.grid)
   claim are_parcels(cutting.parts, roads, minimum)
 
   (halved, parts) = (cutting.halved.labels, cutting.parts.grid.labels)
