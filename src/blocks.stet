@@ -24,32 +24,32 @@ pub LayoutError is Shown {
 }
 
 // Whether each block, taken whole, would do as a parcel.
-pub spec fn can_meet(land: Grid, roads: [Bounds], minimum: Minimum) -> Bool {
+pub spec fn can_meet(land: Grid, rectangles: [Bounds], minimum: Minimum) -> Bool {
   every marks: List<Bool> {
     if is_island(marks, land.bounds, land.land()) and marks.has(true) {
       marks.count(mark => mark) >= minimum.area
-        and frontage_of(marks, land.bounds, roads) >= minimum.frontage
+        and frontage_of(marks, land.bounds, rectangles) >= minimum.frontage
     }
   }
 }
 
 // Whether `kept` is just the tract's squares that are road, or else those that aren't.
-pub spec fn is_part(kept: Grid, tract: Grid, roads: [Bounds], is_road: Bool) -> Bool {
+pub spec fn is_part(kept: Grid, tract: Grid, rectangles: [Bounds], is_road: Bool) -> Bool {
   kept.bounds == tract.bounds
     and kept.labels.size == tract.labels.size
     and every i, label in kept.labels {
       label == Int(
         tract.labels[i] != outside
-          and is_covered(roads, x_at(tract.bounds, i), y_at(tract.bounds, i)) == is_road
+          and is_covered(rectangles, x_at(tract.bounds, i), y_at(tract.bounds, i)) == is_road
       )
     }
 }
 
 // Whether each square is the tract's road.
-pub spec fn road_marks(tract: Grid, roads: [Bounds]) -> [Bool] {
+pub spec fn road_marks(tract: Grid, rectangles: [Bounds]) -> [Bool] {
   range_list(0, tract.labels.size).map(i => {
     tract.labels.get(i) != outside
-      and is_covered(roads, x_at(tract.bounds, i), y_at(tract.bounds, i))
+      and is_covered(rectangles, x_at(tract.bounds, i), y_at(tract.bounds, i))
   })
 }
 

@@ -19,7 +19,7 @@ pub fn svg(plat: Survey) -> Text {
   lettering = labels.letter(plat, frame, road)
   lines = Table { title: "Line table", rows: lettering.line_rows() }
   (notes, size) = legend.draw(plat, frame, [areas, lines], has_bands: not bands.is_empty())
-  styles: List<Html> = if plat.plan.roads is none { [style] } else { [style, road_style] }
+  styles: List<Html> = if plat.plan.road_plan is none { [style] } else { [style, road_style] }
   (width, height) = (px(size.x.ceil()), px(size.y.ceil()))
   picture: Html = """
     <svg xmlns="http://www.w3.org/2000/svg" width="{width}" height="{height}" viewBox="0 0 {width} {height}">

@@ -204,7 +204,7 @@ test "the area table has a row for each parcel, and the total" {
     wanted.push(["{k + 1}", "{parcel.area}", "{share.to_fixed(2)}%"])
   }
 
-  if drawn.plat.plan.roads is none {
+  if drawn.plat.plan.road_plan is none {
     wanted.push(["Total", "{total}", "100.00%"])
     expect drawn.rows("Area table", ["Parcel", "Area", "Share"]) == wanted
     return
@@ -466,7 +466,7 @@ fn Drawn.is_shaded(self, class: Str, spot: Spot) -> Bool {
 }
 
 fn Drawn.is_road(self, x: Int, y: Int) -> Bool {
-  @plat.plan.roads is some(plan)
+  @plat.plan.road_plan is some(plan)
     and plan.rectangles.any(road => road.west <= x < road.east and road.south <= y < road.north)
 }
 

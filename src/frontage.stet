@@ -5,40 +5,46 @@ import ./grid { outside, x_at, y_at }
 import ./regions { Regions }
 
 // The frontage of the marked squares.
-pub spec fn frontage_of(marks: [Bool], bounds: Bounds, roads: [Bounds]) -> Int {
-  claim result >= 0 and (result == 0 or (roads.size > 0 and marks.has(true)))
+pub spec fn frontage_of(marks: [Bool], bounds: Bounds, rectangles: [Bounds]) -> Int {
+  claim result >= 0 and (result == 0 or (rectangles.size > 0 and marks.has(true)))
 
   last = marks.size - 1
   if last < 0 { return 0 }
-  frontage_of(marks[..last], bounds, roads)
-    + if marks[last] { roads_beside(roads, x_at(bounds, last), y_at(bounds, last)) } else { 0 }
+  frontage_of(marks[..last], bounds, rectangles)
+    + if marks[last] {
+      roads_beside(rectangles, x_at(bounds, last), y_at(bounds, last))
+    } else {
+      0
+    }
 }
 
-spec fn roads_beside(roads: [Bounds], x: Int, y: Int) -> Int {
-  Int(is_covered(roads, x, y + 1))
-    + Int(is_covered(roads, x - 1, y))
-    + Int(is_covered(roads, x + 1, y))
-    + Int(is_covered(roads, x, y - 1))
+spec fn roads_beside(rectangles: [Bounds], x: Int, y: Int) -> Int {
+  Int(is_covered(rectangles, x, y + 1))
+    + Int(is_covered(rectangles, x - 1, y))
+    + Int(is_covered(rectangles, x + 1, y))
+    + Int(is_covered(rectangles, x, y - 1))
 }
 
-pub proof fn grows_with_squares(few: [Bool], whole: [Bool], bounds: Bounds, roads: [Bounds]) {
+pub proof fn grows_with_squares(few: [Bool], whole: [Bool], bounds: Bounds, rectangles: [Bounds]) {
   require few.size == whole.size and every i, is_marked in few { whole[i] or not is_marked }
-  claim frontage_of(few, bounds, roads) <= frontage_of(whole, bounds, roads)
+  claim frontage_of(few, bounds, rectangles) <= frontage_of(whole, bounds, rectangles)
   claim few.count(mark => mark) <= whole.count(mark => mark)
 
   if few.size > 0 {
-    grows_with_squares(few[..few.size - 1], whole[..few.size - 1], bounds, roads)
+    grows_with_squares(few[..few.size - 1], whole[..few.size - 1], bounds, rectangles)
   }
 }
 
-pub proof fn adds_up(a: [Bool], b: [Bool], both: [Bool], bounds: Bounds, roads: [Bounds]) {
+pub proof fn adds_up(a: [Bool], b: [Bool], both: [Bool], bounds: Bounds, rectangles: [Bounds]) {
   require a.size == both.size and b.size == both.size
   require every i, is_marked in both { Int(is_marked) == Int(a[i]) + Int(b[i]) }
-  claim frontage_of(both, bounds, roads)
-    == frontage_of(a, bounds, roads) + frontage_of(b, bounds, roads)
+  claim frontage_of(both, bounds, rectangles)
+    == frontage_of(a, bounds, rectangles) + frontage_of(b, bounds, rectangles)
 
   last = both.size - 1
-  if last >= 0 { adds_up(a[..last], b[..last], both[..last], bounds, roads) }
+  if last >= 0 {
+    adds_up(a[..last], b[..last], both[..last], bounds, rectangles)
+  }
 }
 
 // Whether the roads are known on both sides of every edge within some bounds.

@@ -61,8 +61,8 @@ pub fn Heading.new(plat: Survey, frame: Frame, corner: Spot, has_bands: Bool) ->
 fn text_lines(plat: Survey) -> List<Html> {
   (plan, bounds) = (plat.plan, plat.tract.bounds)
   parcels = plat.parcels.size.with_noun("parcel", "parcels")
-  frontage = if plan.roads is some(roads) {
-    ", and frontage {roads.min_frontage.with_commas()}"
+  frontage = if plan.road_plan is some(road_plan) {
+    ", and frontage {road_plan.min_frontage.with_commas()}"
   } else {
     ""
   }

@@ -82,7 +82,7 @@ fn run(options: Options) {
     seed: options.seed,
     min_area,
     is_stepped: options.stepped,
-    roads: read_roads(options),
+    road_plan: read_roads(options),
     cuts: options.splits.map(split => split.cut),
   }
 

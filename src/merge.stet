@@ -30,7 +30,7 @@ pub fn merged(take pieces: Regions, roads: Coverage, minimum: Minimum) -> Region
 
   // The slivers go first, whatever their frontage.
   var lots = Lots.of(pieces, frontage.measure(pieces, roads))
-  spec site = Site { pieces: pieces.grid, roads: roads.rectangles }
+  spec site = Site { pieces: pieces.grid, rectangles: roads.rectangles }
   proof pieces_have_their_frontages(lots, pieces, site)
   lots.merge_short(proof_only(site), Minimum { ..minimum, frontage: 0 })
   lots.merge_short(proof_only(site), minimum)
@@ -99,7 +99,7 @@ fn Lot.is_short(self, minimum: Minimum) -> Bool {
 // Merges the smallest lot that's short of the minimum until there are none. A tie goes to the lower
 // label.
 fn Lots.merge_short(edit self, site: ProofOnly<Site>, minimum: Minimum) {
-  proved require @describes(site) and can_meet(site.pieces, site.roads, minimum)
+  proved require @describes(site) and can_meet(site.pieces, site.rectangles, minimum)
   claim @describes(site)
   claim every label in 1..@by_label.size { not @by_label[label].is_short(minimum) }
 

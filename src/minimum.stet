@@ -26,9 +26,9 @@ pub Shortfall is Shown {
 }
 
 // Whether each region would do as a parcel. This checks `shortfall`, so it mustn't call it.
-pub spec fn are_parcels(lots: Regions, roads: [Bounds], minimum: Minimum) -> Bool {
+pub spec fn are_parcels(lots: Regions, rectangles: [Bounds], minimum: Minimum) -> Bool {
   lots.grid.is_whole() and lots.have_no_holes() and every k, lot in lots.list {
     lot.area >= minimum.area
-      and frontage_of(lots.grid.squares_of(k + 1), lots.grid.bounds, roads) >= minimum.frontage
+      and frontage_of(lots.grid.squares_of(k + 1), lots.grid.bounds, rectangles) >= minimum.frontage
   }
 }

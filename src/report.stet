@@ -9,7 +9,7 @@ const whole: Percent = 100
 // The area table's heading, a row for each parcel, and the total. Only a survey with roads has the
 // road's row, and the column for frontage.
 pub fn area_rows(plat: Survey) -> List<List<Text>> {
-  has_roads = plat.plan.roads is not none
+  has_roads = plat.plan.road_plan is not none
   var rows: List<List<Text>> = [["Parcel", "Area", "Share", "Frontage"]]
   for parcel in plat.parcels {
     rows.push(area_row("{parcel.number}", parcel.area, "{parcel.frontage}", plat))

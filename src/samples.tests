@@ -33,7 +33,7 @@ pub fn survey_of(
     seed,
     min_area,
     is_stepped,
-    roads: streets.map(text => RoadPlan { rectangles: roads.parse(text), min_frontage }),
+    road_plan: streets.map(text => RoadPlan { rectangles: roads.parse(text), min_frontage }),
     cuts: cuts_of(splits),
   })
 }

@@ -28,19 +28,19 @@ pub data Plan {
   seed: u64,
   min_area: MinArea,
   is_stepped: Bool,
-  roads: RoadPlan? = none,
+  road_plan: RoadPlan? = none,
   cuts: List<Cut> = [],
 }
 
 fn Plan.rectangles(self) -> [Bounds] {
   // The claims about a survey know the roads through this function.
-  claim if @roads is some(roads) { result == roads.rectangles } else { result.is_empty() }
+  claim if @road_plan is some(given) { result == given.rectangles } else { result.is_empty() }
 
-  if @roads is some(roads) { roads.rectangles } else { [] }
+  if @road_plan is some(given) { given.rectangles } else { [] }
 }
 
 fn Plan.minimum(self) -> Minimum {
-  Minimum { area: @min_area, frontage: @roads?.min_frontage else 0 }
+  Minimum { area: @min_area, frontage: @road_plan?.min_frontage else 0 }
 }
 
 pub data TractTooSmall { area: Int, min_area: Int }
@@ -68,7 +68,8 @@ pub type Parcel {
   claim swept(@boundary) == 2 * @area
   claim @neighbours.size == @boundary.size - 1
 
-// `road_area` is that of the road inside the tract. `lots` has the squares of each parcel.
+// `roads` says which squares are road, in the tract or next to it, and `road_area` counts those in
+// it. A lot is the squares of a finished parcel.
 pub type Survey {
   pub readonly tract: Tract,
   pub readonly plan: Plan,
@@ -79,8 +80,8 @@ pub type Survey {
 }
   claim @parcels.sum(parcel => parcel.area) + @road_area == @tract.area
   claim every k, parcel in @parcels { parcel.number == k + 1 and parcel.area >= @plan.min_area }
-  claim if @plan.roads is some(roads) {
-    every parcel in @parcels { parcel.frontage >= roads.min_frontage }
+  claim if @plan.road_plan is some(road_plan) {
+    every parcel in @parcels { parcel.frontage >= road_plan.min_frontage }
   }
   claim @tract.is_shared_by(@lots.grid, @plan.rectangles(), @road_area)
     and @parcels.size == @lots.list.size
@@ -97,8 +98,8 @@ spec fn Parcel.is_drawn_from(self, lots: Regions, plan: Plan) -> Bool {
 }
 
 pub fn Survey.new(land: Tract, plan: Plan) -> Survey {
-  claim if plan.roads is none { (fails TractTooSmall) == (plan.min_area > land.area) }
-  claim if plan.roads is none and plan.min_area <= land.area {
+  claim if plan.road_plan is none { (fails TractTooSmall) == (plan.min_area > land.area) }
+  claim if plan.road_plan is none and plan.min_area <= land.area {
     succeeds or (plan.cuts.size > 0 and fails RefusedCut)
   }
 
@@ -117,7 +118,7 @@ pub fn Survey.new(land: Tract, plan: Plan) -> Survey {
 // The tract's squares that aren't road, and the area of those that are.
 fn land_to_divide(land: Tract, roads: Coverage, plan: Plan) -> (Grid, Size) {
   proved require is_known_around(roads, land.bounds) and roads.rectangles == plan.rectangles()
-  claim if plan.roads is none { fails == (plan.min_area > land.area) }
+  claim if plan.road_plan is none { fails == (plan.min_area > land.area) }
   claim if succeeds {
     land.is_shared_by(result.0, roads.rectangles, result.1)
       and result.0.land_area() + result.1 == land.area
@@ -128,7 +129,7 @@ fn land_to_divide(land: Tract, roads: Coverage, plan: Plan) -> (Grid, Size) {
       and can_meet(result.0, roads.rectangles, plan.minimum())
   }
 
-  if plan.roads is not none { return blocks.left_by(roads, land.squares(), plan.minimum()) }
+  if plan.road_plan is not none { return blocks.left_by(roads, land.squares(), plan.minimum()) }
   if plan.min_area > land.area {
     fail TractTooSmall { area: land.area, min_area: plan.min_area }
   }

@@ -218,8 +218,8 @@ fn Case.plans_with_roads(self) -> List<Plan> {
       rectangles.push(Bounds { west, south, east: west + width, north: south + height })
     }
 
-    roads = RoadPlan { rectangles, min_frontage: 1 + rng.below(4) }
-    plans.push(Plan { ..@plan(is_stepped: true), min_area: 1 + rng.below(8), roads })
+    road_plan = RoadPlan { rectangles, min_frontage: 1 + rng.below(4) }
+    plans.push(Plan { ..@plan(is_stepped: true), min_area: 1 + rng.below(8), road_plan })
   }
 
   plans
@@ -340,7 +340,7 @@ test "so do the lines between parcels of any shape" (seed: u64) {
     seed,
     min_area: 1 + rng.below(6),
     is_stepped: false,
-    roads: RoadPlan { rectangles: streets, min_frontage: 1 + rng.below(2) },
+    road_plan: RoadPlan { rectangles: streets, min_frontage: 1 + rng.below(2) },
   }
 
   lots = merge.merged(Regions.of(Grid { bounds, labels }), roads, plan.minimum())

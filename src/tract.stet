@@ -143,17 +143,17 @@ pub spec fn Tract.is_covered_by(self, squares: Grid) -> Bool {
 
 // Whether the land in a grid is just the squares inside the outline that aren't road, and
 // `road_area` is the count of those that are.
-pub spec fn Tract.is_shared_by(self, squares: Grid, roads: [Bounds], road_area: Int) -> Bool {
+pub spec fn Tract.is_shared_by(self, squares: Grid, rectangles: [Bounds], road_area: Int) -> Bool {
   squares.is_whole()
     and squares.bounds == @bounds
     and (every i, label in squares.labels {
       (x, y) = (x_at(@bounds, i), y_at(@bounds, i))
       (label != outside)
-        == (is_inside(@outline, @bounds.west, x, y) and not is_covered(roads, x, y))
+        == (is_inside(@outline, @bounds.west, x, y) and not is_covered(rectangles, x, y))
     })
     and road_area == range_list(0, squares.labels.size).count(i => {
       (x, y) = (x_at(@bounds, i), y_at(@bounds, i))
-      is_inside(@outline, @bounds.west, x, y) and is_covered(roads, x, y)
+      is_inside(@outline, @bounds.west, x, y) and is_covered(rectangles, x, y)
     })
 }
 

@@ -17,9 +17,9 @@ spec fn have_ways_out(reaches_outline: [Bool], stretches: [Label], tract: Grid) 
 }
 
 // Whether any part of the road that's apart from the rest has an edge on the outline.
-spec fn all_reach_outline(tract: Grid, roads: [Bounds]) -> Bool {
+spec fn all_reach_outline(tract: Grid, rectangles: [Bounds]) -> Bool {
   every marks: List<Bool> {
-    if is_island(marks, tract.bounds, road_marks(tract, roads)) and marks.has(true) {
+    if is_island(marks, tract.bounds, road_marks(tract, rectangles)) and marks.has(true) {
       any i in 0..marks.size { marks[i] and borders_outside(tract, i) }
     }
   }
@@ -37,15 +37,15 @@ proof fn stretches_reach_outline(
   road: Regions,
   reaches_outline: [Bool],
   tract: Grid,
-  roads: [Bounds],
+  rectangles: [Bounds],
 ) {
-  require road.grid.bounds == tract.bounds and road.grid.land() == road_marks(tract, roads)
+  require road.grid.bounds == tract.bounds and road.grid.land() == road_marks(tract, rectangles)
   require reaches_outline.size == road.list.size and not reaches_outline.has(false)
   require have_ways_out(reaches_outline, road.grid.labels, tract)
-  claim all_reach_outline(tract, roads)
+  claim all_reach_outline(tract, rectangles)
 
   prove every marks: List<Bool> {
-    if is_island(marks, tract.bounds, road_marks(tract, roads)) and marks.has(true) {
+    if is_island(marks, tract.bounds, road_marks(tract, rectangles)) and marks.has(true) {
       any i in 0..marks.size { marks[i] and borders_outside(tract, i) }
     }
   } by {
@@ -55,9 +55,9 @@ proof fn stretches_reach_outline(
   }
 }
 
-proof fn nothing_is_shut_in(tract: Grid, land: Grid, roads: [Bounds], marks: List<Bool>) {
-  require has_no_hole(tract.bounds, tract.land()) and is_part(land, tract, roads, false)
-  require all_reach_outline(tract, roads) and grid.is_shut_in(marks, land.bounds, land.land())
+proof fn nothing_is_shut_in(tract: Grid, land: Grid, rectangles: [Bounds], marks: List<Bool>) {
+  require has_no_hole(tract.bounds, tract.land()) and is_part(land, tract, rectangles, false)
+  require all_reach_outline(tract, rectangles) and grid.is_shut_in(marks, land.bounds, land.land())
   claim not marks.has(true)
 
   // Nothing outside the tract is marked, since the tract has no hole.
@@ -66,19 +66,19 @@ proof fn nothing_is_shut_in(tract: Grid, land: Grid, roads: [Bounds], marks: Lis
   prove every i, label in tract.labels { label != outside or not marks[i] }
 
   // So the marks are whole stretches of road, and none of them has an edge on the outline.
-  prove is_island(marks, tract.bounds, road_marks(tract, roads))
+  prove is_island(marks, tract.bounds, road_marks(tract, rectangles))
   prove every i in 0..marks.size { not marks[i] or not borders_outside(tract, i) }
 }
 
-proof fn roads_leave_no_hole(tract: Grid, land: Grid, roads: [Bounds]) {
-  require has_no_hole(tract.bounds, tract.land()) and is_part(land, tract, roads, false)
-  require all_reach_outline(tract, roads)
+proof fn roads_leave_no_hole(tract: Grid, land: Grid, rectangles: [Bounds]) {
+  require has_no_hole(tract.bounds, tract.land()) and is_part(land, tract, rectangles, false)
+  require all_reach_outline(tract, rectangles)
   claim has_no_hole(land.bounds, land.land())
 
   prove every marks: List<Bool> {
     if grid.is_shut_in(marks, land.bounds, land.land()) { not marks.has(true) }
   } by {
-    nothing_is_shut_in(tract, land, roads, marks)
+    nothing_is_shut_in(tract, land, rectangles, marks)
   }
 }
 
@@ -95,24 +95,29 @@ proof fn counts_add_up(tract: [Label], land: [Label], road: [Bool]) {
   if last >= 0 { counts_add_up(tract[..last], land[..last], road[..last]) }
 }
 
-proof fn each_island_holds_a_block(all: Regions, land: Grid, roads: [Bounds], minimum: Minimum) {
+proof fn each_island_holds_a_block(
+  all: Regions,
+  land: Grid,
+  rectangles: [Bounds],
+  minimum: Minimum,
+) {
   require grid.is_same_land(all.grid, land)
   require every k, block in all.list {
     block.area >= minimum.area
-      and frontage_of(all.grid.squares_of(k + 1), land.bounds, roads) >= minimum.frontage
+      and frontage_of(all.grid.squares_of(k + 1), land.bounds, rectangles) >= minimum.frontage
   }
 
-  claim can_meet(land, roads, minimum)
+  claim can_meet(land, rectangles, minimum)
 
   prove every marks: List<Bool> {
     if is_island(marks, land.bounds, land.land()) and marks.has(true) {
       marks.count(mark => mark) >= minimum.area
-        and frontage_of(marks, land.bounds, roads) >= minimum.frontage
+        and frontage_of(marks, land.bounds, rectangles) >= minimum.frontage
     }
   } by {
     first = marks.find_where(mark => mark) else 0
     island_holds_region(all, marks, first)
     k = all.grid.labels[first] - 1
-    frontage.grows_with_squares(all.grid.squares_of(k + 1), marks, land.bounds, roads)
+    frontage.grows_with_squares(all.grid.squares_of(k + 1), marks, land.bounds, rectangles)
   }
 }

@@ -130,23 +130,24 @@ proof fn same_count(labels: [Label], numbers: [Label], label: Int, number: Int) 
   if last >= 0 { same_count(labels[..last], numbers[..last], label, number) }
 }
 
-spec fn Cutting.meets(self, k: Int, roads: [Bounds], minimum: Minimum) -> Bool {
+spec fn Cutting.meets(self, k: Int, rectangles: [Bounds], minimum: Minimum) -> Bool {
   0 <= k < @parts.list.size
     and @parts.list[k].area >= minimum.area
-    and frontage_of(@parts.grid.squares_of(k + 1), @parts.grid.bounds, roads) >= minimum.frontage
+    and frontage_of(@parts.grid.squares_of(k + 1), @parts.grid.bounds, rectangles)
+      >= minimum.frontage
 }
 
 // Whether just one of the parts has a label, and it meets the minimum.
-spec fn Cutting.is_one_parcel(self, wanted: Int, roads: [Bounds], minimum: Minimum) -> Bool {
+spec fn Cutting.is_one_parcel(self, wanted: Int, rectangles: [Bounds], minimum: Minimum) -> Bool {
   @labels.count(label => label == wanted) == 1
-    and any k, label in @labels { label == wanted and @meets(k, roads, minimum) }
+    and any k, label in @labels { label == wanted and @meets(k, rectangles, minimum) }
 }
 
-proof fn part_is_a_parcel(cutting: Cutting, roads: [Bounds], minimum: Minimum, k: Int) {
-  require cutting.is_sound() and are_parcels(cutting.lots, roads, minimum)
+proof fn part_is_a_parcel(cutting: Cutting, rectangles: [Bounds], minimum: Minimum, k: Int) {
+  require cutting.is_sound() and are_parcels(cutting.lots, rectangles, minimum)
   require 0 <= k < cutting.labels.size
   claim has_no_hole(cutting.parts.grid.bounds, cutting.parts.grid.squares_of(k + 1))
-  claim cutting.is_half(cutting.labels[k]) or cutting.meets(k, roads, minimum)
+  claim cutting.is_half(cutting.labels[k]) or cutting.meets(k, rectangles, minimum)
 
   (lots, parts, label) = (cutting.lots.grid, cutting.parts.grid, cutting.labels[k])
   prove every i, number in parts.labels {
@@ -169,14 +170,14 @@ proof fn part_is_a_parcel(cutting: Cutting, roads: [Bounds], minimum: Minimum, k
   }
 }
 
-proof fn cutting_is_right(cutting: Cutting, roads: [Bounds], minimum: Minimum) {
-  require cutting.is_sound() and are_parcels(cutting.lots, roads, minimum)
-  require cutting.is_one_parcel(cutting.cut.parcel, roads, minimum)
-  require cutting.is_one_parcel(cutting.new_label(), roads, minimum)
+proof fn cutting_is_right(cutting: Cutting, rectangles: [Bounds], minimum: Minimum) {
+  require cutting.is_sound() and are_parcels(cutting.lots, rectangles, minimum)
+  require cutting.is_one_parcel(cutting.cut.parcel, rectangles, minimum)
+  require cutting.is_one_parcel(cutting.new_label(), rectangles, minimum)
   claim cutting.cut.has_land_on(cutting.lots.grid, false)
   claim cutting.cut.has_land_on(cutting.lots.grid, true)
   claim cutting.cut.parts_only_its_parcel(cutting.lots.grid, cutting.parts.grid)
-  claim are_parcels(cutting.parts, roads, minimum)
+  claim are_parcels(cutting.parts, rectangles, minimum)
 
   (halved, parts) = (cutting.halved.labels, cutting.parts.grid.labels)
   prove every i in 0..parts.size {
@@ -187,9 +188,9 @@ proof fn cutting_is_right(cutting: Cutting, roads: [Bounds], minimum: Minimum) {
 
   prove every k in 0..cutting.labels.size {
     has_no_hole(cutting.parts.grid.bounds, cutting.parts.grid.squares_of(k + 1))
-      and cutting.meets(k, roads, minimum)
+      and cutting.meets(k, rectangles, minimum)
   } by {
-    part_is_a_parcel(cutting, roads, minimum, k)
+    part_is_a_parcel(cutting, rectangles, minimum, k)
     prove every other, label in cutting.labels {
       if label == cutting.labels[k] and cutting.is_half(label) { other == k }
     } by {

@@ -35,19 +35,24 @@ spec fn Lots.is_sound(self, pieces: Grid) -> Bool {
 }
 
 // What the lots are made from.
-spec data Site { pieces: Grid, roads: List<Bounds> }
+spec data Site { pieces: Grid, rectangles: List<Bounds> }
 
 // Whether the lots are sound, and have their true frontages.
 spec fn Lots.describes(self, site: Site) -> Bool {
   @is_sound(site.pieces)
-    and has_frontages(@by_label, site.pieces.bounds, lot_labels(site.pieces, @merges), site.roads)
+    and has_frontages(
+      @by_label,
+      site.pieces.bounds,
+      lot_labels(site.pieces, @merges),
+      site.rectangles,
+    )
 }
 
 spec fn squares_in(labels: [Label], lot: Int) -> [Bool] { labels.map(label => label == lot) }
 
-spec fn has_frontages(lots: [Lot], bounds: Bounds, labels: [Label], roads: [Bounds]) -> Bool {
+spec fn has_frontages(lots: [Lot], bounds: Bounds, labels: [Label], rectangles: [Bounds]) -> Bool {
   every k in 1..lots.size {
-    lots[k].frontage == frontage_of(squares_in(labels, k), bounds, roads)
+    lots[k].frontage == frontage_of(squares_in(labels, k), bounds, rectangles)
   }
 }
 
@@ -205,7 +210,7 @@ proof fn pieces_are_connected(pieces: Regions) {
 
 // A lot that has no neighbour is an island, so it's a whole block.
 proof fn short_lot_has_a_neighbour(lots: Lots, site: Site, minimum: Minimum, short: Number) {
-  require lots.describes(site) and can_meet(site.pieces, site.roads, minimum)
+  require lots.describes(site) and can_meet(site.pieces, site.rectangles, minimum)
   require short < lots.by_label.size and lots.by_label[short].is_short(minimum)
   claim any label: Number { borders(lots.by_label, short, label) }
 
@@ -280,14 +285,14 @@ proof fn pieces_have_their_frontages(lots: Lots, pieces: Regions, site: Site) {
     and lots.by_label.size == pieces.list.size + 1
   require every k in 0..pieces.list.size {
     lots.by_label[k + 1].frontage
-      == frontage_of(pieces.grid.squares_of(k + 1), pieces.grid.bounds, site.roads)
+      == frontage_of(pieces.grid.squares_of(k + 1), pieces.grid.bounds, site.rectangles)
   }
 
   claim has_frontages(
     lots.by_label,
     pieces.grid.bounds,
     lot_labels(pieces.grid, lots.merges),
-    site.roads,
+    site.rectangles,
   )
 
   prove lot_labels(pieces.grid, lots.merges) == pieces.grid.labels
@@ -298,7 +303,7 @@ proof fn merging_adds_frontages(before: Lots, after: Lots, site: Site, from: Num
     before.by_label,
     site.pieces.bounds,
     lot_labels(site.pieces, before.merges),
-    site.roads,
+    site.rectangles,
   )
   require from != into and has_merged_sizes(before.by_label, after.by_label, from, into)
   require after.merges == before.merges + [Merge { from, into }]
@@ -306,7 +311,7 @@ proof fn merging_adds_frontages(before: Lots, after: Lots, site: Site, from: Num
     after.by_label,
     site.pieces.bounds,
     lot_labels(site.pieces, after.merges),
-    site.roads,
+    site.rectangles,
   )
 
   (old_labels, labels) =
@@ -322,7 +327,7 @@ proof fn merging_adds_frontages(before: Lots, after: Lots, site: Site, from: Num
     squares_in(old_labels, into),
     squares_in(labels, into),
     site.pieces.bounds,
-    site.roads,
+    site.rectangles,
   )
   prove not squares_in(labels, from).has(true)
 }
@@ -472,16 +477,16 @@ proof fn nothing_is_shut_in(merging: Merging, k: Int, marks: List<Bool>) {
   }
 }
 
-proof fn merging_is_right(merging: Merging, roads: [Bounds], minimum: Minimum) {
+proof fn merging_is_right(merging: Merging, rectangles: [Bounds], minimum: Minimum) {
   require merging.is_sound()
   require every label in 1..merging.lots.by_label.size {
     not merging.lots.by_label[label].is_short(minimum)
   }
 
-  require has_frontages(merging.lots.by_label, merging.pieces.bounds, merging.labels(), roads)
+  require has_frontages(merging.lots.by_label, merging.pieces.bounds, merging.labels(), rectangles)
   claim every parcel in merging.parcels.list { parcel.area >= minimum.area }
   claim every k in 0..merging.parcels.list.size {
-    frontage_of(merging.parcels.grid.squares_of(k + 1), merging.pieces.bounds, roads)
+    frontage_of(merging.parcels.grid.squares_of(k + 1), merging.pieces.bounds, rectangles)
       >= minimum.frontage
   }
 
@@ -496,7 +501,8 @@ proof fn merging_is_right(merging: Merging, roads: [Bounds], minimum: Minimum) {
   }
 
   prove every k in 0..parcels.list.size {
-    frontage_of(parcels.grid.squares_of(k + 1), merging.pieces.bounds, roads) >= minimum.frontage
+    frontage_of(parcels.grid.squares_of(k + 1), merging.pieces.bounds, rectangles)
+      >= minimum.frontage
   } by {
     lot = labels[parcels.list[k].first]
     prove merging.lots.by_label[lot].area > 0
@@ -504,7 +510,7 @@ proof fn merging_is_right(merging: Merging, roads: [Bounds], minimum: Minimum) {
       squares_in(labels, lot),
       parcels.grid.squares_of(k + 1),
       merging.pieces.bounds,
-      roads,
+      rectangles,
     )
   }
 
