@@ -1,14 +1,14 @@
-// Finds the lots that another surrounds. One lot surrounds another if every route from there to the
-// outside crosses it.
+// Finds the groups that another surrounds. One group surrounds another if every route from there to
+// the outside crosses it.
 part proofs/enclaves
 
 import ./grid { Label, Number, outside }
 
-// A depth-first search from the outside. `order` has the lots as they were reached. By label,
-// `places` has where each is in that order, and `parents` has the lot that it was reached from.
+// A depth-first search from the outside. `order` has the groups as they were reached. By label,
+// `places` has where each is in that order, and `parents` has the group that it was reached from.
 type Search { order: List<Label>, places: List<Size?>, parents: List<Label> }
 
-// For each lot, the outermost one that surrounds it, or else itself. `neighbours` is indexed by
+// For each group, the outermost one that surrounds it, or else itself. `neighbours` is indexed by
 // label, and includes the outside.
 pub fn rings(neighbours: [List<Label>]) -> List<Label> {
   proved require is_two_way(neighbours)
@@ -16,14 +16,14 @@ pub fn rings(neighbours: [List<Label>]) -> List<Label> {
 
   search = Search.new(neighbours)
   earliest = search.earliest_reach(neighbours)
-  var found = List.filled_by(neighbours.size, lot => Label(lot))
-  for done, lot in search.order {
+  var found = List.filled_by(neighbours.size, group => Label(group))
+  for done, group in search.order {
     invariant search.has_found(found, earliest, done)
 
-    parent = search.parents[lot]
-    if lot == outside or parent == outside { continue }
-    if found[parent] != parent or earliest[lot] >= search.place(parent) {
-      found[lot] = found[parent]
+    parent = search.parents[group]
+    if group == outside or parent == outside { continue }
+    if found[parent] != parent or earliest[group] >= search.place(parent) {
+      found[group] = found[parent]
     }
   }
 
@@ -42,7 +42,7 @@ fn Search.new(neighbours: [List<Label>]) -> Search {
   }
 
   var pending: List<(Label, Label)> = [(outside, outside)]
-  while pending.pop() is some((lot, parent)) {
+  while pending.pop() is some((group, parent)) {
     invariant search.is_tree(neighbours) and search.has_spread_except(neighbours, pending)
     invariant if search.has_reached(outside) {
       search.are_borders(neighbours, pending)
@@ -50,57 +50,63 @@ fn Search.new(neighbours: [List<Label>]) -> Search {
       search.order.is_empty() and pending == [(outside, outside)]
     }
 
-    if search.places[lot] is not none { continue }
-    search.places[lot] = search.order.size
-    search.parents[lot] = parent
-    search.order.push(lot)
-    pending.append(neighbours[lot].map(next => (next, lot)))
+    if search.places[group] is not none { continue }
+    search.places[group] = search.order.size
+    search.parents[group] = parent
+    search.order.push(group)
+    pending.append(neighbours[group].map(next => (next, group)))
   }
 
   search
 }
 
-fn Search.place(self, lot: Label) -> Size { @places[lot] else panic("the search reached this lot") }
+fn Search.place(self, group: Label) -> Size {
+  @places[group] else panic("the search reached this group")
+}
 
-// For each lot, the earliest place of a neighbour of it, or of any lot that was reached through it.
-// If that's before its parent's place, there's a way around the parent.
+// For each group, the earliest place of a neighbour of it, or of any group that was reached through
+// it. If that's before its parent's place, there's a way around the parent.
 fn Search.earliest_reach(self, neighbours: [List<Label>]) -> List<Size> {
   proved require @is_tree(neighbours)
   claim @can_reach(result, neighbours)
 
   var earliest: List<Size> = List.filled(neighbours.size, @order.size)
-  for lot in reverse @order {
+  for group in reverse @order {
     invariant @can_reach(earliest, neighbours)
 
-    for next in neighbours[lot] { earliest[lot] = min(earliest[lot], @place(next)) }
-    parent = @parents[lot]
-    earliest[parent] = min(earliest[parent], earliest[lot])
+    for next in neighbours[group] { earliest[group] = min(earliest[group], @place(next)) }
+    parent = @parents[group]
+    earliest[parent] = min(earliest[parent], earliest[group])
   }
 
   earliest
 }
 
-// Whether each lot's neighbours have it as a neighbour too.
+// Whether each group's neighbours have it as a neighbour too.
 pub spec fn is_two_way(neighbours: [List<Label>]) -> Bool {
-  0 < neighbours.size <= Label.max_value() + 1 and every lot, near in neighbours {
-    every next in near { next < neighbours.size and neighbours[next].has(Label(lot)) }
+  0 < neighbours.size <= Label.max_value() + 1 and every group, near in neighbours {
+    every next in near {
+      next < neighbours.size and neighbours[next].has(Label(group))
+    }
   }
 }
 
-// Whether each ring, with the lots that it takes in, is in one piece and shuts no other lot in.
+// Whether each ring, with the groups that it takes in, is in one piece and shuts no other group in.
 pub spec fn are_rings(found: [Label], neighbours: [List<Label>]) -> Bool {
   found.size == neighbours.size
-    and (every lot, ring in found { ring < found.size and (ring == outside) == (lot == outside) })
+    and (every group, ring in found {
+      ring < found.size and (ring == outside) == (group == outside)
+    })
     and (every numbers: List<Label> {
       if keeps_together(numbers, neighbours, found) {
-        every lot, ring in found { numbers[lot] == numbers[ring] }
+        every group, ring in found { numbers[group] == numbers[ring] }
       }
     })
     and every ring: Number {
       every marks: List<Bool> {
         if is_shut_in(marks, neighbours, found, ring) {
-          every lot in 0..found.size {
-            found[lot] == ring or not marks[lot] or is_cut_off(lot, neighbours)
+          every group in 0..found.size {
+            found[group] == ring or not marks[group] or is_cut_off(group, neighbours)
           }
         }
       }
@@ -111,14 +117,14 @@ pub spec fn are_rings(found: [Label], neighbours: [List<Label>]) -> Bool {
 pub spec fn keeps_together(numbers: [Label], neighbours: [List<Label>], found: [Label]) -> Bool {
   numbers.size == neighbours.size
     and found.size == neighbours.size
-    and every lot, near in neighbours {
+    and every group, near in neighbours {
       every next in near {
-        next < found.size and (found[next] != found[lot] or numbers[next] == numbers[lot])
+        next < found.size and (found[next] != found[group] or numbers[next] == numbers[group])
       }
     }
 }
 
-// Whether the only way out of the marked lots is through `ring`, or a lot that it takes in.
+// Whether the only way out of the marked groups is through `ring`, or a group that it takes in.
 pub spec fn is_shut_in(
   marks: [Bool],
   neighbours: [List<Label>],
@@ -128,21 +134,21 @@ pub spec fn is_shut_in(
   marks.size == neighbours.size
     and found.size == neighbours.size
     and marks.first() == false
-    and every lot, near in neighbours {
+    and every group, near in neighbours {
       every next in near {
         next < found.size
-          and (found[lot] == ring or found[next] == ring or marks[next] == marks[lot])
+          and (found[group] == ring or found[next] == ring or marks[next] == marks[group])
       }
     }
 }
 
-// Whether there's no route at all from a lot to the outside, as there isn't once it's gone.
-pub spec fn is_cut_off(lot: Int, neighbours: [List<Label>]) -> Bool {
-  any marks: List<Bool> { is_sealed(marks, neighbours) and marks.get(lot) == true }
+// Whether there's no route at all from a group to the outside, as there isn't once it's gone.
+pub spec fn is_cut_off(group: Int, neighbours: [List<Label>]) -> Bool {
+  any marks: List<Bool> { is_sealed(marks, neighbours) and marks.get(group) == true }
 }
 
 pub spec fn is_sealed(marks: [Bool], neighbours: [List<Label>]) -> Bool {
-  marks.size == neighbours.size and marks.first() == false and every lot, near in neighbours {
-    every next in near { marks.get(next) == marks[lot] }
+  marks.size == neighbours.size and marks.first() == false and every group, near in neighbours {
+    every next in near { marks.get(next) == marks[group] }
   }
 }

@@ -13,12 +13,13 @@ import ./regions { Regions }
 // One or more pieces that have been merged, known by the label of the piece that took in the rest.
 // `borders` has the length of boundary that's shared with each neighbour, and with the outside,
 // which here includes the roads.
-type Lot { area: Size, frontage: Size = 0, borders: Map<Label, Int> = Map() }
+type Group { area: Size, frontage: Size = 0, borders: Map<Label, Int> = Map() }
 
 type Merge { from: Number, into: Number }
 
-// `by_label` is indexed by a piece's label. The outside has no area, and nor has a lot that's gone.
-type Lots { by_label: List<Lot>, merges: List<Merge> = [] }
+// `by_label` is indexed by a piece's label. The outside has no area, and nor has a group that's
+// gone.
+type Groups { by_label: List<Group>, merges: List<Merge> = [] }
 
 // Returns the parcels that the pieces make. It takes the pieces so that their grid can be freed.
 pub fn merged(take pieces: Regions, roads: Coverage, minimum: Minimum) -> Regions {
@@ -29,32 +30,32 @@ pub fn merged(take pieces: Regions, roads: Coverage, minimum: Minimum) -> Region
   claim are_parcels(result, roads.rectangles, minimum)
 
   // The slivers go first, whatever their frontage.
-  var lots = Lots.of(pieces, frontage.measure(pieces, roads))
+  var groups = Groups.of(pieces, frontage.measure(pieces, roads))
   spec site = Site { pieces: pieces.grid, rectangles: roads.rectangles }
-  proof pieces_have_their_frontages(lots, pieces, site)
-  lots.merge_short(proof_only(site), Minimum { ..minimum, frontage: 0 })
-  lots.merge_short(proof_only(site), minimum)
-  spec sound = lots
+  proof pieces_have_their_frontages(groups, pieces, site)
+  groups.merge_short(proof_only(site), Minimum { ..minimum, frontage: 0 })
+  groups.merge_short(proof_only(site), minimum)
+  spec sound = groups
 
-  // A lot with a hole in it can't be one polygon, so it takes in whatever it surrounds.
-  rings = enclaves.rings(lots.neighbours())
-  joined = lots.relabel(pieces, rings)
+  // A group with a hole in it can't be one polygon, so it takes in whatever it surrounds.
+  rings = enclaves.rings(groups.neighbours())
+  joined = groups.relabel(pieces, rings)
   parcels = Regions.of(joined)
   proof merging_is_right(
-    Merging { pieces: (old pieces).grid, lots: sound, rings, joined, parcels },
+    Merging { pieces: (old pieces).grid, groups: sound, rings, joined, parcels },
     roads.rectangles,
     minimum,
   )
   parcels
 }
 
-fn Lots.of(pieces: Regions, frontages: [Size]) -> Lots {
+fn Groups.of(pieces: Regions, frontages: [Size]) -> Groups {
   proved require pieces.grid.is_whole()
   claim result.is_sound(pieces.grid)
   claim result.merges.is_empty() and result.by_label.size == pieces.list.size + 1
   claim every k in 0..pieces.list.size { frontages.get(k) == result.by_label[k + 1].frontage }
 
-  var by_label = [Lot { area: 0 }] + List.filled_by(pieces.list.size, k => Lot {
+  var by_label = [Group { area: 0 }] + List.filled_by(pieces.list.size, k => Group {
     area: pieces.list[k].area,
     frontage: frontages[k],
   })
@@ -88,17 +89,17 @@ fn Lots.of(pieces: Regions, frontages: [Size]) -> Lots {
   // As with the invariant above, this step only saves a long search.
   proof counting_finds_every_border(by_label, pieces.grid.bounds, labels)
   proof pieces_are_connected(pieces)
-  prove lot_labels(pieces.grid, []) == labels
-  Lots { by_label }
+  prove group_labels(pieces.grid, []) == labels
+  Groups { by_label }
 }
 
-fn Lot.is_short(self, minimum: Minimum) -> Bool {
+fn Group.is_short(self, minimum: Minimum) -> Bool {
   @area > 0 and minimum.shortfall(@area, @frontage) is not none
 }
 
-// Merges the smallest lot that's short of the minimum until there are none. A tie goes to the lower
-// label.
-fn Lots.merge_short(edit self, site: ProofOnly<Site>, minimum: Minimum) {
+// Merges the smallest group that's short of the minimum until there are none. A tie goes to the
+// lower label.
+fn Groups.merge_short(edit self, site: ProofOnly<Site>, minimum: Minimum) {
   proved require @describes(site) and can_meet(site.pieces, site.rectangles, minimum)
   claim @describes(site)
   claim every label in 1..@by_label.size { not @by_label[label].is_short(minimum) }
@@ -107,12 +108,12 @@ fn Lots.merge_short(edit self, site: ProofOnly<Site>, minimum: Minimum) {
   for label in 1..@by_label.size {
     invariant is_queued(@by_label.first_items(label), minimum, queue.items())
 
-    lot = @by_label[label]
-    if lot.is_short(minimum) { queue.push((lot.area, Number(label)), (a, b) => a < b) }
+    group = @by_label[label]
+    if group.is_short(minimum) { queue.push((group.area, Number(label)), (a, b) => a < b) }
   }
 
   while queue.pop((a, b) => a < b) is some((area, short)) {
-    // Each lot stays in one piece, and keeps its true area, frontage and neighbours.
+    // Each group stays in one piece, and keeps its true area, frontage and neighbours.
     invariant @describes(site)
     invariant is_queued(@by_label, minimum, queue.items())
     invariant every entry in queue.items() {
@@ -122,7 +123,7 @@ fn Lots.merge_short(edit self, site: ProofOnly<Site>, minimum: Minimum) {
     // It has grown since this entry was made. If it's still short, it has a later entry.
     if @by_label[short].area != area { continue }
 
-    proof short_lot_has_a_neighbour(self, site, minimum, short)
+    proof short_group_has_a_neighbour(self, site, minimum, short)
     neighbour = @fronting_neighbour(short, minimum) else @closest_neighbour(short)
     proof neighbour_is_not_gone(self, site.pieces, short, neighbour)
     spec before = self
@@ -134,47 +135,47 @@ fn Lots.merge_short(edit self, site: ProofOnly<Site>, minimum: Minimum) {
   }
 }
 
-// For a lot that's short of frontage, the smallest neighbour that has some, and that it would join
-// by a neck at least as wide as the minimum frontage.
-fn Lots.fronting_neighbour(self, short: Number, minimum: Minimum) -> Number? {
+// For a group that's short of frontage, the smallest neighbour that has some, and that it would
+// join by a neck at least as wide as the minimum frontage.
+fn Groups.fronting_neighbour(self, short: Number, minimum: Minimum) -> Number? {
   claim if result is some(label) { borders(@by_label, short, label) }
 
-  lot = @by_label[short]
-  if lot.frontage >= minimum.frontage { return none }
-  lot.borders.keys()
+  group = @by_label[short]
+  if group.frontage >= minimum.frontage { return none }
+  group.borders.keys()
     .filter_map(label => Number.of(label))
-    .filter(label => @by_label[label].frontage > 0 and lot.borders[label] >= minimum.frontage)
+    .filter(label => @by_label[label].frontage > 0 and group.borders[label] >= minimum.frontage)
     .min_by(label => (@by_label[label].area, label))
 }
 
 // The neighbour with the longest shared boundary, which keeps parcels compact. A tie goes to the
-// smaller, or else one lot could snowball through a field of single squares.
-fn Lots.closest_neighbour(self, sliver: Number) -> Number {
+// smaller, or else one group could snowball through a field of single squares.
+fn Groups.closest_neighbour(self, sliver: Number) -> Number {
   proved require any label: Number { borders(@by_label, sliver, label) }
   claim sliver < @by_label.size and @by_label[sliver].borders.has(result)
 
   borders = @by_label[sliver].borders
   neighbours = borders.keys().filter_map(label => Number.of(label))
   neighbours.min_by(label => (-borders[label], @by_label[label].area, label))
-    else panic("a block is connected, so a lot that isn't all of it has a neighbour")
+    else panic("a block is connected, so a group that isn't all of it has a neighbour")
 }
 
-fn Lots.neighbours(self) -> List<List<Label>> {
+fn Groups.neighbours(self) -> List<List<Label>> {
   claim if is_mutual(@by_label) and 0 < @by_label.size <= Label.max_value() + 1 {
     enclaves.is_two_way(result)
   }
 
-  @by_label.map(lot => lot.borders.keys())
+  @by_label.map(group => group.borders.keys())
 }
 
-fn Lots.merge(edit self, from: Number, into: Number) {
+fn Groups.merge(edit self, from: Number, into: Number) {
   claim @merges == old @merges + [Merge { from, into }]
   claim if is_mutual(old @by_label) and from != into {
     has_merged_sizes(old @by_label, @by_label, from, into)
       and has_moved_borders(old @by_label, @by_label, from, into, [])
   }
 
-  gone = replace(edit @by_label[from], Lot { area: 0 })
+  gone = replace(edit @by_label[from], Group { area: 0 })
   @by_label[into].area += gone.area
   @by_label[into].frontage += gone.frontage
   for neighbour, length in gone.borders {
@@ -192,12 +193,12 @@ fn Lots.merge(edit self, from: Number, into: Number) {
   @merges.push(Merge { from, into })
 }
 
-// Labels each square with the ring of the lot that its piece ended up in.
-fn Lots.relabel(take self, take pieces: Regions, rings: [Label]) -> Grid {
+// Labels each square with the ring of the group that its piece ended up in.
+fn Groups.relabel(take self, take pieces: Regions, rings: [Label]) -> Grid {
   proved require rings.size > 0
-    and every lot, ring in rings { (ring == outside) == (lot == outside) }
+    and every group, ring in rings { (ring == outside) == (group == outside) }
   claim grid.is_same_land(result, (old pieces).grid)
-  claim is_relabelled(result.labels, lot_labels((old pieces).grid, (old self).merges), rings)
+  claim is_relabelled(result.labels, group_labels((old pieces).grid, (old self).merges), rings)
 
   owners = @owners()
   labels = pieces.grid.labels.map(label => if label == outside {
@@ -209,9 +210,9 @@ fn Lots.relabel(take self, take pieces: Regions, rings: [Label]) -> Grid {
   Grid { bounds: pieces.grid.bounds, labels }
 }
 
-// The lot that each piece ended up in, starting with piece 1.
-fn Lots.owners(self) -> List<Number> {
-  claim every k, lot in result { lot == owner(@merges, Label.wrap(k + 1)) }
+// The group that each piece ended up in, starting with piece 1.
+fn Groups.owners(self) -> List<Number> {
+  claim every k, group in result { group == owner(@merges, Label.wrap(k + 1)) }
 
   var owners = List.filled_by(@by_label.size - 1, k => Number(k + 1))
   for merge in reverse @merges { owners[merge.from - 1] = owners[merge.into - 1] }

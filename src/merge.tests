@@ -98,52 +98,55 @@ test "slivers merge first, with no thought for frontage" {
 }
 
 // The rules for merging with roads, measured afresh from the squares at every step.
-type Model { lots: Grid, roads: Coverage }
+type Model { groups: Grid, roads: Coverage }
 
-// What's beyond each side of each of a lot's squares.
-fn Model.beyond(self, lot: Label) -> List<Point> {
+// What's beyond each side of each of a group's squares.
+fn Model.beyond(self, group: Label) -> List<Point> {
   var squares = List<Point>()
-  for index, label in @lots.labels {
-    if label != lot { continue }
+  for index, label in @groups.labels {
+    if label != group { continue }
     for (x, y) in [(1, 0), (-1, 0), (0, 1), (0, -1)] {
-      squares.push(@lots.square_at(index).plus(Point { x, y }))
+      squares.push(@groups.square_at(index).plus(Point { x, y }))
     }
   }
 
   squares
 }
 
-fn Model.area(self, lot: Label) -> Int { @lots.labels.count(label => label == lot) }
+fn Model.area(self, group: Label) -> Int { @groups.labels.count(label => label == group) }
 
-fn Model.frontage(self, lot: Label) -> Int { @beyond(lot).count(square => @roads.has(square)) }
+fn Model.frontage(self, group: Label) -> Int { @beyond(group).count(square => @roads.has(square)) }
 
-fn Model.shared(self, lot: Label, other: Label) -> Int {
-  @beyond(lot).count(square => @lots.label_at(square) == other)
+fn Model.shared(self, group: Label, other: Label) -> Int {
+  @beyond(group).count(square => @groups.label_at(square) == other)
 }
 
 fn Model.by_size(self) -> List<Label> {
-  Set.of(@lots.labels).keys().filter(lot => lot != outside).sorted_by(lot => (@area(lot), lot))
+  Set.of(@groups.labels)
+    .keys()
+    .filter(group => group != outside)
+    .sorted_by(group => (@area(group), group))
 }
 
-fn Model.closest(self, lot: Label) -> Label {
-  @by_size().filter(other => other != lot).sorted_by(other => -@shared(lot, other))[0]
+fn Model.closest(self, group: Label) -> Label {
+  @by_size().filter(other => other != group).sorted_by(other => -@shared(group, other))[0]
 }
 
-fn Model.join(edit self, lot: Label, other: Label) {
-  @lots.labels = @lots.labels.map(label => if label == lot { other } else { label })
+fn Model.join(edit self, group: Label, other: Label) {
+  @groups.labels = @groups.labels.map(label => if label == group { other } else { label })
 }
 
 fn Model.merge(edit self, minimum: Minimum) {
-  while @by_size().first_where(lot => @area(lot) < minimum.area) is some(lot) {
-    @join(lot, @closest(lot))
+  while @by_size().first_where(group => @area(group) < minimum.area) is some(group) {
+    @join(group, @closest(group))
   }
 
-  while @by_size().first_where(lot => @frontage(lot) < minimum.frontage) is some(lot) {
+  while @by_size().first_where(group => @frontage(group) < minimum.frontage) is some(group) {
     fronting = @by_size().first_where(other => {
-      other != lot and @frontage(other) > 0 and @shared(lot, other) >= minimum.frontage
+      other != group and @frontage(other) > 0 and @shared(group, other) >= minimum.frontage
     })
 
-    @join(lot, fronting else @closest(lot))
+    @join(group, fronting else @closest(group))
   }
 }
 
@@ -156,7 +159,7 @@ test "random pieces beside a street and a dead end merge as the plain rules say"
 
   picture = rows.join(" ") + " ========="
   minimum = Minimum { area: 1 + rng.below(5), frontage: 1 + rng.below(4) }
-  var model = Model { lots: Regions.of(grid_of(picture)).grid, roads: roads_of(picture) }
+  var model = Model { groups: Regions.of(grid_of(picture)).grid, roads: roads_of(picture) }
   model.merge(minimum)
-  expect parcels_of(picture, minimum.area, minimum.frontage).grid == Regions.of(model.lots).grid
+  expect parcels_of(picture, minimum.area, minimum.frontage).grid == Regions.of(model.groups).grid
 }
