@@ -38,9 +38,14 @@ pub type Refusal =
 // `position` is where the cut comes in the list of them.
 pub data RefusedCut { position: Size, reason: Refusal }
 
-// Parcels that are numbered afresh. `origins` has the number of the one that each was cut from, or
-// else the number that it had.
-pub data Renumbered { lots: Regions, origins: List<Number> }
+// The squares of each finished parcel, numbered afresh after any cuts. `origins` has the number of
+// the parcel that each was cut from, or else the number that it had.
+pub data Subdivision { lots: Regions, origins: List<Number> }
+
+// Whether one parcel's land had a lower number than another's before any cut.
+pub fn Subdivision.came_before(self, parcel: Number, other: Number) -> Bool {
+  @origins[parcel - 1] < @origins[other - 1]
+}
 
 // Whether a square is east or north of the line.
 spec fn Cut.is_high(self, bounds: Bounds, index: Int) -> Bool {
@@ -63,7 +68,7 @@ spec fn Cut.has_land_on(self, lots: Grid, is_high: Bool) -> Bool {
 }
 
 // Whether each parcel lies within the one that's given as its origin.
-spec fn Renumbered.comes_from(self, before: Grid) -> Bool {
+spec fn Subdivision.comes_from(self, before: Grid) -> Bool {
   grid.is_same_land(@lots.grid, before)
     and @origins.size == @lots.list.size
     and every i, label in @lots.grid.labels {
@@ -72,28 +77,29 @@ spec fn Renumbered.comes_from(self, before: Grid) -> Bool {
 }
 
 // Makes the cuts in order. It takes the lots so that their grid can be freed.
-pub fn cut_all(take lots: Regions, cuts: [Cut], roads: Coverage, minimum: Minimum) -> Renumbered {
+pub fn cut_all(take lots: Regions, cuts: [Cut], roads: Coverage, minimum: Minimum) -> Subdivision {
   proved require are_parcels(lots, roads.rectangles, minimum)
   proved require is_known_around(roads, lots.grid.bounds)
   claim if cuts.is_empty() { succeeds and identical(result.lots, old lots) }
   claim if succeeds { are_parcels(result.lots, roads.rectangles, minimum) }
   claim if succeeds { result.comes_from((old lots).grid) }
 
-  var origins = List.filled_by(lots.list.size, k => Number(k + 1)), parcels = lots
+  origins = List.filled_by(lots.list.size, k => Number(k + 1))
+  var so_far = Subdivision { lots, origins }
   for position, cut in cuts {
-    Renumbered { lots: parts, origins: latest } = cut.apply(parcels, roads, minimum) catch reason {
+    var next = cut.apply(take so_far.lots, roads, minimum) catch reason {
       fail RefusedCut { position, reason }
     }
 
-    origins = latest.map(number => origins[number - 1])
-    parcels = parts
+    next.origins = next.origins.map(number => so_far.origins[number - 1])
+    so_far = next
   }
 
-  Renumbered { lots: parcels, origins }
+  so_far
 }
 
 // Each part has to do as a parcel as it is, since merging it would change another parcel.
-fn Cut.apply(self, take lots: Regions, roads: Coverage, minimum: Minimum) -> Renumbered {
+fn Cut.apply(self, take lots: Regions, roads: Coverage, minimum: Minimum) -> Subdivision {
   proved require are_parcels(lots, roads.rectangles, minimum)
   proved require is_known_around(roads, lots.grid.bounds)
   claim if succeeds { @parts_only_its_parcel((old lots).grid, result.lots.grid) }
@@ -126,7 +132,7 @@ fn Cut.apply(self, take lots: Regions, roads: Coverage, minimum: Minimum) -> Ren
 
   proof cutting_is_right(cutting, roads.rectangles, minimum)
   origins = labels.map(label => Number(if label == new_label { old_label } else { label }))
-  Renumbered { lots: parts, origins }
+  Subdivision { lots: parts, origins }
 }
 
 // Gives the parcel's squares that are east or north of the line a label of their own.

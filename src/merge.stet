@@ -40,13 +40,13 @@ pub fn merged(take pieces: Regions, roads: Coverage, minimum: Minimum) -> Region
   // A group with a hole in it can't be one polygon, so it takes in whatever it surrounds.
   rings = enclaves.rings(groups.neighbours())
   joined = groups.relabel(pieces, rings)
-  parcels = Regions.of(joined)
+  lots = Regions.of(joined)
   proof merging_is_right(
-    Merging { pieces: (old pieces).grid, groups: sound, rings, joined, parcels },
+    Merging { pieces: (old pieces).grid, groups: sound, rings, joined, parcels: lots },
     roads.rectangles,
     minimum,
   )
-  parcels
+  lots
 }
 
 fn Groups.of(pieces: Regions, frontages: [Size]) -> Groups {

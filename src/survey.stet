@@ -3,7 +3,7 @@ import ./blocks { can_meet }
 import ./cells { Density }
 import ./course { Course, Neighbour }
 import ./coverage { Coverage }
-import ./cut { Cut, RefusedCut, Renumbered }
+import ./cut { Cut, RefusedCut, Subdivision }
 import ./frontage { frontage_of, is_known_around }
 import ./geometry { Bounds, Point, moves_no_land, swept, turns_on }
 import ./grid { Grid, Number }
@@ -109,10 +109,9 @@ pub fn Survey.new(land: Tract, plan: Plan) -> Survey {
 
   roads = Coverage(plan.rectangles(), land.bounds.widened(1))
   (squares, road_area) = land_to_divide(land, roads, plan)
-  Renumbered { lots, origins } =
-    cut.cut_all(divide(squares, roads, plan), plan.cuts, roads, plan.minimum())
-  parcels = traced(lots, origins, roads, plan)
-  Survey { tract: land, plan, parcels, roads, road_area, lots: proof_only(lots) }
+  subdivision = cut.cut_all(divide(squares, roads, plan), plan.cuts, roads, plan.minimum())
+  parcels = traced(subdivision, roads, plan)
+  Survey { tract: land, plan, parcels, roads, road_area, lots: proof_only(subdivision.lots) }
 }
 
 // The tract's squares that aren't road, and the area of those that are.
@@ -151,7 +150,8 @@ fn divide(squares: Grid, roads: Coverage, plan: Plan) -> Regions {
   merge.merged(pieces, roads, plan.minimum())
 }
 
-fn traced(lots: Regions, origins: [Number], roads: Coverage, plan: Plan) -> List<Parcel> {
+fn traced(subdivision: Subdivision, roads: Coverage, plan: Plan) -> List<Parcel> {
+  spec lots = subdivision.lots
   proved require lots.grid.is_whole() and lots.have_no_holes()
   proved require is_known_around(roads, lots.grid.bounds) and roads.rectangles == plan.rectangles()
   claim result.size == lots.list.size
@@ -159,26 +159,30 @@ fn traced(lots: Regions, origins: [Number], roads: Coverage, plan: Plan) -> List
   claim result.sum(parcel => parcel.area) == lots.list.sum(lot => lot.area)
 
   var parcels = List<Parcel>()
-  for k, edges in frontage.measure(lots, roads) {
-    parcels.push(Parcel.new(lots, origins, roads, Number(k + 1), edges, plan))
+  for k, edges in frontage.measure(subdivision.lots, roads) {
+    parcels.push(Parcel.new(subdivision, Number(k + 1), edges, roads, plan))
   }
 
   parcels
 }
 
 fn Parcel.new(
-  lots: Regions,
-  origins: [Number],
-  roads: Coverage,
+  subdivision: Subdivision,
   number: Number,
   frontage: Size,
+  roads: Coverage,
   plan: Plan,
 ) -> Parcel {
-  proved require lots.grid.is_whole() and lots.have_no_holes() and number <= lots.list.size
-  proved require frontage
-    == frontage_of(lots.grid.squares_of(number), lots.grid.bounds, plan.rectangles())
-  claim result.number == number and result.is_drawn_from(lots, plan)
+  proved require subdivision.lots.grid.is_whole() and subdivision.lots.have_no_holes()
+  proved require number <= subdivision.lots.list.size
+  proved require frontage == frontage_of(
+    subdivision.lots.grid.squares_of(number),
+    subdivision.lots.grid.bounds,
+    plan.rectangles(),
+  )
+  claim result.number == number and result.is_drawn_from(subdivision.lots, plan)
 
+  lots = subdivision.lots
   region = lots.list[number - 1]
   first = lots.grid.square_at(region.first)
   proof trace.first_is_in_top_row(lots, number, first)
@@ -190,7 +194,7 @@ fn Parcel.new(
   for at, run in runs {
     invariant trace.stands_for(boundary, trace.joined_up_to(runs, at), plan.is_stepped)
 
-    path = if plan.is_stepped { run.path } else { surveyed_path(lots.grid, origins, number, run) }
+    path = if plan.is_stepped { run.path } else { surveyed_path(subdivision, number, run) }
     corners = trace.corners(path)
     proof trace.run_is_part_of_walk(runs, at)
     proof trace.stand_ins_join(
@@ -212,13 +216,14 @@ fn Parcel.new(
 // straightened in the direction that the lower-numbered one walks it, so that both get the same
 // lines. That goes by their numbers before any cut, or renumbering would change lines that no cut
 // meets. Two parts of one parcel only share a cut, which is straight from either end.
-fn surveyed_path(lots: Grid, origins: [Number], number: Number, run: Run) -> List<Point> {
+fn surveyed_path(subdivision: Subdivision, number: Number, run: Run) -> List<Point> {
   require run.path.size >= 2
   claim moves_no_land(result, run.path) and turns_on(result, run.path)
 
   :parcel(neighbour) = run.neighbour else return run.path
-  if origins[number - 1] < origins[neighbour - 1] { return straightened(lots, run.path) }
-  backward = straightened(lots, run.path.reversed())
+  squares = subdivision.lots.grid
+  if subdivision.came_before(number, neighbour) { return straightened(squares, run.path) }
+  backward = straightened(squares, run.path.reversed())
   proof geometry.swept_reverses(run.path)
   backward.reversed()
 }

@@ -184,10 +184,10 @@ test "the same holds on a larger tract with a narrow inlet" {
 }
 
 fn check_tracing(lots: Regions, roads: Coverage, plan: Plan) {
-  parts = cut.cut_all(lots, plan.cuts, roads, plan.minimum())
+  subdivision = cut.cut_all(lots, plan.cuts, roads, plan.minimum())
   compare_with_steps(
-    traced(parts.lots, parts.origins, roads, plan),
-    traced(parts.lots, parts.origins, roads, Plan { ..plan, is_stepped: true }),
+    traced(subdivision, roads, plan),
+    traced(subdivision, roads, Plan { ..plan, is_stepped: true }),
   )
 }
 
