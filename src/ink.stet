@@ -25,7 +25,7 @@ pub fn Ink.is_clear(self, stroke: Stroke) -> Bool {
 
 // Whether any stroke runs through a gap. Its radius doesn't count, and nor does touching an edge,
 // as the gap's own line does.
-pub fn Ink.enters(self, gap: Gap) -> Bool {
+pub fn Ink.has_stroke_in(self, gap: Gap) -> Bool {
   radius = gap.word_width / 2.0 + distance_to_segment(gap.word, gap.from, gap.to)
   @any_near(Stroke { from: gap.word, to: gap.word, radius }, other => other.enters(gap))
 }
@@ -59,8 +59,9 @@ fn Stroke.overlaps(self, other: Stroke) -> Bool {
   reach = @radius + other.radius
 
   // Most of the strokes in a tile are far apart, which the boxes around them show quickly.
-  gap = @from.min(@to).max(other.from.min(other.to)) - @from.max(@to).min(other.from.max(other.to))
-  if gap.x > reach or gap.y > reach { return false }
+  apart =
+    @from.min(@to).max(other.from.min(other.to)) - @from.max(@to).min(other.from.max(other.to))
+  if apart.x > reach or apart.y > reach { return false }
 
   (@separates(other) and other.separates(self))
     or min(@distance_to_ends(other), other.distance_to_ends(self)) < reach

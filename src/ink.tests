@@ -30,7 +30,7 @@ fn enters_gap(x1: F64, y1: F64, x2: F64, y2: F64, degrees: u8) -> Bool {
   )
   var ink = Ink()
   ink.add(Stroke { from: spots[3], to: spots[4], radius: 2.0 })
-  ink.enters(Gap { from: spots[0], to: spots[1], word: spots[2], word_width: 40.0 })
+  ink.has_stroke_in(Gap { from: spots[0], to: spots[1], word: spots[2], word_width: 40.0 })
 }
 
 test "a stroke enters a gap however close to the line it is, and however short" (degrees: u8) {
@@ -40,7 +40,9 @@ test "a stroke enters a gap however close to the line it is, and however short" 
   expect enters_gap(70.0, 0.5, 70.0, 0.6, degrees)
 }
 
-test "the gap's own line doesn't, nor one that meets its end or passes it by" (degrees: u8) {
+test "a gap isn't entered by its own line, nor one that meets its end or passes it by" (
+  degrees: u8,
+) {
   expect not enters_gap(0.0, 0.0, 100.0, 0.0, degrees)
   expect not enters_gap(100.0, 0.0, 200.0, 1.0, degrees)
   expect not enters_gap(100.0, 0.0, 0.0, -0.001, degrees)

@@ -31,7 +31,7 @@ const min_name_size = 0.1
 // From a line to the middle of the text beside it.
 const text_offset = 8.0
 
-pub fn letter(plat: Survey, frame: Frame, road: [Strip] = []) -> Lettering {
+pub fn letter(plat: Survey, frame: Frame, road: [Strip]) -> Lettering {
   lines = plat.lines()
   var page = Ink(), parts = List<Html>(), tagged = List<Course>()
   for line in lines {
@@ -48,26 +48,8 @@ pub fn letter(plat: Survey, frame: Frame, road: [Strip] = []) -> Lettering {
     }
   }
 
-  // If even a tag has no room, the table still says where the line starts. Thousands of lines may
-  // be centred on one pixel, so once one of them has found no room, the rest don't look.
-  var full_pixels = Set<(Int, Int)>()
-  for at, line in tagged {
-    pixel = pixel_at(frame.spot(line.from).mix(frame.spot(line.to), 0.5))
-    if full_pixels.has(pixel) { continue }
-    if tag(edit page, tag_name(at), line, frame) is some(label) {
-      parts.push(label)
-    } else {
-      full_pixels.add(pixel)
-    }
-  }
-
+  parts.append(tags(edit page, tagged, frame))
   Lettering { parts, tagged }
-}
-
-fn pixel_at(spot: Spot) -> (Int, Int) {
-  (some(x), some(y)) =
-    (spot.x.floor().to_int(), spot.y.floor().to_int()) else panic("the sheet's size is finite")
-  (x, y)
 }
 
 fn tag_name(at: Int) -> Text { "L{at + 1}" }
@@ -145,7 +127,7 @@ fn description(edit page: Ink, line: Course, frame: Frame) -> Html? {
     for offset in [-text_offset, text_offset] {
       words = [(bearing, middle + down.scale(offset)), (length, middle - down.scale(offset))]
       gaps = words.map(((text, word)) => Gap { from, to, word, word_width: text_width(text) })
-      if gaps.any(gap => page.enters(gap)) { continue }
+      if gaps.any(gap => page.has_stroke_in(gap)) { continue }
       strokes = words.map(((text, word)) => text_stroke(text, word, along))
       if not page.add_if_clear(strokes) { continue }
 
@@ -159,6 +141,29 @@ fn description(edit page: Ink, line: Course, frame: Frame) -> Html? {
   }
 
   none
+}
+
+// If even a tag has no room, the table still says where the line starts. Thousands of lines may be
+// centred on one pixel, so once one of them has found no room, the rest don't look.
+fn tags(edit page: Ink, lines: [Course], frame: Frame) -> List<Html> {
+  var placed = List<Html>(), full_pixels = Set<(Int, Int)>()
+  for at, line in lines {
+    pixel = pixel_at(frame.spot(line.from).mix(frame.spot(line.to), 0.5))
+    if full_pixels.has(pixel) { continue }
+    if tag(edit page, tag_name(at), line, frame) is some(label) {
+      placed.push(label)
+    } else {
+      full_pixels.add(pixel)
+    }
+  }
+
+  placed
+}
+
+fn pixel_at(spot: Spot) -> (Int, Int) {
+  (some(x), some(y)) =
+    (spot.x.floor().to_int(), spot.y.floor().to_int()) else panic("the sheet's size is finite")
+  (x, y)
 }
 
 // Puts a tag as near to the line as there's room, with a leader to the line's middle.

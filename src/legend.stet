@@ -24,12 +24,7 @@ const column_gap = 36.0
 type Columns { pen: Spot, right: F64, bottom: F64, blocks: List<Html> = [] }
 
 // Returns the legend, and the size of the sheet with it.
-pub fn draw(
-  plat: Survey,
-  frame: Frame,
-  tables: [Table],
-  has_bands: Bool = false,
-) -> (List<Html>, Spot) {
+pub fn draw(plat: Survey, frame: Frame, tables: [Table], has_bands: Bool) -> (List<Html>, Spot) {
   map = frame.size()
   corner = vec2(map.x, margin)
   head = Heading(plat, frame, corner, has_bands)

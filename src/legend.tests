@@ -3,7 +3,7 @@ import ./samples { rectangle, survey_of }
 test "a long table carries on in more columns, with its headings and every row" {
   plat = survey_of(rectangle(9, 9))
   rows = List.filled_by(101, at => ["row {at}"].map(text => text))
-  (parts, size) = draw(plat, Frame(plat), [Table { title: "Rows", rows }])
+  (parts, size) = draw(plat, Frame(plat), [Table { title: "Rows", rows }], has_bands: false)
   text = parts.map(part => part.xml()).join("")
 
   expect text.count(">row 0<") == 3

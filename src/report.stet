@@ -9,24 +9,27 @@ const whole: Percent = 100
 // The area table's heading, a row for each parcel, and the total. Only a survey with roads has the
 // road's row, and the column for frontage.
 pub fn area_rows(plat: Survey) -> List<List<Text>> {
-  has_roads = plat.plan.road_plan is not none
+  total = plat.parcels.sum(parcel => parcel.area) + plat.road_area
+  if plat.plan.road_plan is none {
+    var rows: List<List<Text>> = [["Parcel", "Area", "Share"]]
+    for parcel in plat.parcels { rows.push(area_cells("{parcel.number}", parcel.area, plat)) }
+    rows.push(area_cells("Total", total, plat))
+    return rows
+  }
+
   var rows: List<List<Text>> = [["Parcel", "Area", "Share", "Frontage"]]
   for parcel in plat.parcels {
-    rows.push(area_row("{parcel.number}", parcel.area, "{parcel.frontage}", plat))
+    rows.push(area_cells("{parcel.number}", parcel.area, plat) + ["{parcel.frontage}"])
   }
 
-  if has_roads { rows.push(area_row("Road", plat.road_area, "-", plat)) }
-  rows.push(area_row("Total", plat.parcels.sum(parcel => parcel.area) + plat.road_area, "-", plat))
-  if not has_roads {
-    for edit row in rows { _ = row.pop() }
-  }
-
+  rows.push(area_cells("Road", plat.road_area, plat) + ["-"])
+  rows.push(area_cells("Total", total, plat) + ["-"])
   rows
 }
 
-fn area_row(name: Str, area: Int, frontage: Str, plat: Survey) -> List<Text> {
+fn area_cells(name: Str, area: Int, plat: Survey) -> List<Text> {
   share = whole.mul_div(area, plat.tract.area, :half_up) else panic("a tract has some area")
-  [name, "{area}", "{share}%", frontage]
+  [name, "{area}", "{share}%"]
 }
 
 pub fn area_table(plat: Survey) -> Text {

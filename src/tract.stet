@@ -67,6 +67,8 @@ pub fn Tract.new(corners: [Point]) -> Tract {
     if from.x != to.x and from.y != to.y { fail OutlineError.slanted(from, to) }
   }
 
+  // A flat outline has no squares, so it passes the limit on them however long it is. The walk
+  // below would refuse it too, but only after up to 2,000,000,000 steps, with a mark for each.
   bounds = Bounds.around(outline)
   if bounds.width() == 0 or bounds.height() == 0 {
     fail OutlineError.touches_itself(first_retraced(outline))
