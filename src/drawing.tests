@@ -2,18 +2,19 @@ import vectors { vec2 }
 import ./blocks
 import ./course { Course }
 import ./cut { RefusedCut }
+import ./drawn {
+  Drawn, Sample, box_around, each_sample, expect_apart, expect_blocks_apart, extremes, holds,
+  is_near, road_outside, road_samples, roads_meeting_at_a_corner, small_ell, with_roads,
+  with_splits,
+}
 import ./grid { outside }
 import ./report
 import ./samples { forty_acres, one_cell, rectangle, survey_of }
 import ./tract
 import ./viewer { Element }
 
-const small_ell = "-20 100\n40 100\n40 140\n0 140\n0 125\n-20 125"
-
-fn small_plat() -> Survey { survey_of(small_ell, density: 30.0, seed: 3, min_area: 100) }
-
 test "each parcel is drawn by its corners, and has its number and area" {
-  plat = small_plat()
+  plat = small_ell.survey()
   picture = svg(plat)
   expect picture.count(`class="parcel"`) == plat.parcels.size
   for parcel in plat.parcels {
@@ -24,7 +25,7 @@ test "each parcel is drawn by its corners, and has its number and area" {
 }
 
 test "neighbours have different tints" {
-  parcels = survey_of(small_ell, density: 200.0, seed: 3, min_area: 15).parcels
+  parcels = Sample { ..small_ell, density: 200.0, min_area: 15 }.survey().parcels
   chosen = tint_choices(parcels)
   for k, parcel in parcels {
     for line in parcel.courses() {
@@ -34,86 +35,9 @@ test "neighbours have different tints" {
 }
 
 test "the plat has the area table" {
-  picture = svg(small_plat())
+  picture = svg(small_ell.survey())
   expect picture.contains(">Total</tspan>") and picture.contains(">2100</tspan>")
 }
-
-// The rest of these tests read the finished SVG, and measure it as someone would with a ruler. They
-// use nothing that the drawing code worked out.
-
-// An outline, a density and a minimum area.
-const open_samples: List<(Text, F64, Int)> = [
-  ("-20 100\n70 100\n70 160\n0 160\n0 135\n-20 135", 15.0, 60),
-  ("5 -30\n45 -30\n45 -20\n25 -20\n25 -5\n5 -5", 300.0, 1),
-  ("0 0\n6 0\n6 90\n2 90\n2 70\n0 70", 40.0, 20),
-  ("999999970 -10\n1000000000 -10\n1000000000 0\n999999970 0", 100.0, 10),
-  ("0 0\n1 0\n1 1\n0 1", 5.0, 1),
-  ("0 0\n2 0\n2 2\n0 2", 10_000.0, 1),
-]
-
-// The first sample's outline has a corner in the road, a loop, an alley that's one unit wide, and a
-// road outside. In the second, two stretches meet at a corner, and the third has only a road
-// outside.
-const road_samples: List<(Text, Text)> = [
-  (
-    open_samples[0].0,
-    "60 90 80 160\n20 110 60 114\n20 114 24 140\n24 136 60 140\n-20 120 5 121\n-99 90 99 100",
-  ),
-  ("0 0\n30 0\n30 30\n0 30", "0 10 15 15\n15 15 30 20"),
-  ("0 0\n30 0\n30 30\n0 30", "-1000000000 30 20 1000000000"),
-]
-
-// `north_west` and `scale` are measured from the tract's outline on the sheet.
-type Drawn { plat: Survey, sheet: Element, north_west: Spot, scale: F64 }
-
-fn Drawn.new(plat: Survey) -> Drawn {
-  sheet = viewer.open(svg(plat))
-  (low, high) = box_around(sheet.only("tract").spots("points"))
-  Drawn { plat, sheet, north_west: low, scale: (high.x - low.x) / F64(plat.tract.bounds.width()) }
-}
-
-fn open_sample(at: Int, is_stepped: Bool) -> Drawn {
-  (outline, density, min_area) = open_samples[at]
-  Drawn(survey_of(outline, density, seed: 3, min_area: min_area, is_stepped: is_stepped))
-}
-
-fn road_sample(at: Int, is_stepped: Bool = false, splits: [Text] = []) -> Drawn {
-  (outline, streets) = road_samples[at]
-  Drawn(
-    survey_of(
-      outline,
-      density: 20.0,
-      seed: 3,
-      min_area: 60,
-      is_stepped: is_stepped,
-      streets: streets,
-      min_frontage: 3,
-      splits: splits,
-    )
-  )
-}
-
-fn split_sample(is_stepped: Bool) -> Drawn {
-  drawn = road_sample(0, is_stepped, splits: ["1:x=40", "3:y=137"])
-  expect drawn.plat.parcels.size == road_sample(0, is_stepped).plat.parcels.size + 2
-  drawn
-}
-
-fn each_sample() -> Drawn {
-  is_stepped = each(false, true)
-  if each(false, true) { return split_sample(is_stepped) }
-  if each(false, true) { return road_sample(each(0..road_samples.size), is_stepped) }
-  open_sample(each(0..open_samples.size), is_stepped)
-}
-
-// Where a point belongs, on a map that has north at the top.
-fn Drawn.spot(self, point: Point) -> Spot {
-  bounds = @plat.tract.bounds
-  @north_west + vec2(F64(point.x - bounds.west), F64(bounds.north - point.y)).scale(@scale)
-}
-
-// Positions are written to a tenth of a pixel.
-fn is_near(a: Spot, b: Spot) -> Bool { (a - b).length() < 0.15 }
 
 fn Drawn.expect_at(self, spots: [Spot], points: [Point]) {
   expect spots.size == points.size
@@ -151,27 +75,13 @@ test "the scale bar is as long as it says, and half of it is filled" {
 }
 
 test "the heading says how the plat was made, and where the map's corner is" {
-  picture = viewer.open(svg(small_plat()))
+  picture = small_ell.drawn().sheet
   expect picture.only("heading").named("text")[1..5].map(line => line.text) == [
     "{picture.all("parcel").size} parcels on 2,100 square units",
     "Density 30, seed 3",
     "Minimum area 100",
     "The map's south-west corner is at (-20, 100)",
   ]
-}
-
-// Whether an odd number of sides lie to the left of the spot.
-fn holds(polygon: [Spot], spot: Spot) -> Bool {
-  var is_inside = false
-  for at, a in polygon {
-    b = polygon[(at + 1) % polygon.size]
-    if (a.y < spot.y) != (b.y < spot.y)
-        and a.x + (b.x - a.x) * (spot.y - a.y) / (b.y - a.y) < spot.x {
-      is_inside = not is_inside
-    }
-  }
-
-  is_inside
 }
 
 test "each parcel's number and area are written inside its polygon" {
@@ -182,17 +92,6 @@ test "each parcel's number and area are written inside its polygon" {
     expect names[k].children.map(line => line.text) == ["{k + 1}", "{parcel.area} sq"]
     for line in names[k].children { expect holds(polygons[k].spots("points"), line.spot()) }
   }
-}
-
-// The rows of a table, from all of the blocks that it's split into.
-fn Drawn.rows(self, title: Str, headings: [Text]) -> List<List<Text>> {
-  var rows = List<List<Text>>()
-  for block in @sheet.all("table").filter(block => block.only("caption").text == title) {
-    expect block.only("headings").children[0].children.map(cell => cell.text) == headings
-    for row in block.named("text")[1..] { rows.push(row.children.map(cell => cell.text)) }
-  }
-
-  rows
 }
 
 test "the area table has a row for each parcel, and the total" {
@@ -217,21 +116,6 @@ test "the area table has a row for each parcel, and the total" {
   expect drawn.rows("Area table", ["Parcel", "Area", "Share", "Frontage"]) == wanted
 }
 
-// Each side of each polygon, in the direction that the first polygon to have it goes, and the
-// lines where a road meets the outline.
-fn Drawn.lines(self) -> List<Course> {
-  var lines = List<Course>()
-  for parcel in @plat.parcels {
-    for at in 1..parcel.boundary.size {
-      (from, to) = (parcel.boundary[at - 1], parcel.boundary[at])
-      if lines.any(line => line.from == to and line.to == from) { continue }
-      lines.push(Course { from, to, neighbour: :outside })
-    }
-  }
-
-  lines + @plat.road_ends()
-}
-
 // The one line that a label is centred on, which has to run the way that the text does.
 fn Drawn.line_under(self, label: Element, lines: [Course]) -> Course {
   under = lines.filter(line => {
@@ -244,21 +128,6 @@ fn Drawn.line_under(self, label: Element, lines: [Course]) -> Course {
 
   expect under.size == 1
   under[0]
-}
-
-// The line that each row of the line table describes, by the row's tag.
-fn Drawn.tabled(self, lines: [Course]) -> Map<Text, Course> {
-  var by_tag = Map<Text, Course>()
-  for at, row in @rows("Line table", ["Line", "From", "Bearing", "Length"]) {
-    described = lines.filter(line => {
-      "{line.from}" == row[1] and line.bearing() == row[2] and line.length_text() == row[3]
-    })
-
-    expect row[0] == "L{at + 1}" and described.size == 1
-    by_tag[row[0]] = described[0]
-  }
-
-  by_tag
 }
 
 fn Drawn.expect_each_line_described(self) {
@@ -284,7 +153,7 @@ test "every line has its bearing and length once, along the line or in the line 
 }
 
 test "the lines that are described include those where a road meets the outline" {
-  drawn = road_sample(0)
+  drawn = with_roads.drawn()
   expect drawn.plat.road_ends().map(line => (line.bearing(), line.length_text())).sorted()
     == [("East", "10.00"), ("North", "1.00"), ("South", "60.00"), ("West", "10.00")]
 }
@@ -299,56 +168,6 @@ test "a tag points to the middle of the line that its row describes" {
     line = by_tag[word.text]
     expect is_near(leader[0], drawn.spot(line.from).mix(drawn.spot(line.to), 0.5))
     expect (word.spot() - leader[1]).length() < 15.0
-  }
-}
-
-test "the first sample has every kind of lettering, so that the tests above try each" {
-  picture = open_sample(0, each(false, true)).sheet
-  expect not picture.all("course").is_empty() and not picture.all("tag").is_empty()
-}
-
-// Where each piece of text is anchored, and the corners of each rectangle and polygon.
-fn extremes(element: Element) -> List<Spot> {
-  (x, y) = (element.number("x"), element.number("y"))
-  own: List<Spot> = match element.tag.name {
-    "text" if element.children.is_empty() => [element.spot()]
-    "text" => return element.children.map(cell => cell.axes.spot(cell.number("x"), y))
-    "rect" => [
-      element.spot(),
-      element.axes.spot(x + element.number("width"), y + element.number("height")),
-    ]
-    "polygon" => element.spots("points")
-    else => []
-  }
-
-  own + element.children.flat_map(extremes)
-}
-
-// The top left and bottom right of the box around some spots.
-fn box_around(spots: [Spot]) -> (Spot, Spot) {
-  var low = spots[0], high = spots[0]
-  for spot in spots { (low, high) = (low.min(spot), high.max(spot)) }
-  (low, high)
-}
-
-fn expect_blocks_apart(picture: Element) {
-  (width, height) = (picture.number("width"), picture.number("height"))
-  expect picture.tag.get("viewbox") == "0 0 {width.to_fixed(1)} {height.to_fixed(1)}"
-  expect box_around(extremes(picture)) == (vec2(0.0, 0.0), vec2(width, height))
-
-  map = ["tract", "course", "tag"].flat_map(class => picture.all(class)).flat_map(extremes)
-  blocks = [picture.only("heading")] + picture.all("table")
-  expect_apart([box_around(map)] + blocks.map(block => box_around(extremes(block))))
-}
-
-fn expect_apart(boxes: [(Spot, Spot)]) {
-  for at, (low, high) in boxes {
-    for (other_low, other_high) in boxes[..at] {
-      expect low.x > other_high.x
-        or low.y > other_high.y
-        or high.x < other_low.x
-        or high.y < other_low.y
-    }
   }
 }
 
@@ -448,7 +267,7 @@ test "no bearing, length or tag is written over another" {
 const path_commands = ascii_set("Mlvz ")
 
 test "the north arrow points up, at its N" {
-  heading = each(viewer.open(svg(small_plat())), split_sample(false).sheet).only("heading")
+  heading = each(small_ell, with_splits).drawn().sheet.only("heading")
   north = heading.named("text").first_where(word => word.text == "N") else panic("it has an N")
   expect heading.named("path").size == 2
   for half in heading.named("path") {
@@ -471,7 +290,7 @@ fn Drawn.is_road(self, x: Int, y: Int) -> Bool {
 }
 
 test "the tract's road is shaded, no other square is, and no parcel is drawn over it" {
-  drawn = road_sample(each(0..road_samples.size))
+  drawn = each(road_samples).drawn()
   outline = drawn.sheet.only("tract").spots("points")
   polygons = drawn.sheet.all("parcel").map(polygon => polygon.spots("points"))
   figures = drawn.sheet.all("road").flat_map(path => path.spots("d"))
@@ -487,8 +306,8 @@ test "the tract's road is shaded, no other square is, and no parcel is drawn ove
 }
 
 test "each stretch of road is named, on the road" {
-  (at, stretches) = each((0, 2), (1, 2), (2, 0))
-  drawn = road_sample(at)
+  (sample, stretches) = each((with_roads, 2), (roads_meeting_at_a_corner, 2), (road_outside, 0))
+  drawn = sample.drawn()
   road = blocks.stretches(drawn.plat.tract.squares(), drawn.plat.roads)
   var named = Set<Int>()
   for name in drawn.sheet.all("road-name") {
@@ -503,7 +322,7 @@ test "each stretch of road is named, on the road" {
 }
 
 test "a band shows each part of the outline that has a road outside it, and no other" {
-  drawn = road_sample(each(0..road_samples.size))
+  drawn = each(road_samples).drawn()
   (squares, bounds) = (drawn.plat.tract.squares(), drawn.plat.tract.bounds)
   var has_band = false
   for x in bounds.west..bounds.east {
@@ -526,29 +345,17 @@ test "a band shows each part of the outline that has a road outside it, and no o
 }
 
 test "the size of a road outside makes no difference to the plat" {
-  pictures = ["-1000000000 30 20 1000000000", "0 30 20 31"].map(road => {
-    svg(
-      survey_of(
-        rectangle(30, 30),
-        density: 20.0,
-        seed: 3,
-        min_area: 60,
-        streets: road,
-        min_frontage: 3,
-      )
-    )
-  })
-
-  expect pictures[0] == pictures[1]
+  narrow = Sample { ..road_outside, streets: "0 30 20 31" }
+  expect svg(narrow.survey()) == svg(road_outside.survey())
 }
 
 test "the heading gives the minimum frontage" {
-  expect road_sample(0).sheet.only("heading").named("text")[3].text
+  expect with_roads.drawn().sheet.only("heading").named("text")[3].text
     == "Minimum area 60, and frontage 3"
 }
 
 test "a plat with no roads says nothing of them" {
-  expect not svg(small_plat()).lower_ascii().contains("road")
+  expect not svg(small_ell.survey()).lower_ascii().contains("road")
 }
 
 test "an alley's name leaves room for the tags of its sides" {
