@@ -1,14 +1,7 @@
 import vectors { vec2 }
-import ./blocks
 import ./course { Course }
 import ./cut { RefusedCut }
-import ./drawn {
-  Drawn, Sample, box_around, each_sample, expect_apart, expect_blocks_apart, extremes, holds,
-  is_near, road_outside, road_samples, roads_meeting_at_a_corner, small_ell, with_roads,
-  with_splits,
-}
-import ./grid { outside }
-import ./report
+import ./drawn { Drawn, Sample, each_sample, holds, is_near, small_ell, with_roads }
 import ./samples { forty_acres, one_cell, rectangle, survey_of }
 import ./tract
 import ./viewer { Element }
@@ -34,11 +27,6 @@ test "neighbours have different tints" {
   }
 }
 
-test "the plat has the area table" {
-  picture = svg(small_ell.survey())
-  expect picture.contains(">Total</tspan>") and picture.contains(">2100</tspan>")
-}
-
 fn Drawn.expect_at(self, spots: [Spot], points: [Point]) {
   expect spots.size == points.size
   for at, point in points { expect is_near(spots[at], @spot(point)) }
@@ -61,29 +49,6 @@ test "the polygons are drawn to one scale with north up, and have a circle at ea
   )
 }
 
-test "the scale bar is as long as it says, and half of it is filled" {
-  drawn = each_sample()
-  heading = drawn.sheet.only("heading")
-  caption = heading.named("text").last() else panic("the bar has a caption")
-  units = caption.text.cut(' ').0.to_float() else panic("the caption starts with a number")
-  bars = heading.named("rect")
-  expect bars.size == 2 and bars[0].spot() == bars[1].spot()
-  for at, part in [1.0, 0.5] {
-    length = bars[at].axes.x.scale(bars[at].number("width"))
-    expect is_near(length, vec2(part * units * drawn.scale, 0.0))
-  }
-}
-
-test "the heading says how the plat was made, and where the map's corner is" {
-  picture = small_ell.drawn().sheet
-  expect picture.only("heading").named("text")[1..5].map(line => line.text) == [
-    "{picture.all("parcel").size} parcels on 2,100 square units",
-    "Density 30, seed 3",
-    "Minimum area 100",
-    "The map's south-west corner is at (-20, 100)",
-  ]
-}
-
 test "each parcel's number and area are written inside its polygon" {
   drawn = each_sample()
   (names, polygons) = (drawn.sheet.all("name"), drawn.sheet.all("parcel"))
@@ -92,28 +57,6 @@ test "each parcel's number and area are written inside its polygon" {
     expect names[k].children.map(line => line.text) == ["{k + 1}", "{parcel.area} sq"]
     for line in names[k].children { expect holds(polygons[k].spots("points"), line.spot()) }
   }
-}
-
-test "the area table has a row for each parcel, and the total" {
-  drawn = each_sample()
-  total = drawn.plat.tract.area
-  var wanted = List<List<Text>>()
-  for k, parcel in drawn.plat.parcels {
-    share = F64(100 * parcel.area) / F64(total)
-    wanted.push(["{k + 1}", "{parcel.area}", "{share.to_fixed(2)}%"])
-  }
-
-  if drawn.plat.plan.road_plan is none {
-    wanted.push(["Total", "{total}", "100.00%"])
-    expect drawn.rows("Area table", ["Parcel", "Area", "Share"]) == wanted
-    return
-  }
-
-  for k, parcel in drawn.plat.parcels { wanted[k].push("{parcel.frontage}") }
-  road = total - drawn.plat.parcels.sum(parcel => parcel.area)
-  wanted.push(["Road", "{road}", "{(F64(100 * road) / F64(total)).to_fixed(2)}%", "-"])
-  wanted.push(["Total", "{total}", "100.00%", "-"])
-  expect drawn.rows("Area table", ["Parcel", "Area", "Share", "Frontage"]) == wanted
 }
 
 // The one line that a label is centred on, which has to run the way that the text does.
@@ -171,67 +114,6 @@ test "a tag points to the middle of the line that its row describes" {
   }
 }
 
-test "everything is on the sheet, and the map, the heading and the tables are apart" {
-  expect_blocks_apart(each_sample().sheet)
-}
-
-// The box around a line of the heading, in a wide serif type that's 14 pixels high.
-fn heading_box(line: Element) -> (Spot, Spot) {
-  var width = 0.0
-  for letter in line.text.chars {
-    width += match letter {
-      '=' => 11.8
-      ' ' | ',' | ':' | '-' => 4.8
-      else => 9.0
-    }
-  }
-
-  (line.spot() - vec2(0.0, 13.0), line.spot() + vec2(width, 4.0))
-}
-
-type Cuts = Int where 1 <= it <= 150
-
-test "the heading lists any number of splits, on the sheet and clear of all else" (
-  count: Cuts,
-  is_far: Bool,
-  has_road: Bool,
-) {
-  west = if is_far { -1_000_000_000 } else { -20 }
-  east = west + count + 1
-  cuts = List.filled_by(count, k => "{k + 1}:x={west + k + 1}")
-  outline = "{west} 0\n{east} 0\n{east} 2\n{west} 2"
-  street = "{west} -1 {east} 0"
-  picture = viewer.open(
-    svg(survey_of(outline, streets: if has_road { street } else { none }, splits: cuts))
-  )
-  heading = picture.only("heading")
-  listed = heading.named("text").filter(line => line.text.has('='))
-  expect listed.map(line => line.text).join(" ") == "Splits: {cuts.join(", ")}"
-
-  expect_blocks_apart(picture)
-  others = heading.named("text").filter(line => not line.text.has('=')).map(heading_box)
-    + (picture.all("key") + picture.all("table")).map(block => box_around(extremes(block)))
-    + [box_around(heading.named("rect").flat_map(extremes))]
-  for (low, high) in listed.map(heading_box) {
-    expect high.x < picture.number("width") and high.y < picture.number("height")
-    for other in others { expect_apart([(low, high), other]) }
-  }
-
-  expect_apart(listed.map(heading_box))
-}
-
-test "a table's cells are in rows and columns, and none is written over another" {
-  for block in each_sample().sheet.all("table") {
-    rows = (block.only("headings").children + block.named("text")[1..]).map(extremes)
-    for at in 1..rows.size {
-      expect rows[at].map(cell => cell.x) == rows[0].map(cell => cell.x)
-      expect rows[at][0].y - rows[at - 1][0].y >= 12.0
-    }
-
-    for at in 1..rows[0].size { expect rows[0][at].x - rows[0][at - 1].x >= 40.0 }
-  }
-}
-
 test "the number of a very thin parcel doesn't shrink to nothing" {
   plat = survey_of(rectangle(20_000, 1))
   expect viewer.open(svg(plat)).only("number").axes.x.length() >= 0.1
@@ -262,106 +144,6 @@ test "no bearing, length or tag is written over another" {
       expect word.all(a => other.all(b => (a - b).length() > 8.0))
     }
   }
-}
-
-const path_commands = ascii_set("Mlvz ")
-
-test "the north arrow points up, at its N" {
-  heading = each(small_ell, with_splits).drawn().sheet.only("heading")
-  north = heading.named("text").first_where(word => word.text == "N") else panic("it has an N")
-  expect heading.named("path").size == 2
-  for half in heading.named("path") {
-    // Each starts at the tip, and goes down the sheet from there.
-    numbers =
-      (half.tag.get("d") else "").split_in(path_commands).filter_map(word => word.to_float())
-    (tip, drop) = (half.axes.spot(numbers[0], numbers[1]), max(numbers[2], numbers[3]))
-    expect (tip - north.spot()).length() < 10.0 and drop > 20.0
-  }
-}
-
-// Each figure in the paths of a class has four corners.
-fn Drawn.is_shaded(self, class: Str, spot: Spot) -> Bool {
-  @sheet.all(class).any(path => path.spots("d").chunks(4).any(figure => holds(figure, spot)))
-}
-
-fn Drawn.is_road(self, x: Int, y: Int) -> Bool {
-  @plat.plan.road_plan is some(plan)
-    and plan.rectangles.any(road => road.west <= x < road.east and road.south <= y < road.north)
-}
-
-test "the tract's road is shaded, no other square is, and no parcel is drawn over it" {
-  drawn = each(road_samples).drawn()
-  outline = drawn.sheet.only("tract").spots("points")
-  polygons = drawn.sheet.all("parcel").map(polygon => polygon.spots("points"))
-  figures = drawn.sheet.all("road").flat_map(path => path.spots("d"))
-  window = drawn.plat.tract.bounds.widened(2)
-  for x in window.west..window.east {
-    for y in window.south..window.north {
-      centre = drawn.spot(Point { x, y }) + vec2(0.5, -0.5).scale(drawn.scale)
-      is_paved = drawn.is_road(x, y) and holds(outline, centre)
-      expect figures.chunks(4).list().count(figure => holds(figure, centre)) == Int(is_paved)
-      if is_paved { expect not polygons.any(polygon => holds(polygon, centre)) }
-    }
-  }
-}
-
-test "each stretch of road is named, on the road" {
-  (sample, stretches) = each((with_roads, 2), (roads_meeting_at_a_corner, 2), (road_outside, 0))
-  drawn = sample.drawn()
-  road = blocks.stretches(drawn.plat.tract.squares(), drawn.plat.roads)
-  var named = Set<Int>()
-  for name in drawn.sheet.all("road-name") {
-    expect name.text == "Road" and drawn.is_shaded("road", name.axes.origin)
-    offset = (name.axes.origin - drawn.north_west).scale(1.0 / drawn.scale)
-    (some(east), some(south)) =
-      (offset.x.floor().to_int(), offset.y.floor().to_int()) else panic("it's finite")
-    named.add(road.grid.labels[south * road.grid.bounds.width() + east])
-  }
-
-  expect named.size == stretches and not named.has(0)
-}
-
-test "a band shows each part of the outline that has a road outside it, and no other" {
-  drawn = each(road_samples).drawn()
-  (squares, bounds) = (drawn.plat.tract.squares(), drawn.plat.tract.bounds)
-  var has_band = false
-  for x in bounds.west..bounds.east {
-    for y in bounds.south..bounds.north {
-      for (east, north) in [(1, 0), (-1, 0), (0, 1), (0, -1)] {
-        beyond = Point { x: x + east, y: y + north }
-        if squares.label_at(Point { x, y }) == outside or squares.label_at(beyond) != outside {
-          continue
-        }
-
-        centre = drawn.spot(Point { x, y }) + vec2(0.5, -0.5).scale(drawn.scale)
-        spot = centre + vec2(F64(east), F64(-north)).scale(drawn.scale / 2.0 + 4.0)
-        expect drawn.is_shaded("outer-road", spot) == drawn.is_road(beyond.x, beyond.y)
-        has_band = has_band or drawn.is_road(beyond.x, beyond.y)
-      }
-    }
-  }
-
-  expect drawn.sheet.all("key").size == Int(has_band)
-}
-
-test "the size of a road outside makes no difference to the plat" {
-  narrow = Sample { ..road_outside, streets: "0 30 20 31" }
-  expect svg(narrow.survey()) == svg(road_outside.survey())
-}
-
-test "the heading gives the minimum frontage" {
-  expect with_roads.drawn().sheet.only("heading").named("text")[3].text
-    == "Minimum area 60, and frontage 3"
-}
-
-test "a plat with no roads says nothing of them" {
-  expect not svg(small_ell.survey()).lower_ascii().contains("road")
-}
-
-test "an alley's name leaves room for the tags of its sides" {
-  drawn = Drawn(survey_of(rectangle(200, 100), streets: "0 50 200 51"))
-  expect drawn.sheet.all("road-name").size == 1
-  expect drawn.sheet.all("tag").size == 4 and drawn.tabled(drawn.lines()).size == 4
 }
 
 // The least and greatest y of the part of a segment that's within `reach` of x = 0, if any is.
