@@ -210,3 +210,84 @@ pub fn Drawn.tabled(self, lines: [Course]) -> Map<Text, Course> {
 
   by_tag
 }
+
+// The one line that a label is centred on, which has to run the way that the text does.
+fn Drawn.line_under(self, label: Element, lines: [Course]) -> Course {
+  under = lines.filter(line => {
+    (from, to) = (@spot(line.from) - label.axes.origin, @spot(line.to) - label.axes.origin)
+    along = (to - from).normalize_or_zero()
+    from.dot(to) < 0.0
+      and along.cross(from).abs() < 0.15
+      and along.cross(label.axes.x).abs() < 0.001
+  })
+
+  expect under.size == 1
+  under[0]
+}
+
+pub fn Drawn.expect_each_line_described(self) {
+  lines = @lines()
+  var described = @tabled(lines).values()
+  for label in @sheet.all("course") {
+    line = @line_under(label, lines)
+    expect label.children.map(word => word.text) == [line.bearing(), line.length_text()]
+    described.push(line)
+
+    // They're close to the line, on either side of it, and aren't upside down.
+    heights = label.children.map(word => word.number("y")).sorted_by(y => y)
+    expect -8.0 < heights[0] < 0.0 and 7.0 < heights[1] < 15.0
+    expect label.axes.x.x > -0.001
+  }
+
+  expect described.size == lines.size and Set.of(described) == Set.of(lines)
+  expect @cut_off_words() == []
+}
+
+// The middle of each character, in type that's 10 pixels high and about 5 wide.
+pub fn characters(word: Element) -> List<Spot> {
+  count = word.text.char_count()
+  List.filled_by(count, at => {
+    word.axes.spot(word.number("x") + 2.5 * F64(2 * at + 1 - count), word.number("y") - 3.5)
+  })
+}
+
+// The least and greatest y of the part of a segment that's within `reach` of x = 0, if any is.
+fn heights_within(reach: F64, a: Spot, b: Spot) -> (F64, F64)? {
+  if min(a.x, b.x) >= reach or max(a.x, b.x) <= -reach { return none }
+  ys = [a, b].map(end => {
+    x = end.x.clamp(-reach, reach)
+    if x == end.x { end.y } else { a.y + (b.y - a.y) * (x - a.x) / (b.x - a.x) }
+  })
+
+  (min(ys[0], ys[1]), max(ys[0], ys[1]))
+}
+
+// The bearings and lengths that have another line between them and their own. Two lines may be far
+// less than a pixel apart, so heights above a line are worked out from the whole units.
+pub fn Drawn.cut_off_words(self) -> List<Text> {
+  lines = @lines()
+  var found = List<Text>()
+  for label in @sheet.all("course") {
+    own = @line_under(label, lines)
+    along = (@spot(own.to) - @spot(own.from)).normalize_or_zero()
+    for word in label.children {
+      letters = characters(word)
+      middle = letters[0].mix(letters[letters.size - 1], 0.5)
+      height = (middle - @spot(own.from)).cross(along)
+      is_cut_off = lines.any(other => {
+        ends = [other.from, other.to].map(end => {
+          units = F64(own.to.minus(own.from).cross(end.minus(own.from))) / own.length()
+          vec2((@spot(end) - middle).dot(along), units * @scale / height)
+        })
+
+        heights_within(2.5 * F64(letters.size), ends[0], ends[1]) is some((low, high))
+          and high > 0.0
+          and low < 1.0
+      })
+
+      if is_cut_off { found.push(word.text) }
+    }
+  }
+
+  found
+}

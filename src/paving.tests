@@ -1,4 +1,3 @@
-// Each figure in the paths of a class has four corners.
 import vectors { vec2 }
 import ./drawing { svg }
 import ./drawn {
@@ -8,6 +7,7 @@ import ./drawn {
 import ./pictures { grid_of }
 import ./samples { rectangle, survey_of }
 
+// Each figure in the paths of a class has four corners.
 fn Drawn.is_shaded(self, class: Str, spot: Spot) -> Bool {
   @sheet.all(class).any(path => path.spots("d").chunks(4).any(figure => holds(figure, spot)))
 }
