@@ -5,16 +5,12 @@ import ./drawn {
   with_roads,
 }
 import ./pictures { grid_of }
+import ./plain { is_road }
 import ./samples { rectangle, survey_of }
 
 // Each figure in the paths of a class has four corners.
 fn Drawn.is_shaded(self, class: Str, spot: Spot) -> Bool {
   @sheet.all(class).any(path => path.spots("d").chunks(4).any(figure => holds(figure, spot)))
-}
-
-fn Drawn.is_road(self, x: Int, y: Int) -> Bool {
-  @plat.plan.road_plan is some(plan)
-    and plan.rectangles.any(road => road.west <= x < road.east and road.south <= y < road.north)
 }
 
 // --- The tract's road
@@ -35,7 +31,7 @@ test "the tract's road is shaded, no other square is, and no parcel is drawn ove
   for x in window.west..window.east {
     for y in window.south..window.north {
       centre = drawn.spot(Point { x, y }) + vec2(0.5, -0.5).scale(drawn.scale)
-      is_paved = drawn.is_road(x, y) and holds(outline, centre)
+      is_paved = is_road(Point { x, y }, drawn.plat.plan) and holds(outline, centre)
       expect figures.chunks(4).list().count(figure => holds(figure, centre)) == Int(is_paved)
       if is_paved { expect not polygons.any(polygon => holds(polygon, centre)) }
     }
@@ -86,8 +82,8 @@ test "a band shows each part of the outline that has a road outside it, and no o
 
         centre = drawn.spot(Point { x, y }) + vec2(0.5, -0.5).scale(drawn.scale)
         spot = centre + vec2(F64(east), F64(-north)).scale(drawn.scale / 2.0 + 4.0)
-        expect drawn.is_shaded("outer-road", spot) == drawn.is_road(beyond.x, beyond.y)
-        has_band = has_band or drawn.is_road(beyond.x, beyond.y)
+        expect drawn.is_shaded("outer-road", spot) == is_road(beyond, drawn.plat.plan)
+        has_band = has_band or is_road(beyond, drawn.plat.plan)
       }
     }
   }
