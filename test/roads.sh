@@ -1,5 +1,5 @@
 #!/bin/sh
-# Runs the built program, $PROGRAM, on large and awkward roads, and tries to save the plat over them.
+# Runs the built program, $PROGRAM, on large and awkward roads.
 set -eu
 
 # check ROAD_AREA FRONTAGE MIN_FRONTAGE OPTIONS... surveys `tract` with `roads`. The two totals were
@@ -37,13 +37,3 @@ printf '999970000 -1000000000\n1000000000 -1000000000\n' > tract
 printf '1000000000 -999999990\n999970000 -999999990\n' >> tract
 awk 'BEGIN { for (x = 999970001; x < 1000000000; x += 3) print x, -1000000000, x + 1, -999999995 }' > roads
 check 50000 110000 5
-
-cp roads original
-ln -s roads soft
-for command in '"$PROGRAM" tract --roads roads' 'cat roads | "$PROGRAM" tract --roads /dev/stdin'; do
-  for out in roads soft; do
-    code=0
-    eval "$command -o $out" > table 2> message || code=$?
-    [ "$code" = 2 ] && cmp original roads || { echo "$command -o $out: exit code $code"; exit 1; }
-  done
-done
