@@ -77,11 +77,11 @@ test "a landlocked parcel joins its smallest neighbour that has frontage" {
   expect after_merging("1111 2233 ====", 1, frontage: 1) == "1111 1122 ...."
 }
 
-test "it passes over a neighbour that shares less boundary than the minimum frontage" {
+test "a parcel short of frontage passes over a neighbour that it would join by too narrow a neck" {
   expect after_merging("1111. 22233 =====", 1, frontage: 2) == "1111. 11122 ....."
 }
 
-test "if no neighbour will do, it joins the one that a sliver would" {
+test "if no neighbour will do, a parcel short of frontage joins the one that a sliver would" {
   expect after_merging("11... 22233 22233 =====", 1, frontage: 2) == "11... 11122 11122 ....."
   expect after_merging("2211333 2211333 44..555 =======", 1, frontage: 2)
     == "1111222 1111222 11..222 ......."
