@@ -101,6 +101,25 @@ test "says what's wrong with an outline" with scenarios {
 
 // --- The density, the seed and the minimum area
 
+test "the README's example prints the table that it shows" with scenarios {
+  stdout = """
+    Parcel   Area    Share
+         1   7339   22.04%
+         2   2456    7.38%
+         3   4599   13.81%
+         4   3251    9.76%
+         5   3745   11.25%
+         6   4329   13.00%
+         7   3871   11.62%
+         8   3710   11.14%
+     Total  33300  100.00%
+
+    """
+  with_tool(() => {
+    expect run_command("- --density 2 -o plat.svg", input: ranch) == CommandResult { stdout }
+  })
+}
+
 test "prints the same area table on every run" with scenarios {
   areas = """
     Parcel  Area    Share
